@@ -6,3 +6,21 @@ pub fn files_of(texts: [(Name, Str)]) -> Files {
   for (name, text) in texts { files[name] = copy text.bytes }
   files
 }
+
+// The logger depends on the fermenter, which depends on the chiller. The taproom stands alone.
+pub const brewery_json = """
+  \{
+    "staff": [1000],
+    "daemons": [
+      \{"name": "logger", "command": ["d"], "files": ["logger.conf"], "depends_on": ["fermenter"]},
+      \{"name": "fermenter", "command": ["d"], "files": ["tanks.conf"], "depends_on": ["chiller"]},
+      \{"name": "chiller", "command": ["d"], "files": ["chiller.conf"]},
+      \{"name": "taproom", "command": ["d"], "files": ["taps.conf"]}
+    ]
+  }
+  """
+
+// Returns a whole set for that brewery, in which only the chiller's file varies.
+pub fn settings_with(chiller: Str) -> Files {
+  files_of([("chiller.conf", chiller), ("logger.conf", ""), ("tanks.conf", ""), ("taps.conf", "")])
+}
