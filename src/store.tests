@@ -1,0 +1,42 @@
+import system { FakeDisk }
+import ./helpers { settings_with }
+
+with Fs, Disk, FileInfo, FileControl = FakeDisk.new()
+
+test "before the first install, nothing is in force" { expect recover("state") == Position {} }
+
+test "the eleventh install follows the tenth" {
+  for degrees in 1..=11 { _ = install("state", settings_with("{degrees}"), 0) }
+  expect recover("state") == Position { next_attempt: 12, in_force: 11, files: settings_with("11") }
+  expect journal.latest("state", 3).map(entry => entry.attempt) == [9, 10, 11]
+  expect sets.read_folder("state/current") == settings_with("11")
+}
+
+test "recovery undoes a switch that the journal doesn't have as committed" {
+  first = install("state", settings_with("old"), 0)
+  journal.save("state", Entry { ..first, attempt: 2, previous: 1, outcome: :unfinished })
+  stage("state", 2, settings_with("new"))
+  activate("state", 2)
+  expect sets.read_folder("state/current") == settings_with("new")
+
+  expect recover("state") == Position { next_attempt: 3, in_force: 1, files: settings_with("old") }
+  expect sets.read_folder("state/current") == settings_with("old")
+  expect journal.load("state", 2).outcome == :rolled_back(:interrupted, [])
+}
+
+test "whenever the power fails, an install is whole or not there at all" {
+  _ = install("state", settings_with("old"), 0)
+  Disk.power_loss_after = each(0..45)
+  entry: Entry? = install("state", settings_with("new"), 0) catch _ { none }
+  Disk.restart(each(0..4))
+
+  files = recover("state").files
+  expect files == settings_with("new") or (entry is none and files == settings_with("old"))
+  expect sets.read_folder("state/current") == files
+}
+
+test "a damaged journal stops recovery, which doesn't guess" {
+  _ = install("state", settings_with("old"), 0)
+  Fs.write_file("state/journal/2.json", `{"attempt":2,`)
+  expect recover("state") fails _
+}
