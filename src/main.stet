@@ -2,7 +2,8 @@ import cli
 import io
 import unix
 import ./home
-import ./sets
+import ./pretend
+import ./sets { Name }
 import ./store
 
 // Moves a brewery's daemons to new settings together, or not at all.
@@ -14,7 +15,8 @@ data Options {
 Options is cli.Cli { brewery as "-b --brewery FOLDER", command as "COMMAND" }
 
 type Command =
-  | install(folder: cli.File)  // put settings in force while the supervisor is stopped
+  | install(folder: cli.File)   // put settings in force while the supervisor is stopped
+  | pretend(files: List<Name>)  // be a stand-in daemon that reads these settings files
 
 // The exit code when a command couldn't do what it was asked.
 const failed: u8 = 2
@@ -32,6 +34,10 @@ fn run(options: Options) -> u8 {
   brewery_folder = options.brewery?.path() else "."
   match options.command {
     :install(folder) => install(brewery_folder, folder.path())
+    :pretend(files) => {
+      pretend.run(files)
+      0
+    }
   }
 }
 
