@@ -1,10 +1,12 @@
 import cli
 import io
+import sockets
 import unix
 import ./home
 import ./pretend
 import ./sets { Name }
 import ./store
+import ./supervisor
 
 // Moves a brewery's daemons to new settings together, or not at all.
 data Options {
@@ -15,11 +17,19 @@ data Options {
 Options is cli.Cli { brewery as "-b --brewery FOLDER", command as "COMMAND" }
 
 type Command =
+  | serve                       // run the supervisor and its daemons
   | install(folder: cli.File)   // put settings in force while the supervisor is stopped
   | pretend(files: List<Name>)  // be a stand-in daemon that reads these settings files
 
 // The exit code when a command couldn't do what it was asked.
 const failed: u8 = 2
+
+fn serve(brewery_folder: Path) -> u8 {
+  opened = home.open(brewery_folder)
+  grace = opened.brewery.deadlines.stop + 15s
+  _ = sockets.until_signal([:term, :int, :hup], grace, () => supervisor.run(opened))
+  0
+}
 
 fn install(brewery_folder: Path, folder: Path) -> u8 {
   files = sets.read_folder(folder)
@@ -33,6 +43,7 @@ fn install(brewery_folder: Path, folder: Path) -> u8 {
 fn run(options: Options) -> u8 {
   brewery_folder = options.brewery?.path() else "."
   match options.command {
+    :serve => serve(brewery_folder)
     :install(folder) => install(brewery_folder, folder.path())
     :pretend(files) => {
       pretend.run(files)

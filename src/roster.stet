@@ -2,6 +2,7 @@
 //
 // Several methods take `held`, the daemons that are in the middle of a switch. One of those that
 // dies stays down, since it isn't yet known which settings it should start on.
+import system
 import tasks
 import ./brewery { Brewery }
 import ./daemons { Daemons, Event }
@@ -53,7 +54,7 @@ pub fn Roster.update(edit self, held: [Name]) -> List<Event> {
     match @states[name] {
       :down(restart_at) if restart_at <= now and not held.has(name) => @start(name)
       :starting(ready_by) if ready_by <= now => {
-        Log.line("{name} wasn't ready in time")
+        log(name, "wasn't ready in time")
         @stop(name)
       }
       else => {}
@@ -83,12 +84,12 @@ pub fn Roster.restart(edit self, names: [Name]) {
 fn Roster.note(edit self, event: Event, now: MonotonicTime) {
   match event {
     :replied(name, :ready) if @states[name] is :starting(_) => {
-      Log.line("{name} is ready")
+      log(name, "is ready")
       @states[name] = :running
     }
     :replied(_, _) => {}
     :ended(name, how) => {
-      Log.line("{name} is down: {how}")
+      log(name, "is down: {how}")
       @states[name] = :down(now + restart_delay)
     }
   }
@@ -105,3 +106,5 @@ fn Roster.stop(edit self, name: Name) {
   Daemons.stop(name)
   @states[name] = :stopping
 }
+
+fn log(name: Name, news: Str) { Log.line(system.unquoted_line("{name} {news}")) }

@@ -1,0 +1,182 @@
+// Runs daemons as child processes. A request is a file and a SIGUSR1, and replies come back on a
+// named pipe.
+import children
+import error
+import exec
+import file_details
+import io
+import net
+import streams
+import tasks
+import ./brewery { Daemon }
+import ./daemons { Daemons, Event }
+import ./home { Home }
+import ./protocol { Request, max_reply_bytes }
+import ./sets { Name }
+
+// The capacity of a pipe on Linux.
+const max_read_bytes = 65_536
+
+pub type Processes {
+  folder: Path,
+  state: Path,
+  absolute_state: Text,
+  grace: Duration,
+  lock: net.Conn,
+  children: children.Children<Name>,
+  pipes: Map<Name, Pipe> = Map(),
+  failed_starts: List<Event> = [],
+}
+
+type Pipe { connection: net.Conn, lines: streams.LineReader }
+
+pub fn Processes.new(home: Home) -> Processes {
+  :ok(lock) = take Exec.from_file(home.daemons_lock.file, 0)
+    else fail error.other("the daemons' lock can't be shared")
+  Processes {
+    folder: home.folder,
+    state: home.state,
+    absolute_state: io.real_path(home.state),
+    grace: home.brewery.deadlines.stop,
+    lock,
+    children: children.Children<Name>.new(0),
+  }
+}
+
+pub fn Processes.stop_all(edit self) { @children.stop_all() }
+
+pub Processes is Daemons {
+  fn start(edit self, daemon: Daemon) -> Daemons.start {
+    @pipes[daemon.name] = @new_pipe(daemon.name) catch e {
+      @failed_starts.push(:ended(daemon.name, "its pipe couldn't be made: {e}"))
+      return :done
+    }
+
+    command = exec.any_program(daemon.command[0], daemon.command[1..])
+    started = exec.start(command, @start_options(daemon.name))
+    if not @children.add(daemon.name, started, stop: exec.StopOptions { grace: @grace }) {
+      panic("a daemon is only started while it's down")
+    }
+
+    :done
+  }
+
+  fn send(self, name: Name, request: Request) -> Daemons.send {
+    child = @children.child(name) else return :failed
+    io.save("{@state}/daemons/{name}/request", "{request.line()}\n", durable: false) catch e {
+      Log.line("{name}'s request couldn't be written: {e}")
+      return :failed
+    }
+
+    if Exec.signal(child, :usr1, group: false) is :done { :sent } else { :failed }
+  }
+
+  fn stop(edit self, name: Name) { @children.stop(name) }
+
+  fn wait(edit self, limit: Duration) -> Daemons.wait {
+    if not @failed_starts.is_empty() { return :done }
+    pipes = @pipes.map((_, pipe) => exec.Awaited.readable(pipe.connection.id()))
+    tasks.cancel_when_with(
+      edit @children,
+      () => tasks.limit_waits(limit, () => wait_for_bytes(pipes)),
+      (edit children) => children.wait(),
+    )
+    :done
+  }
+
+  fn take_events(edit self) -> List<Event> {
+    var events = replace(edit @failed_starts, [])
+    for name in @pipes.keys() { @pipes[name].read_replies(name, edit events) }
+    while @children.next() is some(news) {
+      :exited(name, result) = news else panic("a daemon's output isn't piped")
+      _ = @pipes.swap_remove(name)
+      events.push(:ended(name, describe(result.status)))
+    }
+
+    events
+  }
+}
+
+// Each process gets a new pipe, so nothing that an earlier one wrote can pass for its reply.
+fn Processes.new_pipe(self, name: Name) -> Pipe {
+  io.make_folders("{@state}/daemons/{name}", durable: false)
+  path: Path = "{@state}/daemons/{name}/replies"
+  io.remove(path, durable: false)
+  file_details.make_pipe(path, 0o600)
+
+  // It's open for writing too, so that it doesn't end when a daemon closes it between replies.
+  match take Exec.open_stream(path, :both) {
+    :ok(connection) => Pipe { connection, lines: streams.LineReader.new(max_reply_bytes) }
+    :failed(reason) => fail io.error(path, reason)
+  }
+}
+
+fn Processes.start_options(self, name: Name) -> exec.Start {
+  state = @absolute_state
+  exec.Start {
+    output: :inherit,
+    error: :inherit,
+    folder: @folder,
+    env: [
+      exec.Variable { name: "SWITCHOVER_NAME", value: name },
+      exec.Variable { name: "SWITCHOVER_CURRENT", value: "{state}/current" },
+      exec.Variable { name: "SWITCHOVER_STAGED", value: "{state}/settings" },
+      exec.Variable { name: "SWITCHOVER_REQUEST", value: "{state}/daemons/{name}/request" },
+      exec.Variable { name: "SWITCHOVER_REPLIES", value: "{state}/daemons/{name}/replies" },
+    ],
+    // However this program ends, the daemon and all that it has started end too, and the lock is
+    // held until they have.
+    group: :tree(0s),
+    parent_death_signal: :term,
+    ends_group: :after(@grace),
+    extra_fds: [@lock.id()],
+  }
+}
+
+fn wait_for_bytes(pipes: [exec.Awaited]) {
+  if pipes.is_empty() {
+    _ = tasks.sleep(forever)
+    return
+  }
+
+  match Exec.wait_for_any(pipes) {
+    :ready(_) | :timed_out | :canceled => {}
+    :unknown | :malformed => _ = tasks.sleep(10ms)
+  }
+}
+
+// Reads just once, so that a daemon that never stops writing can't hold up the supervisor.
+fn Pipe.read_replies(edit self, name: Name, edit events: List<Event>) {
+  var bytes = List<u8>()
+  bytes.reserve(max_read_bytes)
+  _ = Net.read_some(@connection, edit bytes, max_read_bytes)
+
+  var unreadable = 0
+  loop {
+    has_line = @lines.next_from_buffer(edit bytes, ended: false) catch _ {
+      unreadable += 1
+      continue
+    }
+
+    if not has_line { break }
+    match protocol.parse_reply(@lines.line().utf8_lossy().trim()) {
+      some(reply) => events.push(:replied(name, reply))
+      none => unreadable += 1
+    }
+  }
+
+  if unreadable > 0 {
+    Log.line("{name}: lines ignored for not being replies: {unreadable}")
+  }
+}
+
+fn describe(status: exec.ExitStatus) -> Text {
+  match status {
+    :exited(code) => "it exited with code {code}"
+    :killed(signal) => "it was killed by signal {signal}"
+    :not_runnable => "its command isn't a program"
+    :failed(reason) => "it couldn't be started: {reason}"
+    :needs_terminal => "it tried to use the terminal"
+    :canceled | :timed_out | :too_large => "it was stopped"
+  }
+}

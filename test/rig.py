@@ -1,0 +1,99 @@
+"""Sets up a brewery of pretend daemons in the working folder, for the scripts beside this file."""
+import json
+import os
+import pathlib
+import signal
+import subprocess
+import time
+
+PROGRAM = os.environ["PROGRAM"]
+NAMES = ["chiller", "fermenter", "logger", "taproom"]
+DEPENDS_ON = {"fermenter": ["chiller"], "logger": ["fermenter"]}
+
+
+def wait_until(condition, what):
+    deadline = time.monotonic() + 30
+    while not condition():
+        assert time.monotonic() < deadline, f"timed out waiting until {what}"
+        time.sleep(0.01)
+
+
+def run(*arguments, **options):
+    return subprocess.run(
+        [PROGRAM, *arguments], capture_output=True, text=True, timeout=60, **options
+    )
+
+
+def write_set(folder, **texts):
+    """Writes a whole set. A daemon that isn't named gets the text "v1"."""
+    pathlib.Path(folder).mkdir(exist_ok=True)
+    for name in NAMES:
+        pathlib.Path(folder, f"{name}.conf").write_text(texts.get(name, "v1") + "\n")
+    return folder
+
+
+def process_table():
+    """Returns the parent and the environment of each live process that can be read."""
+    table = {}
+    for entry in pathlib.Path("/proc").glob("[0-9]*"):
+        try:
+            parent = int((entry / "stat").read_text().rsplit(")", 1)[1].split()[1])
+            table[int(entry.name)] = parent, (entry / "environ").read_bytes().split(b"\0")
+        except OSError:
+            pass
+    return table
+
+
+class Brewery:
+    def __init__(self, commands=None, staff=(), **deadlines):
+        daemons = [
+            {
+                "name": name,
+                "command": (commands or {}).get(name, [PROGRAM, "pretend", f"{name}.conf"]),
+                "files": [f"{name}.conf"],
+                "depends_on": DEPENDS_ON.get(name, []),
+            }
+            for name in NAMES
+        ]
+        declared = {"daemons": daemons, "staff": list(staff), "deadlines": deadlines}
+        pathlib.Path("brewery.json").write_text(json.dumps(declared))
+        result = run("install", write_set("first"))
+        assert result.returncode == 0, result
+
+    def __enter__(self):
+        self.start()
+        return self
+
+    def __exit__(self, failure, *_):
+        self.stop()
+        if failure:
+            print(self.log()[-3000:])
+
+    def start(self):
+        """Starts a supervisor with a new log, and waits for its daemons."""
+        pathlib.Path("log").unlink(missing_ok=True)
+        with open("log", "a") as log:
+            self.supervisor = subprocess.Popen([PROGRAM, "serve"], stdout=log, stderr=log)
+        try:
+            wait_until(lambda: self.log().count(" is ready") >= len(NAMES), "all are ready")
+        except AssertionError:
+            self.__exit__(True)
+            raise
+
+    def stop(self, how=signal.SIGTERM):
+        self.supervisor.send_signal(how)
+        return self.supervisor.wait(30)
+
+    def log(self):
+        return pathlib.Path("log").read_text(errors="replace")
+
+    def pids(self, name):
+        """Returns this daemon's processes, with the one that the supervisor started first."""
+        marker = f"SWITCHOVER_REQUEST={os.getcwd()}/state/daemons/{name}/request".encode()
+        found = {pid: parent for pid, (parent, env) in process_table().items() if marker in env}
+        return sorted(found, key=lambda pid: found[pid] in found)
+
+    def loaded(self):
+        """Returns the first line of the settings that each daemon last said it had loaded."""
+        pairs = [line.split(" runs on: ") for line in self.log().splitlines() if "runs on:" in line]
+        return {name: text.split(";")[0] for name, text in pairs}
