@@ -31,10 +31,18 @@ fn write_draft(state: Path, files: Files) {
 
 // Points `current` at an attempt's settings. After a failure it may point at either set.
 pub fn activate(state: Path, attempt: Attempt) {
+  // Going back to a set that was never left mustn't need a disk that can be written.
+  target = "settings/{attempt}"
+  linked = file_details.link_target("{state}/current") catch io.Error { reason: :missing, .. } {
+    []
+  }
+
+  if linked == target.bytes { return }
+
   // The link needn't be durable, since `recover` always sets it from the journal.
   folder = io.Folder.open_to_edit(state)
   folder.remove("next", durable: false)
-  file_details.make_symlink_below(folder, "next", "settings/{attempt}")
+  file_details.make_symlink_below(folder, "next", target)
   folder.rename("next", "current", durable: false)
 }
 

@@ -1,0 +1,127 @@
+// One attempt to move the daemons to new settings.
+//
+// The new settings are in force from the moment that the journal says `committed`, which is the
+// last step. Until then, whatever goes wrong leads back to the old ones: here if possible, and
+// otherwise by a failure, after which the caller has to stop every daemon and recover.
+import error
+import ./ballot { Ballot }
+import ./daemons { Daemons }
+import ./journal { Cause, Entry, Outcome }
+import ./protocol { Attempt, Request }
+import ./roster { Roster }
+import ./sets { Files, Name }
+import ./store { Position }
+
+pub type Verdict = attempted(Entry) | unchanged | refused(reason: Text)
+
+pub fn apply(
+  state: Path,
+  edit position: Position,
+  edit roster: Roster,
+  take files: Files,
+  user: Int,
+) -> Verdict {
+  if roster.brewery.missing_file(files) is some(name) {
+    return :refused("the settings have no {name}, which a daemon reads")
+  }
+
+  changed = sets.changed(position.files, files)
+  if changed.is_empty() { return :unchanged }
+
+  affected = roster.brewery.affected(changed)
+  roster.settle(affected)
+  if affected.first_where(name => not roster.is_running(name)) is some(name) {
+    return :refused("{name} isn't running")
+  }
+
+  previous = position.in_force else panic("the supervisor doesn't start without settings")
+  attempt = position.next_attempt
+  position.next_attempt += 1
+  var entry = Entry { attempt, previous, began: Clock.now(), user, changed, affected }
+  journal.save(state, entry) catch e { return :refused("the journal can't be written: {e}") }
+
+  entry.outcome = carry_out(state, edit roster, entry, previous, files)
+  if entry.outcome is :committed {
+    position.in_force = attempt
+    position.files = files
+  } else {
+    store.record_rollback(state, entry)
+  }
+
+  :attempted(entry)
+}
+
+fn carry_out(
+  state: Path,
+  edit roster: Roster,
+  entry: Entry,
+  previous: Attempt,
+  files: Files,
+) -> Outcome {
+  store.stage(state, entry.attempt, files) catch e { return :rolled_back(:disk("{e}"), []) }
+  go_forward(state, edit roster, entry) catch Cause(cause) {
+    store.activate(state, previous)
+    return :rolled_back(cause, roll_back(edit roster, entry))
+  }
+
+  :committed
+}
+
+// Fails with a Cause if the attempt has to be rolled back.
+fn go_forward(state: Path, edit roster: Roster, entry: Entry) {
+  get_agreement(edit roster, Request { step: :prepare, attempt: entry.attempt }, entry.affected)
+  store.activate(state, entry.attempt) catch e { fail Cause.disk("{e}") }
+  get_agreement(edit roster, Request { step: :commit, attempt: entry.attempt }, entry.affected)
+  journal.save(state, Entry { ..entry, outcome: :committed }) catch e {
+    // A save that fails may still have replaced the entry. Then neither set is safe to promise.
+    if journal.load(state, entry.attempt).outcome is :committed {
+      fail error.other("attempt {entry.attempt} is in doubt, since the journal failed: {e}")
+    }
+
+    fail Cause.disk("{e}")
+  }
+}
+
+fn get_agreement(edit roster: Roster, request: Request, voters: [Name]) {
+  if ask(edit roster, request, voters).objections.first() is some(objection) {
+    fail Cause.objection(request.step, objection)
+  }
+}
+
+// Returns the daemons that had to be restarted.
+fn roll_back(edit roster: Roster, entry: Entry) -> List<Name> {
+  answers = ask(edit roster, Request { step: :rollback, attempt: entry.attempt }, entry.affected)
+  holdouts = entry.affected.filter(name => not answers.has_agreed(name))
+  roster.restart(holdouts)
+  holdouts
+}
+
+// Sends the request to every voter, and collects answers until they decide it or time is up.
+fn ask(edit roster: Roster, request: Request, voters: [Name]) -> Ballot {
+  var answers = Ballot.new(request, voters)
+  for name in voters {
+    if not roster.is_running(name) {
+      answers.object(name, :died)
+    } else if Daemons.send(name, request) is not :sent {
+      answers.object(name, :unreachable)
+    }
+  }
+
+  deadline = Clock.monotonic() + roster.brewery.deadlines.answer
+  while not answers.is_decided() {
+    roster.wait(voters, deadline)
+
+    // The time is read first, so an answer that met the deadline counts even if this task is slow.
+    is_time_up = Clock.monotonic() >= deadline
+    for event in roster.update(voters) {
+      match event {
+        :replied(name, reply) => answers.hear(name, reply)
+        :ended(name, _) => answers.object(name, :died)
+      }
+    }
+
+    if is_time_up { answers.close() }
+  }
+
+  answers
+}
