@@ -1,4 +1,5 @@
 import system { FakeDisk, FakeLog }
+import tasks
 import ./ballot { Objection, Trouble }
 import ./fake_daemons { Conduct, FakeDaemons }
 import ./helpers { brewery_json, settings_with }
@@ -119,4 +120,103 @@ test "a file that no daemon reads is switched without asking anyone" {
   files["notes.txt"] = []
   expect rig.apply(files) is :attempted(Entry { outcome: :committed, .. })
   expect Daemons.calls_seen.is_empty() and sets.read_folder("state/current") == files
+}
+
+type Who = chiller | fermenter | logger
+type Plan = List<(Who, Step, Conduct)> where it.size <= 6
+type Plans = List<Plan> where it.size <= 4
+
+test "however the daemons behave, they all end up on the set that staff are told of" (
+  plans: Plans,
+) {
+  var rig = Rig.new(), expected = "old"
+  for round, plan in plans {
+    Daemons.conduct.clear()
+    for (who, step, conduct) in plan { Daemons.conduct[(Name(who.name), step)] = conduct }
+    is_unanimous = Daemons.conduct.all(((_, step), how) => step is :rollback or how is :agree)
+    outcome = rig.switch_to("new {round}")
+
+    // A daemon that dies just after its last yes may be noticed before the end, or after it.
+    if not Daemons.conduct.any((_, how) => how is :agree_then_die) {
+      expect (outcome == :committed) == is_unanimous
+    }
+
+    if outcome == :committed { expected = "new {round}" }
+    rig.run_for(1m)
+    expect_all_on(expected)
+  }
+}
+
+fn Rig.run_for(edit self, time: Duration) {
+  end = Clock.monotonic() + time
+  while Clock.monotonic() < end {
+    @roster.wait([], end)
+    _ = @roster.update([])
+  }
+}
+
+// Starts a new supervisor, and checks that it keeps any promise that the last one made.
+fn expect_recovery(promised: Outcome?, sent_before: Bool) {
+  var rig = Rig.recover()
+  recovered = if rig.position.files == settings_with("new") { "new" } else { "old" }
+  expect_all_on(recovered)
+  if promised is some(outcome) { expect (recovered == "new") == (outcome is :committed) }
+  if sent_before { expect rig.position.next_attempt == 3 }
+
+  Daemons.conduct.clear()
+  expect rig.switch_to("newer") == :committed
+  expect_all_on("newer")
+}
+
+// A switch makes fewer changes to the disk than this, as a test below checks.
+const max_changes = 50
+
+test "the power can fail at any point of a switch or of its rollback" {
+  var rig = Rig.new()
+  Daemons.conduct[("logger", :commit)] = each(Conduct.agree, Conduct.refuse)
+  Disk.power_loss_after = each(0..max_changes)
+  promised = rig.switch_to("new") catch _ { none }
+  Disk.restart(each(0..4))
+  expect_recovery(promised, sent_before: not Daemons.calls_seen.is_empty())
+}
+
+test "any one change to the disk can fail" {
+  var rig = Rig.new()
+  Daemons.conduct[("logger", :commit)] = each(Conduct.agree, Conduct.refuse)
+  Fs.failing_changes = [each(0..max_changes)]
+  var is_fatal = false
+  promised = rig.switch_to("new") catch _ {
+    is_fatal = true
+    none
+  }
+
+  Fs.failing_changes = []
+  if not is_fatal {
+    expect_all_on(if promised == :committed { "new" } else { "old" })
+  }
+
+  Disk.restart(each(0..2))
+  expect_recovery(promised, sent_before: not Daemons.calls_seen.is_empty())
+}
+
+test "those tests reach every change that a switch makes" {
+  var rig = Rig.new()
+  Daemons.conduct[("logger", :commit)] = each(Conduct.agree, Conduct.refuse)
+  before = Disk.changes_tried
+  _ = rig.switch_to("new")
+  expect Disk.changes_tried - before < max_changes
+}
+
+test "a full disk ends the attempt, and the daemons carry on" {
+  var rig = Rig.new()
+  Fs.free_bytes = 20 * each(0..30)
+  outcome = rig.switch_to("n".repeat(100))
+  expect_all_on(if outcome == :committed { "n".repeat(100) } else { "old" })
+}
+
+test "the supervisor can be told to stop at any moment of a switch" {
+  var rig = Rig.new()
+  Daemons.conduct[("logger", :commit)] = each(Conduct.agree, Conduct.refuse)
+  promised = tasks.limit_waits(10ms * each(0..30), () => rig.switch_to("new")) catch _ { none }
+  expect_recovery(promised, sent_before: not Daemons.calls_seen.is_empty())
 }
