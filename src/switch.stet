@@ -58,6 +58,18 @@ fn carry_out(
   previous: Attempt,
   files: Files,
 ) -> Outcome {
+  // An attempt is reported as committed just when it went all the way.
+  claim if succeeds { (result is :committed) == (go_forward returned _) }
+
+  // Otherwise, if anyone was asked, the old files are put back and then the daemons are sent back.
+  claim if succeeds {
+    result is :committed or go_forward never called or roll_back returned _
+  }
+
+  claim before roll_back(_, _) {
+    last store.activate(_, attempt) returned _ and attempt == previous
+  }
+
   store.stage(state, entry.attempt, files) catch e { return :rolled_back(:disk("{e}"), []) }
   go_forward(state, edit roster, entry) catch Cause(cause) {
     store.activate(state, previous)
@@ -69,6 +81,28 @@ fn carry_out(
 
 // Fails with a Cause if the attempt has to be rolled back.
 fn go_forward(state: Path, edit roster: Roster, entry: Entry) {
+  claim before store.activate(_, attempt) {
+    attempt == entry.attempt and any get_agreement(_, request, voters) returned _ {
+      request == Request { step: :prepare, attempt } and voters == entry.affected
+    }
+  }
+
+  claim before get_agreement(_, request, _) {
+    if request.step is :commit { store.activate returned _ }
+  }
+
+  claim before journal.save(_, _) {
+    any get_agreement(_, request, voters) returned _ {
+      request == Request { step: :commit, attempt: entry.attempt } and voters == entry.affected
+    }
+  }
+
+  claim if succeeds {
+    any journal.save(_, saved) returned _ {
+      saved.attempt == entry.attempt and saved.outcome is :committed
+    }
+  }
+
   get_agreement(edit roster, Request { step: :prepare, attempt: entry.attempt }, entry.affected)
   store.activate(state, entry.attempt) catch e { fail Cause.disk("{e}") }
   get_agreement(edit roster, Request { step: :commit, attempt: entry.attempt }, entry.affected)
@@ -83,6 +117,13 @@ fn go_forward(state: Path, edit roster: Roster, entry: Entry) {
 }
 
 fn get_agreement(edit roster: Roster, request: Request, voters: [Name]) {
+  // Every voter really did say yes to this very request.
+  claim if succeeds {
+    every name in voters {
+      any Daemons.take_events() returned events { events.has(:replied(name, :yes(request))) }
+    }
+  }
+
   if ask(edit roster, request, voters).objections.first() is some(objection) {
     fail Cause.objection(request.step, objection)
   }
@@ -90,6 +131,20 @@ fn get_agreement(edit roster: Roster, request: Request, voters: [Name]) {
 
 // Returns the daemons that had to be restarted.
 fn roll_back(edit roster: Roster, entry: Entry) -> List<Name> {
+  // Each daemon either confirms that it has gone back, or is restarted.
+  claim if succeeds {
+    any Roster.restart(_, names) returned _ { names == result }
+  }
+
+  claim if succeeds {
+    every name in entry.affected {
+      result.has(name)
+        or any Daemons.take_events() returned events {
+          events.has(:replied(name, :yes(Request { step: :rollback, attempt: entry.attempt })))
+        }
+    }
+  }
+
   answers = ask(edit roster, Request { step: :rollback, attempt: entry.attempt }, entry.affected)
   holdouts = entry.affected.filter(name => not answers.has_agreed(name))
   roster.restart(holdouts)
@@ -98,6 +153,17 @@ fn roll_back(edit roster: Roster, entry: Entry) -> List<Name> {
 
 // Sends the request to every voter, and collects answers until they decide it or time is up.
 fn ask(edit roster: Roster, request: Request, voters: [Name]) -> Ballot {
+  claim before Daemons.send(name, sent) { voters.has(name) and sent == request }
+  claim if succeeds and result.objections.is_empty() {
+    every name in voters { result.said_yes.has(name) }
+  }
+
+  claim if succeeds {
+    every name in result.said_yes {
+      any Daemons.take_events() returned events { events.has(:replied(name, :yes(request))) }
+    }
+  }
+
   var answers = Ballot.new(request, voters)
   for name in voters {
     if not roster.is_running(name) {
