@@ -1,0 +1,86 @@
+// The words that staff see. Names and reasons come from outside, so control characters are
+// replaced.
+import printf
+import time
+import unicode
+import ./ballot { Objection }
+import ./journal { Cause, Entry, Outcome }
+import ./protocol { Step }
+import ./roster { State }
+import ./sets { Name }
+
+pub fn attempt(entry: Entry) -> Text {
+  printable([
+    "attempt {entry.attempt}: {outcome(entry.outcome)}",
+    "  changed: {listed(entry.changed)}",
+    "  affected: {listed(entry.affected)}",
+  ])
+}
+
+pub fn history(entries: [Entry]) -> Text {
+  var rows: List<List<Text>> = [["ATTEMPT", "BEGAN", "USER", "CHANGED", "AFFECTED", "OUTCOME"]]
+  for entry in entries {
+    rows.push([
+      "{entry.attempt}",
+      time.format(entry.began),
+      "{entry.user}",
+      listed(entry.changed),
+      listed(entry.affected),
+      outcome(entry.outcome),
+    ])
+  }
+
+  unicode.format_table(rows, [])
+}
+
+pub fn status(latest: Entry, states: Map<Name, State>) -> Text {
+  in_force = latest.in_force() else panic("the supervisor doesn't start without settings")
+  var lines = List<Text>()
+  lines.push("in force: attempt {in_force}")
+  if latest.outcome is :unfinished { lines.push("unfinished: attempt {latest.attempt}") }
+  for name, state in states { lines.push("{name}: {state_word(state)}") }
+  printable(lines)
+}
+
+pub fn printable(lines: [Text]) -> Text {
+  lines.map(line => "{printf.replace_control_chars(line)}\n").join("")
+}
+
+fn outcome(ending: Outcome) -> Text {
+  match ending {
+    :unfinished => "unfinished"
+    :committed => "committed"
+    :rolled_back(why, []) => "rolled back: {cause(why)}"
+    :rolled_back(why, restarted) => "rolled back: {cause(why)}; restarted {listed(restarted)}"
+  }
+}
+
+fn cause(why: Cause) -> Text {
+  match why {
+    :objection(step, objection) => complaint(step, objection)
+    :disk(problem) => "the disk failed: {problem}"
+    :interrupted => "the supervisor stopped before it finished"
+  }
+}
+
+fn complaint(step: Step, objection: Objection) -> Text {
+  daemon = objection.daemon
+  match objection.trouble {
+    :refused("") => "{daemon} refused to {step.name}"
+    :refused(reason) => "{daemon} refused to {step.name} ({reason})"
+    :died => "{daemon} died during {step.name}"
+    :silent => "{daemon} didn't answer {step.name} in time"
+    :unreachable => "{daemon} couldn't be told to {step.name}"
+  }
+}
+
+table state_word(state: State) -> Str {
+  :down(_)     => "down"
+  :starting(_) => "starting"
+  :running     => "running"
+  :stopping    => "stopping"
+}
+
+fn listed(names: [Name]) -> Text {
+  if names.is_empty() { "none" } else { names.join(", ") }
+}

@@ -1,0 +1,36 @@
+fn entry_with(outcome: Outcome) -> Entry {
+  Entry {
+    attempt: 7,
+    previous: 5,
+    began: Moment.from_ms(1_800_000_000_250),
+    user: 1000,
+    changed: ["a.conf"],
+    affected: ["chiller", "logger"],
+    outcome,
+  }
+}
+
+test "a rollback says who was at fault, and a daemon's reason can't control the terminal" {
+  objection = Objection { daemon: "chiller", trouble: :refused("too\u{1b}cold") }
+  expect attempt(entry_with(:rolled_back(:objection(:commit, objection), ["logger"]))) == """
+    attempt 7: rolled back: chiller refused to commit (too\u{fffd}cold); restarted logger
+      changed: a.conf
+      affected: chiller, logger
+
+    """
+}
+
+test "the history has a row for each attempt" {
+  expect history([entry_with(:committed)]) == """
+    ATTEMPT  BEGAN                     USER  CHANGED  AFFECTED         OUTCOME
+    7        2027-01-15T08:00:00.250Z  1000  a.conf   chiller, logger  committed
+
+    """
+}
+
+test "until an attempt is committed, the settings before it are in force" {
+  states = Map<Name, State>.of_pairs([("chiller", :running)])
+  expect status(entry_with(:unfinished), states)
+    == "in force: attempt 5\nunfinished: attempt 7\nchiller: running\n"
+  expect status(entry_with(:committed), states) == "in force: attempt 7\nchiller: running\n"
+}
