@@ -4,4 +4,9 @@ stet 55 sha384:26ddffcae810c9e652173bd82c143449b901fbec22662ef3d37be99e9c436ea6b
 limits src/main.stet
   may read args, ., $SWITCHOVER_CURRENT, $SWITCHOVER_STAGED, $SWITCHOVER_REQUEST
   may edit $--brewery/state, state, $SWITCHOVER_REPLIES
+  may listen on $--brewery/control.sock, ./control.sock
+  // The operator chooses the daemons' commands, and check can't tell what those may reach. This
+  // program's own code connects only to control.sock.
   may run anything
+  may connect to anything
+  only src/processes may use exec.any_program

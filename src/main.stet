@@ -2,6 +2,8 @@ import cli
 import io
 import sockets
 import unix
+import ./calls { Call }
+import ./client
 import ./home
 import ./pretend
 import ./sets { Name }
@@ -18,11 +20,21 @@ Options is cli.Cli { brewery as "-b --brewery FOLDER", command as "COMMAND" }
 
 type Command =
   | serve                       // run the supervisor and its daemons
+  | status                      // show the settings in force, and each daemon's state
+  | history(History)            // list the latest attempts
   | install(folder: cli.File)   // put settings in force while the supervisor is stopped
   | pretend(files: List<Name>)  // be a stand-in daemon that reads these settings files
 
-// The exit code when a command couldn't do what it was asked.
+data History {
+  last: Size = 20,  // how many attempts to list
+}
+
+History is cli.Cli { last as "-n --last" }
+
+// Exit codes
+const declined: u8 = 1
 const failed: u8 = 2
+const unanswered: u8 = 3
 
 fn serve(brewery_folder: Path) -> u8 {
   opened = home.open(brewery_folder)
@@ -40,10 +52,21 @@ fn install(brewery_folder: Path, folder: Path) -> u8 {
   0
 }
 
+fn ask(brewery_folder: Path, call: Call) -> u8 {
+  answer = client.call(brewery_folder, call) catch client.Unanswered {} {
+    return io.report(unanswered, "switchover: the supervisor went away before it answered")
+  }
+
+  io.write_stdout(answer.text)
+  if answer.is_success { 0 } else { declined }
+}
+
 fn run(options: Options) -> u8 {
   brewery_folder = options.brewery?.path() else "."
   match options.command {
     :serve => serve(brewery_folder)
+    :status => ask(brewery_folder, :status)
+    :history(history) => ask(brewery_folder, :history(history.last))
     :install(folder) => install(brewery_folder, folder.path())
     :pretend(files) => {
       pretend.run(files)

@@ -1,5 +1,7 @@
 // These tests run the real main on a simulated machine.
-import server/scenarios { CommandResult, read_file, run_command, write_file }
+import server/scenarios {
+  CommandResult, becomes_true, read_file, run_command, start_command, write_file,
+}
 
 const declared = `{"daemons": [{"name": "chiller", "command": ["d"], "files": ["chiller.conf"]}]}`
 
@@ -32,5 +34,36 @@ test "a mistake in brewery.json is reported" with scenarios {
     write_file("brewery.json", `{}`)
     result = run_command("install new")
     expect result.exit_code == 2 and result.stderr.contains("brewery.json")
+  })
+}
+
+// The simulated machine has no named pipes, so this brewery has no daemons. The scripts in test/
+// have real ones.
+fn with_supervisor(scene: fn()) {
+  in_brewery(() => {
+    write_file("brewery.json", `{"daemons": []}`)
+    expect run_command("install new").exit_code == 0
+    supervisor = start_command("serve")
+    expect becomes_true(5s, () => run_command("status").exit_code == 0)
+    scene()
+    supervisor.signal(:term)
+    expect supervisor.wait_for_exit(5s) == 0
+  })
+}
+
+test "the supervisor answers on its socket" with scenarios {
+  with_supervisor(() => {
+    expect run_command("status") == CommandResult { stdout: "in force: attempt 1\n" }
+    expect run_command("history").stdout.contains("chiller.conf  none      committed")
+    expect run_command("history -n 0").stdout.lines().size == 1
+  })
+}
+
+test "serve needs settings, and status needs a supervisor" with scenarios {
+  in_brewery(() => {
+    serve = run_command("serve")
+    expect serve.exit_code == 2 and serve.stderr.contains("there are no settings yet")
+    status = run_command("status")
+    expect status.exit_code == 2 and status.stderr.contains("can't reach the supervisor")
   })
 }

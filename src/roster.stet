@@ -19,6 +19,16 @@ pub type State =
 
 pub type Roster { pub readonly brewery: Brewery, pub readonly states: Map<Name, State> }
 
+// A copy of the roster's states, for other tasks to read.
+pub shared port Board = Posted { post, read }
+
+pub type Posted { states: Map<Name, State> = Map() }
+
+default Board = Posted {}
+
+fn Posted.post(edit self, take states: Map<Name, State>) { @states = states }
+fn Posted.read(self) -> Map<Name, State> { @states }
+
 // The supervisor has been told to stop.
 pub data Interrupted {}
 
@@ -32,6 +42,7 @@ pub fn Roster.is_running(self, name: Name) -> Bool { @states.get(name) is some(:
 
 // Waits until there's something for `update` to do, or until the deadline.
 pub fn Roster.wait(self, held: [Name], deadline: MonotonicTime = MonotonicTime.distant_future()) {
+  Board.post(@states)
   var earliest = deadline
   for name, state in @states {
     match state {

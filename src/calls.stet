@@ -1,0 +1,35 @@
+// What passes over the control socket, as one line of JSON for each message. The supervisor speaks
+// first, so a stranger is turned away before anything of theirs is read.
+import error
+import json { Json }
+import net
+import streams
+
+pub type Greeting = welcome | not_staff(user: Int)
+pub type Call = status | history(count: Size)
+pub data Answer { text: Text, is_success: Bool = true }
+
+pub Greeting is Json
+pub Call is Json
+pub Answer is Json
+
+const max_message_bytes = 64 << 20
+
+pub type Line { pub readonly connection: net.Conn, reader: streams.LineReader }
+
+pub fn socket_in(brewery_folder: Path) -> Path { "{brewery_folder}/control.sock" }
+
+pub fn Line.new(take connection: net.Conn) -> Line {
+  Line { connection, reader: streams.LineReader.new_fail_fast(max_message_bytes) }
+}
+
+pub fn Line.send<T: Json>(self, message: T) {
+  encoded = json.encode(message)
+  if encoded.size > max_message_bytes { fail error.other("the message is over 64 MiB") }
+  @connection.add("{encoded}\n")
+}
+
+pub fn Line.receive<T: Json + Owned>(edit self) -> T {
+  if not @connection.next_line(edit @reader) { fail error.other("the other side hung up") }
+  json.decode_strict<T>(@reader.line())
+}

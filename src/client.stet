@@ -1,0 +1,20 @@
+// The staff's side of the control socket.
+import error
+import net
+import tasks
+import ./calls { Answer, Call, Greeting, Line }
+
+// The call was sent, so the supervisor may have acted on it.
+pub data Unanswered {}
+
+pub fn call(brewery_folder: Path, request: Call) -> Answer {
+  connection = net.connect_at(calls.socket_in(brewery_folder)) catch e {
+    fail error.other("can't reach the supervisor: {e}")
+  }
+
+  var line = Line.new(connection)
+  greeting = tasks.limit_waits(1m, () => line.receive<Greeting>())
+  if greeting is :not_staff(user) { fail error.other("user {user} isn't on the staff list") }
+  line.send(request)
+  line.receive<Answer>() catch _ { fail Unanswered {} }
+}

@@ -1,0 +1,68 @@
+// Serves the control socket.
+import error
+import net
+import sockets
+import tasks
+import unix
+import ./calls { Answer, Call, Greeting, Line }
+import ./journal
+import ./report
+import ./roster { Board }
+
+const max_callers = 32
+
+// How long a caller has to send its call, and to read its answer.
+const caller_time_limit = 30s
+
+// Anyone may connect, since it's the caller's user ID that decides, and not the file's mode.
+pub fn listen(brewery_folder: Path) -> net.Conn {
+  listener = net.listen_at(calls.socket_in(brewery_folder))
+  if Sockets.set_permissions(listener, 0o666, none, none) is not :done {
+    fail error.other("the control socket can't be opened to staff")
+  }
+
+  listener
+}
+
+pub fn serve(listener: net.Conn, state: Path, staff: [u32]) {
+  tasks.workers(
+    max_tasks: max_callers,
+    () => listener.next_client(),
+    connection => {
+      serve_caller(Line.new(connection), state, staff) catch e { Log.line("a call failed: {e}") }
+    },
+  )
+}
+
+fn serve_caller(take line: Line, state: Path, staff: [u32]) {
+  // Nothing is done for anyone but the staff and the supervisor's own user.
+  claim before answer(_, _, user) {
+    (last Sockets.peer_credentials(_) returned :known(peer) and peer.user == user)
+      and (Process.user() returned user or any member in staff { member == user })
+  }
+
+  :known(caller) = Sockets.peer_credentials(line.connection)
+    else fail error.other("the caller can't be identified")
+  if caller.user != Process.user() and not staff.any(member => member == caller.user) {
+    Log.line("turned away user {caller.user}, who isn't staff")
+    return line.send(Greeting.not_staff(caller.user))
+  }
+
+  line.send(Greeting.welcome)
+  call = tasks.limit_waits(caller_time_limit, () => line.receive<Call>())
+  reply = answer(call, state, caller.user) catch e {
+    Answer { text: report.printable(["{e}"]), is_success: false }
+  }
+
+  tasks.limit_waits(caller_time_limit, () => line.send(reply))
+}
+
+fn answer(call: Call, state: Path, _user: Int) -> Answer {
+  match call {
+    :status => {
+      [latest] = journal.latest(state, 1) else fail error.other("the journal is empty")
+      Answer { text: report.status(latest, Board.read()) }
+    }
+    :history(count) => Answer { text: report.history(journal.latest(state, count)) }
+  }
+}
