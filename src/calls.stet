@@ -4,9 +4,10 @@ import error
 import json { Json }
 import net
 import streams
+import ./sets { Files }
 
 pub type Greeting = welcome | not_staff(user: Int)
-pub type Call = status | history(count: Size)
+pub type Call = apply(Files) | status | history(count: Size)
 pub data Answer { text: Text, is_success: Bool = true }
 
 pub Greeting is Json

@@ -5,7 +5,8 @@ import sockets
 import tasks
 import unix
 import ./calls { Answer, Call, Greeting, Line }
-import ./journal
+import ./desk { Job }
+import ./journal { Entry }
 import ./report
 import ./roster { Board }
 
@@ -50,19 +51,26 @@ fn serve_caller(take line: Line, state: Path, staff: [u32]) {
 
   line.send(Greeting.welcome)
   call = tasks.limit_waits(caller_time_limit, () => line.receive<Call>())
-  reply = answer(call, state, caller.user) catch e {
-    Answer { text: report.printable(["{e}"]), is_success: false }
-  }
-
+  reply = answer(call, state, caller.user)
   tasks.limit_waits(caller_time_limit, () => line.send(reply))
 }
 
-fn answer(call: Call, state: Path, _user: Int) -> Answer {
+fn answer(call: Call, state: Path, user: Int) -> Answer {
   match call {
-    :status => {
-      [latest] = journal.latest(state, 1) else fail error.other("the journal is empty")
-      Answer { text: report.status(latest, Board.read()) }
+    :apply(files) => {
+      verdict = desk.submit(Job { files, user })
+      is_in_force = verdict is :unchanged | :attempted(Entry { outcome: :committed, .. })
+      Answer { text: report.in_full(verdict), is_success: is_in_force }
     }
-    :history(count) => Answer { text: report.history(journal.latest(state, count)) }
+    :status => from_journal(state, 1, entries => report.status(entries[0], Board.read()))
+    :history(count) => from_journal(state, count, entries => report.history(entries))
   }
+}
+
+fn from_journal(state: Path, count: Size, show: fn([Entry]) -> Text) -> Answer {
+  entries = journal.latest(state, count) catch e {
+    return Answer { text: report.printable(["the journal can't be read: {e}"]), is_success: false }
+  }
+
+  Answer { text: show(entries) }
 }

@@ -20,6 +20,7 @@ Options is cli.Cli { brewery as "-b --brewery FOLDER", command as "COMMAND" }
 
 type Command =
   | serve                       // run the supervisor and its daemons
+  | apply(folder: cli.File)     // switch to the settings in a folder
   | status                      // show the settings in force, and each daemon's state
   | history(History)            // list the latest attempts
   | install(folder: cli.File)   // put settings in force while the supervisor is stopped
@@ -54,7 +55,10 @@ fn install(brewery_folder: Path, folder: Path) -> u8 {
 
 fn ask(brewery_folder: Path, call: Call) -> u8 {
   answer = client.call(brewery_folder, call) catch client.Unanswered {} {
-    return io.report(unanswered, "switchover: the supervisor went away before it answered")
+    return io.report(
+      unanswered,
+      "switchover: the supervisor didn't answer, so see its history for what happened",
+    )
   }
 
   io.write_stdout(answer.text)
@@ -65,6 +69,7 @@ fn run(options: Options) -> u8 {
   brewery_folder = options.brewery?.path() else "."
   match options.command {
     :serve => serve(brewery_folder)
+    :apply(folder) => ask(brewery_folder, :apply(sets.read_folder(folder.path())))
     :status => ask(brewery_folder, :status)
     :history(history) => ask(brewery_folder, :history(history.last))
     :install(folder) => install(brewery_folder, folder.path())

@@ -67,3 +67,15 @@ test "serve needs settings, and status needs a supervisor" with scenarios {
     expect status.exit_code == 2 and status.stderr.contains("can't reach the supervisor")
   })
 }
+
+test "apply hands a set to the supervisor, and says what came of it" with scenarios {
+  with_supervisor(() => {
+    expect run_command("apply new")
+      == CommandResult { stdout: "nothing to do: these settings are already in force\n" }
+
+    stdout = "attempt 2: committed\n  changed: other.conf, chiller.conf\n  affected: none\n"
+    expect run_command("apply partial") == CommandResult { stdout }
+    expect run_command("status").stdout == "in force: attempt 2\n"
+    expect run_command("apply missing").exit_code == 2
+  })
+}

@@ -8,13 +8,24 @@ import ./journal { Cause, Entry, Outcome }
 import ./protocol { Step }
 import ./roster { State }
 import ./sets { Name }
+import ./switch { Verdict }
 
-pub fn attempt(entry: Entry) -> Text {
-  printable([
-    "attempt {entry.attempt}: {outcome(entry.outcome)}",
-    "  changed: {listed(entry.changed)}",
-    "  affected: {listed(entry.affected)}",
-  ])
+pub fn headline(verdict: Verdict) -> Text {
+  match verdict {
+    :attempted(entry) => "attempt {entry.attempt}: {outcome(entry.outcome)}"
+    :unchanged => "nothing to do: these settings are already in force"
+    :refused(reason) => "not attempted: {reason}"
+  }
+}
+
+pub fn in_full(verdict: Verdict) -> Text {
+  var lines: List<Text> = [headline(verdict)]
+  if verdict is :attempted(entry) {
+    lines.push("  changed: {listed(entry.changed)}")
+    lines.push("  affected: {listed(entry.affected)}")
+  }
+
+  printable(lines)
 }
 
 pub fn history(entries: [Entry]) -> Text {

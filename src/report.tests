@@ -12,7 +12,8 @@ fn entry_with(outcome: Outcome) -> Entry {
 
 test "a rollback says who was at fault, and a daemon's reason can't control the terminal" {
   objection = Objection { daemon: "chiller", trouble: :refused("too\u{1b}cold") }
-  expect attempt(entry_with(:rolled_back(:objection(:commit, objection), ["logger"]))) == """
+  entry = entry_with(:rolled_back(:objection(:commit, objection), ["logger"]))
+  expect in_full(:attempted(entry)) == """
     attempt 7: rolled back: chiller refused to commit (too\u{fffd}cold); restarted logger
       changed: a.conf
       affected: chiller, logger

@@ -1,12 +1,16 @@
 // Runs the daemons and the control socket until it's told to stop.
 import error
+import system
 import tasks
 import ./control
 import ./daemons { Daemons }
+import ./desk { Desk, Tray }
 import ./home { Home }
 import ./processes { Processes }
-import ./roster { Interrupted, Roster }
-import ./store
+import ./report
+import ./roster { Roster }
+import ./store { Position }
+import ./switch
 
 pub fn run(home: Home) {
   position = store.recover(home.state)
@@ -16,21 +20,42 @@ pub fn run(home: Home) {
   listener = control.listen(home.folder)
   Log.line("starting on the settings of attempt {in_force}")
 
-  var roster = Roster.new(home.brewery), processes = Processes.new(home)
-  tasks.cancel_when(
-    () => {
-      with Daemons = edit processes {
-        keep_running(edit roster) catch Interrupted {} {}
-      }
-    },
-    () => control.serve(listener, home.state, home.brewery.staff),
-  )
-  processes.stop_all()
+  var processes = Processes.new(home)
+  with Desk = Tray.new() {
+    tasks.cancel_when(
+      () => keep_running(home, position, edit processes),
+      () => control.serve(listener, home.state, home.brewery.staff),
+    )
+  }
 }
 
-fn keep_running(edit roster: Roster) {
+// A signal and a failure both end here, perhaps in the middle of a switch. So no daemon is left
+// running. After a signal, the files are also put back as the next start would put them.
+fn keep_running(home: Home, take position: Position, edit processes: Processes) {
+  var failure: Text? = none
+  with Daemons = edit processes {
+    work(home.state, position, Roster.new(home.brewery)) catch e {
+      if not tasks.is_canceled() { failure = "{e}" }
+    }
+  }
+
+  processes.stop_all()
+  if failure is some(reason) {
+    fail error.other("every daemon has been stopped: {system.unquoted_line(reason)}")
+  }
+
+  _ = tasks.uncanceled(5s, () => store.recover(home.state))
+}
+
+fn work(state: Path, take position: Position, take roster: Roster) {
   loop {
     _ = roster.update([])
-    roster.wait([])
+    if Desk.take_job() is some(job) {
+      verdict = switch.apply(state, edit position, edit roster, job.files, job.user)
+      Log.line(system.unquoted_line("user {job.user}: {report.headline(verdict)}"))
+      Desk.answer(verdict)
+    }
+
+    tasks.cancel_when(() => roster.wait([]), desk.wait_for_job)
   }
 }

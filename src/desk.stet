@@ -1,0 +1,53 @@
+// Passes one set of settings at a time from a caller's task to the task that runs the daemons, and
+// passes the verdict back.
+import tasks
+import ./sets { Files }
+import ./switch { Verdict }
+
+pub data Job { files: Files, user: Int }
+
+// A new job is only accepted once the last one's verdict has been collected, so no caller can be
+// given another's.
+type Stage = free | waiting(Job) | in_hand | answered(Verdict)
+pub type Tray { stage: Stage = :free }
+
+pub shared port Desk = Tray { hand_in, has_job, take_job, answer, collect }
+
+const changed = tasks.Notify.new()
+
+// The switch goes on even if the caller leaves.
+pub fn submit(job: Job) -> Verdict {
+  if not Desk.hand_in(job) { return :refused("another switch is under way") }
+  :ok(verdict) = changed.wait_for_item(() => Desk.collect()) else fail NoAnswer {}
+  verdict
+}
+
+pub fn wait_for_job() { _ = changed.wait_until(forever, () => Desk.has_job()) }
+
+pub fn Tray.new() -> Tray { Tray {} }
+
+fn Tray.hand_in(edit self, take job: Job) -> Bool {
+  if @stage is not :free { return false }
+  @stage = :waiting(job)
+  changed.wake_all()
+  true
+}
+
+fn Tray.has_job(self) -> Bool { @stage is :waiting(_) }
+
+fn Tray.take_job(edit self) -> Job? {
+  :waiting(job) = copy @stage else return none
+  @stage = :in_hand
+  job
+}
+
+fn Tray.answer(edit self, take verdict: Verdict) {
+  @stage = :answered(verdict)
+  changed.wake_all()
+}
+
+fn Tray.collect(edit self) -> Verdict? {
+  :answered(verdict) = copy @stage else return none
+  @stage = :free
+  verdict
+}
