@@ -1,0 +1,47 @@
+import fake_net
+import sockets { Credentials }
+import system { FakeDisk, FakeLog }
+import ./client
+import ./desk { Desk, Tray }
+import ./helpers { settings_with }
+import ./store
+
+with fake_net
+
+with Fs, Disk, FileInfo, FileControl = FakeDisk.new(), Log = FakeLog.new(), Desk = Tray.new()
+
+const owner = 500
+const brewer = 1000
+
+// Runs `caller` against a control socket, on which the system identifies it as `peer`.
+fn call_as(peer: Credentials?, caller: fn()) {
+  _ = store.install("state", settings_with("old"), owner)
+  Process.user.answer_next(owner)
+  Sockets.peer_credentials.answer_next(if peer is some(known) { :known(known) } else { :unknown })
+  listener = listen(".")
+  tasks.cancel_when(caller, () => serve(listener, "state", [brewer]))
+}
+
+test "the staff and the supervisor's own user are served" {
+  call_as(Credentials { process: 9, user: each(owner, brewer), group: 9 }, () => {
+    expect client.call(".", :status).text == "in force: attempt 1\n"
+  })
+}
+
+test "anyone else is turned away, even root or someone whose group has a staff member's number" {
+  user = each(0, 1001)
+  call_as(Credentials { process: 9, user, group: brewer }, () => {
+    message = client.call(".", :status).text catch e { "{e}" }
+    expect message == "user {user} isn't on the staff list"
+  })
+}
+
+test "a stranger who ignores the greeting still hands nothing in" {
+  peer: Credentials? = each(none, some(Credentials { process: 9, user: 1001, group: 9 }))
+  call_as(peer, () => {
+    line = Line.new(net.connect_at("./control.sock"))
+    line.send(Call.apply(settings_with("new"))) catch _ {}
+    _ = tasks.sleep(1m)
+    expect not Desk.has_job()
+  })
+}
