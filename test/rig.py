@@ -97,3 +97,15 @@ class Brewery:
         """Returns the first line of the settings that each daemon last said it had loaded."""
         pairs = [line.split(" runs on: ") for line in self.log().splitlines() if "runs on:" in line]
         return {name: text.split(";")[0] for name, text in pairs}
+
+    def expect_all_on(self, chiller, others="v1"):
+        """Checks the files, and what the daemons say they've loaded. The taproom never changes."""
+        expected = {"chiller": chiller, "fermenter": others, "logger": others, "taproom": "v1"}
+        on_disk = {name: pathlib.Path(f"state/current/{name}.conf").read_text() for name in NAMES}
+        assert {name: text.split("\n")[0] for name, text in on_disk.items()} == expected, on_disk
+        assert self.loaded() == expected, self.loaded()
+
+
+def apply(folder, exit_code, headline):
+    result = run("apply", folder)
+    assert (result.returncode, result.stdout.split("\n")[0]) == (exit_code, headline), result
