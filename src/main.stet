@@ -61,8 +61,13 @@ fn ask(brewery_folder: Path, call: Call) -> u8 {
     )
   }
 
-  io.write_stdout(answer.text)
-  if answer.is_success { 0 } else { declined }
+  // The code tells what happened to the settings, even if the report can't be printed.
+  exit_code: u8 = if answer.is_success { 0 } else { declined }
+  io.write_stdout(answer.text) catch e {
+    return io.report(exit_code, "switchover: the report was lost: {e}")
+  }
+
+  exit_code
 }
 
 fn run(options: Options) -> u8 {

@@ -79,3 +79,11 @@ test "apply hands a set to the supervisor, and says what came of it" with scenar
     expect run_command("apply missing").exit_code == 2
   })
 }
+
+test "a switch that's committed exits with 0 even if its report is lost" with scenarios {
+  with_supervisor(() => {
+    caller = start_command("apply partial")
+    caller.close_output()
+    expect caller.wait_for_exit(1m) == 0 and caller.stderr().contains("the report was lost")
+  })
+}

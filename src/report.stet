@@ -33,7 +33,7 @@ pub fn history(entries: [Entry]) -> Text {
   for entry in entries {
     rows.push([
       "{entry.attempt}",
-      time.format(entry.began),
+      time.format_ms(entry.began),
       "{entry.user}",
       listed(entry.changed),
       listed(entry.affected),
