@@ -5,7 +5,7 @@
 // otherwise by a failure, after which the caller has to stop every daemon and recover.
 import error
 import ./ballot { Ballot }
-import ./daemons { Daemons }
+import ./daemons { Daemons, Event }
 import ./journal { Cause, Entry, Outcome }
 import ./protocol { Attempt, Request }
 import ./roster { Roster }
@@ -124,8 +124,23 @@ fn get_agreement(edit roster: Roster, request: Request, voters: [Name]) {
     }
   }
 
+  // And no voter was heard to refuse it or to die, even after saying yes.
+  claim if succeeds {
+    every Daemons.take_events() returned events {
+      every event in events { not is_against(event, request, voters) }
+    }
+  }
+
   if ask(edit roster, request, voters).objections.first() is some(objection) {
     fail Cause.objection(request.step, objection)
+  }
+}
+
+spec fn is_against(event: Event, request: Request, voters: [Name]) -> Bool {
+  match event {
+    :ended(name, _) => voters.has(name)
+    :replied(name, :no(refused, _)) => voters.has(name) and refused == request
+    :replied(_, _) => false
   }
 }
 
@@ -161,6 +176,12 @@ fn ask(edit roster: Roster, request: Request, voters: [Name]) -> Ballot {
   claim if succeeds {
     every name in result.said_yes {
       any Daemons.take_events() returned events { events.has(:replied(name, :yes(request))) }
+    }
+  }
+
+  claim if succeeds and result.objections.is_empty() {
+    every Daemons.take_events() returned events {
+      every event in events { not is_against(event, request, voters) }
     }
   }
 
