@@ -1,0 +1,1 @@
+glycol 12C

@@ -1,0 +1,2 @@
+target 1C
+rehearse hang commit

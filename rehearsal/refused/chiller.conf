@@ -1,0 +1,2 @@
+glycol -20C
+rehearse refuse prepare
