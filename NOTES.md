@@ -19,3 +19,23 @@
 5. Only staff can change the settings or look at the supervisor through its socket.
 6. Staff are told the truth: a switch that's reported as committed survives a kill or a power cut,
    and one that's reported as rolled back never comes into force.
+
+## Other rules
+- A set is a flat folder. Hidden names are left out, a subfolder is refused, and so is a set that
+  lacks a file that some daemon reads. A file that no daemon reads is switched along with the rest.
+- One call on the socket may be 64 MiB, which is about 48 MiB of files, and has 30 s to arrive.
+- Only one switch runs at a time, and a second is declined, not queued. A switch goes on if its
+  caller leaves.
+- A set that's already in force, or that's declined, gets no number and no row in the history.
+- A switch waits for an affected daemon that's starting, and is declined if one is down. If a daemon
+  can't start on the settings in force, stop the supervisor and use `install`.
+- All affected daemons get each request at once. Dependencies set no order, and may form a circle.
+- A daemon that dies, or isn't ready in time, is started again a second later, with no limit.
+- Root isn't staff unless it's listed or runs the supervisor. The daemons run as the supervisor's
+  user, in the brewery's folder, and share its output.
+- SIGTERM, SIGINT or SIGHUP stops the daemons, and abandons a switch that's under way.
+- If the disk fails, the attempt is rolled back. But if the link can't be turned back, or it's unclear
+  whether the journal saved the commit, the supervisor stops every daemon and exits with 2.
+- A damaged latest entry in the journal keeps the supervisor from starting.
+- Every staged set is kept in state/settings. Any but the one in force may be deleted between
+  switches. Nothing else in state/ may be edited by hand.
