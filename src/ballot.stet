@@ -42,6 +42,8 @@ pub fn Ballot.object(edit self, daemon: Name, trouble: Trouble) {
 
 // Ends the wait: whoever hasn't answered by now is silent.
 pub fn Ballot.close(edit self) {
+  claim @objections.size >= (old @objections).size
+
   for daemon in @awaited() { @object(daemon, :silent) }
 }
 

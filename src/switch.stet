@@ -70,6 +70,13 @@ fn carry_out(
     last store.activate(_, attempt) returned _ and attempt == previous
   }
 
+  // So no affected daemon is ever started on files that the attempt may yet give up.
+  claim before Daemons.start(daemon) {
+    if entry.affected.has(daemon.name) {
+      last store.activate(_, attempt) returned _ and attempt == previous
+    }
+  }
+
   store.stage(state, entry.attempt, files) catch e { return :rolled_back(:disk("{e}"), []) }
   go_forward(state, edit roster, entry) catch Cause(cause) {
     store.activate(state, previous)
@@ -169,6 +176,10 @@ fn roll_back(edit roster: Roster, entry: Entry) -> List<Name> {
 // Sends the request to every voter, and collects answers until they decide it or time is up.
 fn ask(edit roster: Roster, request: Request, voters: [Name]) -> Ballot {
   claim before Daemons.send(name, sent) { voters.has(name) and sent == request }
+
+  // A voter that dies stays down, since the link may point at files that won't stay.
+  claim before Daemons.start(daemon) { not voters.has(daemon.name) }
+
   claim if succeeds and result.objections.is_empty() {
     every name in voters { result.said_yes.has(name) }
   }
@@ -196,19 +207,34 @@ fn ask(edit roster: Roster, request: Request, voters: [Name]) -> Ballot {
 
   deadline = Clock.monotonic() + roster.brewery.deadlines.answer
   while not answers.is_decided() {
+    // Without this, the last claim takes a long search that any edit here can spoil.
+    invariant if answers.objections.is_empty() {
+      every Daemons.take_events() returned events {
+        every event in events { not is_against(event, request, voters) }
+      }
+    }
+
     roster.wait(voters, deadline)
 
     // The time is read first, so an answer that met the deadline counts even if this task is slow.
     is_time_up = Clock.monotonic() >= deadline
-    for event in roster.update(voters) {
-      match event {
-        :replied(name, reply) => answers.hear(name, reply)
-        :ended(name, _) => answers.object(name, :died)
-      }
-    }
-
+    tally(edit answers, roster.update(voters))
     if is_time_up { answers.close() }
   }
 
   answers
+}
+
+fn tally(edit answers: Ballot, events: [Event]) {
+  claim if answers.objections.is_empty() {
+    (old answers).objections.is_empty()
+      and every event in events { not is_against(event, answers.request, answers.voters) }
+  }
+
+  for event in events {
+    match event {
+      :replied(name, reply) => answers.hear(name, reply)
+      :ended(name, _) => answers.object(name, :died)
+    }
+  }
 }

@@ -97,6 +97,26 @@ test "a daemon that has committed and won't go back is restarted" {
   expect_all_on("old")
 }
 
+test "an affected daemon that dies stays down until the rollback is over, and others don't" {
+  var rig = Rig.new()
+  Daemons.conduct[("fermenter", each(Step.prepare, Step.commit))] = :die
+  Daemons.conduct[("logger", :rollback)] = :ignore  // This makes the rollback outlast the pause.
+  Daemons.kill("taproom")
+  _ = rig.switch_to("new")
+  expect Daemons.calls_seen.last_items(5).join(", ")
+    == "rollback logger, start taproom, stop logger, start fermenter, start logger"
+  expect_all_on("old")
+}
+
+test "a switch waits for an affected daemon that's starting" {
+  var rig = Rig.new()
+  Daemons.kill("logger")
+  rig.run_for(1080ms)
+  expect rig.roster.states["logger"] is :starting(_)
+  expect rig.switch_to("new") == :committed
+  expect_all_on("new")
+}
+
 test "the death of an unrelated daemon doesn't spoil a switch" {
   var rig = Rig.new()
   Daemons.kill("taproom")
