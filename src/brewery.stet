@@ -51,6 +51,10 @@ pub fn parse(source: [u8]) -> Brewery {
 
 // Returns a file that some daemon reads and that the set lacks.
 pub fn Brewery.missing_file(self, files: Files) -> Name? {
+  claim (result is none) == every daemon in @daemons {
+    every name in daemon.files { files.has(name) }
+  }
+
   for daemon in @daemons {
     for name in daemon.files {
       if not files.has(name) { return name }

@@ -24,3 +24,6 @@ pub const brewery_json = """
 pub fn settings_with(chiller: Str) -> Files {
   files_of([("chiller.conf", chiller), ("logger.conf", ""), ("tanks.conf", ""), ("taps.conf", "")])
 }
+
+// A switch makes fewer changes to the disk than this, as a test in switch.tests checks.
+pub const max_changes = 50

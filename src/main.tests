@@ -1,7 +1,10 @@
 // These tests run the real main on a simulated machine.
+import io
 import server/scenarios {
-  CommandResult, becomes_true, read_file, run_command, start_command, write_file,
+  CommandResult, HostProcess, becomes_true, main_host, read_file, run_command, start_command,
+  write_file,
 }
+import ./helpers { max_changes }
 
 const declared = `{"daemons": [{"name": "chiller", "command": ["d"], "files": ["chiller.conf"]}]}`
 
@@ -39,12 +42,23 @@ test "a mistake in brewery.json is reported" with scenarios {
 
 // The simulated machine has no named pipes, so this brewery has no daemons. The scripts in test/
 // have real ones.
-fn with_supervisor(scene: fn()) {
+fn in_empty_brewery(scene: fn()) {
   in_brewery(() => {
     write_file("brewery.json", `{"daemons": []}`)
     expect run_command("install new").exit_code == 0
-    supervisor = start_command("serve")
-    expect becomes_true(5s, () => run_command("status").exit_code == 0)
+    scene()
+  })
+}
+
+fn start_supervisor() -> HostProcess {
+  supervisor = start_command("serve")
+  expect becomes_true(5s, () => run_command("status").exit_code == 0)
+  supervisor
+}
+
+fn with_supervisor(scene: fn()) {
+  in_empty_brewery(() => {
+    supervisor = start_supervisor()
     scene()
     supervisor.signal(:term)
     expect supervisor.wait_for_exit(5s) == 0
@@ -85,5 +99,53 @@ test "a switch that's committed exits with 0 even if its report is lost" with sc
     caller = start_command("apply partial")
     caller.close_output()
     expect caller.wait_for_exit(1m) == 0 and caller.stderr().contains("the report was lost")
+  })
+}
+
+test "serve refuses settings that lack the file of a daemon that was declared since"
+    with scenarios {
+  in_empty_brewery(() => {
+    write_file("brewery.json", declared.replace("chiller.conf", "taps.conf"))
+    stderr = "switchover: the settings have no taps.conf, which a daemon reads\n"
+    expect run_command("serve") == CommandResult { exit_code: 2, stderr }
+  })
+}
+
+test "SIGTERM, SIGINT and SIGHUP each stop the supervisor in good order" with scenarios {
+  in_empty_brewery(() => {
+    supervisor = start_supervisor()
+    supervisor.signal(each(unix.SignalKind.term, :int, :hup))
+    expect supervisor.wait_for_exit(5s) == 0
+  })
+}
+
+// Returns the chiller's file as a daemon would read it. `read_file` doesn't follow a link.
+fn linked_settings() -> Text {
+  main_host().run_function(() => io.read_text("state/current/chiller.conf") catch e { "{e}" })
+}
+
+test "whichever change to the disk fails, apply's exit code is true, and doubt ends the supervisor"
+    with scenarios {
+  in_empty_brewery(() => {
+    var supervisor = start_supervisor(), in_force = "4", exit_codes = Set<Int>()
+    for change in 0..max_changes {
+      write_file("new/chiller.conf", "set {change}")
+      main_host().edit_disk(disk => { disk.failing_changes = [change] })
+      exit_code = run_command("apply new").exit_code
+      main_host().edit_disk(disk => { disk.failing_changes = [] })
+      exit_codes.add(exit_code)
+      if exit_code == 3 {
+        expect supervisor.wait_for_exit(5s) == 2
+        expect supervisor.stderr().contains("every daemon has been stopped: attempt ")
+        expect supervisor.stderr().contains("is in doubt, since the journal failed")
+        supervisor = start_supervisor()
+      }
+
+      // The power stays on, so a commit that was in doubt is still there to be found.
+      if exit_code != 1 { in_force = "set {change}" }
+      expect linked_settings() == in_force
+    }
+
+    expect exit_codes == Set.of([0, 1, 3])
   })
 }

@@ -13,6 +13,14 @@ import ./store { Position }
 import ./switch
 
 pub fn run(home: Home) {
+  // The daemons start from what was recovered, and only if it has every file that they read.
+  claim before keep_running(_, position, _) {
+    (last store.recover(_) returned recovered and identical(recovered, position))
+      and every daemon in home.brewery.daemons {
+        every name in daemon.files { position.files.has(name) }
+      }
+  }
+
   position = store.recover(home.state)
   in_force = position.in_force
     else fail error.other("there are no settings yet, so run `switchover install FOLDER` first")
@@ -32,6 +40,10 @@ pub fn run(home: Home) {
 // A signal and a failure both end here, perhaps in the middle of a switch. So no daemon is left
 // running. After a signal, the files are also put back as the next start would put them.
 fn keep_running(home: Home, take position: Position, edit processes: Processes) {
+  // However the work ends, the daemons are stopped, and that's done before the files are touched.
+  claim Processes.stop_all called
+  claim before store.recover(_) { Processes.stop_all returned _ }
+
   var failure: Text? = none
   with Daemons = edit processes {
     work(home.state, position, Roster.new(home.brewery)) catch e {

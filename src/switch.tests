@@ -2,7 +2,7 @@ import system { FakeDisk, FakeLog }
 import tasks
 import ./ballot { Objection, Trouble }
 import ./fake_daemons { Conduct, FakeDaemons }
-import ./helpers { brewery_json, settings_with }
+import ./helpers { brewery_json, max_changes, settings_with }
 import ./protocol { Step }
 import ./brewery
 
@@ -187,9 +187,6 @@ fn expect_recovery(promised: Outcome?, sent_before: Bool) {
   expect rig.switch_to("newer") == :committed
   expect_all_on("newer")
 }
-
-// A switch makes fewer changes to the disk than this, as a test below checks.
-const max_changes = 50
 
 test "the power can fail at any point of a switch or of its rollback" {
   var rig = Rig.new()
