@@ -33,6 +33,8 @@
 - A daemon that dies, or isn't ready in time, is started again a second later, with no limit.
 - Root isn't staff unless it's listed or runs the supervisor. The daemons run as the supervisor's
   user, in the brewery's folder, and share its output.
+- The supervisor won't start if the brewery's folder is writable by its group or by others. It makes
+  state/ private to its own user, but only warns if state/ is already there and isn't private.
 - SIGTERM, SIGINT or SIGHUP stops the daemons, and abandons a switch that's under way.
 - If the disk fails, the attempt is rolled back. But if the link can't be turned back, or it's unclear
   whether the journal saved the commit, the supervisor stops every daemon and exits with 2.

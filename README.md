@@ -8,6 +8,7 @@ one refuses, dies or goes quiet, they all go back to the old ones.
     stet build -o tmp/switchover
     export PATH="$PWD/tmp:$PATH"
     cd rehearsal
+    chmod go-w .                 # nobody else may write a brewery's folder
     switchover install ale       # the first settings
     switchover serve & sleep 1   # starts the daemons
     switchover apply lager       # committed, and the logger is left alone

@@ -18,11 +18,12 @@ const caller_time_limit = 30s
 // Anyone may connect, since it's the caller's user ID that decides, and not the file's mode.
 pub fn listen(brewery_folder: Path) -> net.Conn {
   listener = net.listen_at(calls.socket_in(brewery_folder))
-  if Sockets.set_permissions(listener, 0o666, none, none) is not :done {
-    fail error.other("the control socket can't be opened to staff")
+  match Sockets.set_permissions(listener, 0o666, none, none) {
+    :done => listener
+    // The runtime refuses this in a folder that others may write, where they could swap the socket.
+    :failed(:invalid) => fail error.other("the brewery's folder must be writable only by its owner")
+    :failed(reason) => fail error.other("the control socket can't be opened to staff: {reason}")
   }
-
-  listener
 }
 
 pub fn serve(listener: net.Conn, state: Path, staff: [u32]) {

@@ -4,8 +4,11 @@ import sockets
 import unix
 import ./calls { Call }
 import ./client
+import ./control
+import ./desk
 import ./home
 import ./pretend
+import ./roster
 import ./sets { Name }
 import ./store
 import ./supervisor
@@ -31,6 +34,11 @@ data History {
 }
 
 History is cli.Cli { last as "-n --last" }
+
+// There's no way to hand in settings, or to see the daemons' states, that doesn't check the caller.
+claim never uses desk.submit except [control.answer]
+claim never uses roster.Board.read except [control.answer]
+claim never uses control.answer except [control.serve_caller]
 
 // Exit codes
 const declined: u8 = 1

@@ -21,6 +21,9 @@ pub fn run(home: Home) {
       }
   }
 
+  // Callers are checked against the staff in brewery.json.
+  claim before control.serve_caller(_, _, staff) { staff == home.brewery.staff }
+
   position = store.recover(home.state)
   in_force = position.in_force
     else fail error.other("there are no settings yet, so run `switchover install FOLDER` first")
