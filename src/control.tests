@@ -3,7 +3,7 @@ import sockets { Credentials }
 import system { FakeDisk, FakeLog }
 import ./client
 import ./desk { Desk, Tray }
-import ./helpers { settings_with }
+import ./helpers { max_changes, settings_with }
 import ./store
 
 with fake_net
@@ -44,4 +44,19 @@ test "a stranger who ignores the greeting still hands nothing in" {
     _ = tasks.sleep(1m)
     expect not Desk.has_job()
   })
+}
+
+// Callers are served while a commit waits for the disk. A snapshot is the disk as they'd find it.
+test "a commit that status or history has shown outlasts a power cut" {
+  _ = store.install("state", settings_with("old"), owner)
+  Disk.snapshot_at = each(0..max_changes)
+  _ = store.install("state", settings_with("new"), owner)
+  call = each(Call.status, Call.history(9))
+  midway = Disk.at_snapshot()
+  with Fs, Disk, FileInfo, FileControl = take midway {
+    shown = answer(call, "state", brewer).text
+    Disk.restart(0)
+    is_shown = shown.contains("in force: attempt 2") or shown.count("committed") == 2
+    expect store.recover("state").in_force == if is_shown { 2 } else { 1 }
+  }
 }

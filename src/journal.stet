@@ -27,7 +27,7 @@ pub fn Entry.in_force(self) -> Attempt? {
 }
 
 pub fn save(state: Path, entry: Entry) {
-  io.make_folders("{state}/journal")
+  io.make_folders(folder_in(state))
   io.save("{state}/journal/{entry.attempt}.json", "{json.encode(entry)}\n")
 }
 
@@ -39,13 +39,21 @@ pub fn load(state: Path, attempt: Attempt) -> Entry {
 
 // Returns up to `count` entries, of which the newest is last.
 pub fn latest(state: Path, count: Size) -> List<Entry> {
-  names = io.list_names("{state}/journal") catch io.Error { reason: :missing, .. } { return [] }
+  // An entry can be read before it's durable, if its writer is waiting for the disk or was killed.
+  // So the journal is synced after it's read, and a power cut can't undo what's returned.
+  claim if succeeds {
+    after load(_, _) returned _ { io.sync(folder_in(state)) returned _ }
+  }
+
+  folder = folder_in(state)
+  names = io.list_names(folder) catch io.Error { reason: :missing, .. } { return [] }
   attempts = names.filter_map(name => attempt_of(name)).sorted()
-  attempts.last_items(count).map(attempt => load(state, attempt))
+  entries = attempts.last_items(count).map(attempt => load(state, attempt))
+  io.sync(folder)
+  entries
 }
 
-// Makes durable whatever a run that was killed had saved and not yet synced.
-pub fn sync(state: Path) { io.sync("{state}/journal") }
+fn folder_in(state: Path) -> Path { "{state}/journal" }
 
 fn attempt_of(file_name: Str) -> Attempt? {
   Attempt.of(try (try file_name.strip_suffix(".json")).parse_digits(10))

@@ -49,7 +49,6 @@ pub fn activate(state: Path, attempt: Attempt) {
 // Undoes an attempt that was cut off. No daemon may be running.
 pub fn recover(state: Path) -> Position {
   [last] = journal.latest(state, 1) else return Position {}
-  journal.sync(state)
   if last.outcome is :unfinished {
     record_rollback(state, Entry { ..last, outcome: :rolled_back(:interrupted, []) })
   }

@@ -1,5 +1,5 @@
 import system { FakeDisk }
-import ./helpers { settings_with }
+import ./helpers { max_changes, settings_with }
 
 with Fs, Disk, FileInfo, FileControl = FakeDisk.new()
 
@@ -33,6 +33,28 @@ test "whenever the power fails, an install is whole or not there at all" {
   files = recover("state").files
   expect files == settings_with("new") or (entry is none and files == settings_with("old"))
   expect sets.read_folder("state/current") == files
+}
+
+test "what's recovered after a kill outlasts a power cut" {
+  _ = install("state", settings_with("old"), 0)
+  Disk.snapshot_at = each(0..max_changes)
+  _ = install("state", settings_with("new"), 0)
+  killed = Disk.at_snapshot()
+  with Fs, Disk, FileInfo, FileControl = take killed {
+    recovered = recover("state")
+    Disk.restart(each(0..3))
+    expect recover("state") == recovered
+  }
+}
+
+test "what's recovered after the disk has failed outlasts a power cut" {
+  _ = install("state", settings_with("old"), 0)
+  Fs.failing_changes = [each(0..max_changes)]
+  _ = install("state", settings_with("new"), 0) catch _ {}
+  Fs.failing_changes = []
+  recovered = recover("state")
+  Disk.restart(each(0..3))
+  expect recover("state") == recovered
 }
 
 test "a damaged journal stops recovery, which doesn't guess" {
