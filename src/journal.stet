@@ -28,13 +28,23 @@ pub fn Entry.in_force(self) -> Attempt? {
 
 pub fn save(state: Path, entry: Entry) {
   io.make_folders(folder_in(state))
-  io.save("{state}/journal/{entry.attempt}.json", "{json.encode(entry)}\n")
+  io.save("{state}/journal/{name_of(entry.attempt)}", "{json.encode(entry)}\n")
 }
 
 pub fn load(state: Path, attempt: Attempt) -> Entry {
-  json.decode_saved<Entry>(io.read("{state}/journal/{attempt}.json")) catch json.Error(e) {
-    fail error.other("journal/{attempt}.json is damaged: {e}")
+  claim if succeeds { result.attempt == attempt }
+
+  name = name_of(attempt)
+  entry = json.decode_saved<Entry>(io.read("{state}/journal/{name}")) catch json.Error(e) {
+    fail error.other("journal/{name} is damaged: {e}")
   }
+
+  // Recovery numbers the next attempt from this one, so a wrong number could be used twice.
+  if entry.attempt != attempt {
+    fail error.other("journal/{name} is damaged: it holds attempt {entry.attempt}")
+  }
+
+  entry
 }
 
 // Returns up to `count` entries, of which the newest is last.
@@ -45,15 +55,63 @@ pub fn latest(state: Path, count: Size) -> List<Entry> {
     after load(_, _) returned _ { io.sync(folder_in(state)) returned _ }
   }
 
+  // No file in the journal has a higher number than the last entry that's returned.
+  claim if succeeds and count > 0 {
+    every io.list_names(_) returned names {
+      every name in names {
+        if attempt_of(name) is some(attempt) {
+          result.last() is some(newest) and attempt <= newest.attempt
+        }
+      }
+    }
+  }
+
+  // And the journal only counts as empty without being listed if it isn't there.
+  claim if succeeds {
+    io.list_names(folder_in(state)) returned _
+      or io.list_names(folder_in(state)) failed io.Error { reason: :missing, .. }
+  }
+
   folder = folder_in(state)
   names = io.list_names(folder) catch io.Error { reason: :missing, .. } { return [] }
-  attempts = names.filter_map(name => attempt_of(name)).sorted()
-  entries = attempts.last_items(count).map(attempt => load(state, attempt))
+  attempts = highest_attempts(names, count)
+  var entries = List<Entry>()
+  for at, attempt in attempts {
+    invariant entries.size == at and (at == 0 or entries[at - 1].attempt == attempts[at - 1])
+
+    entries.push(load(state, attempt))
+  }
+
   io.sync(folder)
   entries
 }
 
+fn highest_attempts(names: [Text], count: Size) -> List<Attempt> {
+  claim result.size <= count
+  claim if count > 0 {
+    every name in names {
+      if attempt_of(name) is some(attempt) { result.last() is some(top) and attempt <= top }
+    }
+  }
+
+  numbers = names.filter_map(name => attempt_of(name))
+  prove every name in names {
+    if attempt_of(name) is some(attempt) { numbers.has(attempt) }
+  }
+
+  spec unsorted = numbers
+  in_order = numbers.sorted()
+  prove every attempt in unsorted { in_order.has(attempt) }
+  prove every attempt in in_order { attempt <= in_order[in_order.size - 1] }
+  copy in_order.last_items(count)
+}
+
 fn folder_in(state: Path) -> Path { "{state}/journal" }
+
+fn name_of(attempt: Attempt) -> Text { "{attempt}.json" }
+
+// An entry that has been saved is never passed over as some other file.
+pub proof fn names_read_back(attempt: Attempt) { claim attempt_of(name_of(attempt)) == attempt }
 
 fn attempt_of(file_name: Str) -> Attempt? {
   Attempt.of(try (try file_name.strip_suffix(".json")).parse_digits(10))

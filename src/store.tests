@@ -62,3 +62,21 @@ test "a damaged journal stops recovery, which doesn't guess" {
   Fs.write_file("state/journal/2.json", `{"attempt":2,`)
   expect recover("state") fails _
 }
+
+test "an entry that holds another attempt's number counts as damaged" {
+  for chiller in ["old", "new"] { _ = install("state", settings_with(chiller), 0) }
+  Fs.write_file("state/journal/2.json", copy Fs.files["state/journal/1.json"])
+  message = "{recover("state").next_attempt}" catch e { "{e}" }
+  expect message == "journal/2.json is damaged: it holds attempt 1"
+}
+
+test "a journal that can't be listed isn't taken for an empty one" {
+  _ = install("state", settings_with("old"), 0)
+  Fs.denied = ["state/journal"]
+  expect recover("state") fails _
+}
+
+test "any entry reads back as it was saved" (entry: Entry) {
+  journal.save("state", entry)
+  expect journal.latest("state", 1) == [entry]
+}
