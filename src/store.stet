@@ -3,6 +3,7 @@
 import file_details
 import io
 import ./journal { Entry }
+import ./lineage { follows, is_abandoned, is_sound, is_up_to_date }
 import ./protocol { Attempt }
 import ./sets { Files }
 
@@ -16,8 +17,10 @@ pub fn stage(state: Path, attempt: Attempt, files: Files) {
   }
 
   io.make_folders("{state}/settings")
-  io.rename("{state}/draft", "{state}/settings/{attempt}")
+  io.rename("{state}/draft", folder_of(state, attempt))
 }
+
+fn folder_of(state: Path, attempt: Attempt) -> Path { "{state}/settings/{attempt}" }
 
 fn write_draft(state: Path, files: Files) {
   io.remove_tree("{state}/draft")
@@ -48,6 +51,31 @@ pub fn activate(state: Path, attempt: Attempt) {
 
 // Undoes an attempt that was cut off. No daemon may be running.
 pub fn recover(state: Path) -> Position {
+  // It settles on the last set that was ever committed, and on a number that no entry has.
+  claim every entries: List<Entry> {
+    if succeeds and is_sound(entries) and journal.latest(_, 1) returned entries.last_items(1) {
+      is_up_to_date(result, entries)
+    }
+  }
+
+  claim journal.latest.calls.size == 1
+  claim before journal.latest(from, count) { from == state and count == 1 }
+
+  // The link is turned to that set and to no other, and its files are the ones that are returned.
+  claim if succeeds {
+    every activate(_, attempt) returned _ { result.in_force == attempt }
+  }
+
+  claim if succeeds and result.in_force is some(attempt) {
+    activate(state, attempt) returned _ and any sets.read_folder(folder) returned files {
+      folder == folder_of(state, attempt) and identical(files, result.files)
+    }
+  }
+
+  claim before journal.save(_, saved) {
+    last journal.latest(_, _) returned found and found is [was] and is_abandoned(was, saved)
+  }
+
   [last] = journal.latest(state, 1) else return Position {}
   if last.outcome is :unfinished {
     record_rollback(state, Entry { ..last, outcome: :rolled_back(:interrupted, []) })
@@ -56,7 +84,7 @@ pub fn recover(state: Path) -> Position {
   next_attempt = last.attempt + 1
   in_force = last.in_force() else return Position { next_attempt }
   activate(state, in_force)
-  Position { next_attempt, in_force, files: sets.read_folder("{state}/settings/{in_force}") }
+  Position { next_attempt, in_force, files: sets.read_folder(folder_of(state, in_force)) }
 }
 
 // An entry that's left unfinished counts as rolled back too, so a full disk needn't stop anything.
@@ -68,6 +96,19 @@ pub fn record_rollback(state: Path, entry: Entry) {
 
 // Puts a set in force without asking anyone. No daemon may be running.
 pub fn install(state: Path, files: Files, user: Int) -> Entry {
+  // Once it has recovered, it saves only the next attempt, and commits it only after staging it.
+  claim before journal.save(_, saved) {
+    not recover returned _ or (last recover(_) returned position and follows(saved, position))
+  }
+
+  claim before journal.save(_, saved) {
+    if saved.outcome is :committed {
+      any stage(_, attempt, staged) returned _ {
+        attempt == saved.attempt and identical(staged, files)
+      }
+    }
+  }
+
   position = recover(state)
   var entry = Entry {
     attempt: position.next_attempt,
