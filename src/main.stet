@@ -7,11 +7,13 @@ import ./client
 import ./control
 import ./desk
 import ./home
+import ./journal
 import ./pretend
 import ./roster
 import ./sets { Name }
 import ./store
 import ./supervisor
+import ./switch
 
 // Moves a brewery's daemons to new settings together, or not at all.
 data Options {
@@ -39,6 +41,10 @@ History is cli.Cli { last as "-n --last" }
 claim never uses desk.submit except [control.answer]
 claim never uses roster.Board.read except [control.answer]
 claim never uses control.answer except [control.serve_caller]
+
+// Nothing writes the journal or turns the link but the functions whose claims say how.
+claim never uses journal.save except [store.recover, store.install, switch.apply]
+claim never uses store.activate except [store.recover, store.install, switch.apply]
 
 // Exit codes
 const declined: u8 = 1

@@ -63,6 +63,12 @@ fn keep_running(home: Home, take position: Position, edit processes: Processes) 
 }
 
 fn work(state: Path, take position: Position, take roster: Roster) {
+  // Each switch starts from where recovery or the switch before it left off.
+  claim before switch.apply(_, given, _, _, _) {
+    (switch.apply never called and identical(given, position))
+      or (last switch.apply(_, left, _, _, _) returned _ and identical(given, left))
+  }
+
   loop {
     _ = roster.update([])
     if Desk.take_job() is some(job) {

@@ -7,6 +7,7 @@ import error
 import ./ballot { Ballot }
 import ./daemons { Daemons, Event }
 import ./journal { Cause, Entry, Outcome }
+import ./lineage { follows, is_up_to_date }
 import ./protocol { Attempt, Request }
 import ./roster { Roster }
 import ./sets { Files, Name }
@@ -21,6 +22,26 @@ pub fn apply(
   take files: Files,
   user: Int,
 ) -> Verdict {
+  // Every entry that's saved keeps the journal sound, as lineage.stet shows.
+  claim before journal.save(_, saved) { follows(saved, old position) }
+
+  // A daemon only hears a number that's safely in the journal, so no kill can free it for reuse.
+  claim before Daemons.send(_, request) {
+    any journal.save(_, saved) returned _ { saved.attempt == request.attempt }
+  }
+
+  // The position keeps up with the journal, and never offers a number again once it has been tried.
+  claim every entries: List<Entry> {
+    if succeeds and is_up_to_date(old position, entries) {
+      match result {
+        :attempted(entry) => is_up_to_date(position, entries + [entry])
+        :unchanged | :refused(_) => is_up_to_date(position, entries)
+      }
+    }
+  }
+
+  claim every journal.save(_, saved) failed _ { saved.attempt < position.next_attempt }
+
   if roster.brewery.missing_file(files) is some(name) {
     return :refused("the settings have no {name}, which a daemon reads")
   }
