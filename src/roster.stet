@@ -86,6 +86,12 @@ pub fn Roster.settle(edit self, held: [Name]) {
 
 // Replaces each one's process with one that has the current settings.
 pub fn Roster.restart(edit self, names: [Name]) {
+  claim if succeeds {
+    every name in names {
+      any Daemons.start(daemon) returned _ { daemon.name == name }
+    }
+  }
+
   for name in names { @stop(name) }
   @settle(names)
   for name in names { @start(name) }

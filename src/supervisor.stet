@@ -14,8 +14,9 @@ import ./switch
 
 pub fn run(home: Home) {
   // The daemons start from what was recovered, and only if it has every file that they read.
-  claim before keep_running(_, position, _) {
+  claim before work(_, position, roster) {
     (last store.recover(_) returned recovered and identical(recovered, position))
+      and roster.brewery == home.brewery
       and every daemon in home.brewery.daemons {
         every name in daemon.files { position.files.has(name) }
       }

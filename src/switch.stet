@@ -22,6 +22,45 @@ pub fn apply(
   take files: Files,
   user: Int,
 ) -> Verdict {
+  // The daemons that are asked are those that the difference between the two sets affects.
+  claim before Daemons.send(name, _) {
+    (old roster).brewery.affected(sets.changed((old position).files, files)).has(name)
+  }
+
+  claim if succeeds and result is :attempted(entry) {
+    entry.changed == sets.changed((old position).files, files)
+      and entry.affected == (old roster).brewery.affected(entry.changed)
+      and entry.user == user
+      and follows(entry, old position)
+      and entry.outcome is not :unfinished
+  }
+
+  // Only a set that has every daemon's files is staged, and it's the one that was handed in.
+  claim before store.stage(_, attempt, staged) {
+    attempt == (old position).next_attempt
+      and identical(staged, files)
+      and (old roster).brewery.missing_file(files) is none
+  }
+
+  // If it's reported as committed, all of those daemons agreed twice, and that set is in force.
+  claim if succeeds and result is :attempted(entry) and entry.outcome is :committed {
+    has_gone_through(entry) and identical(position.files, files)
+  }
+
+  // Any other verdict leaves the old set in force, and the link on it.
+  claim if succeeds and result is not :attempted(Entry { outcome: :committed, .. }) {
+    is_uncommitted()
+      and identical(position.files, (old position).files)
+      and (store.activate never called
+        or (last store.activate(_, attempt) returned _ and (old position).in_force == attempt))
+  }
+
+  claim if succeeds and result is :unchanged {
+    every name: Name { files.get(name) == position.files.get(name) }
+  }
+
+  claim if succeeds and result is not :attempted(_) { Daemons.send never called }
+
   // Every entry that's saved keeps the journal sound, as lineage.stet shows.
   claim before journal.save(_, saved) { follows(saved, old position) }
 
@@ -72,6 +111,30 @@ pub fn apply(
   :attempted(entry)
 }
 
+spec fn has_gone_through(entry: Entry) -> Bool {
+  store.stage(_, entry.attempt, _) returned _
+    and all_said_yes(entry.affected, Request { step: :prepare, attempt: entry.attempt })
+    and all_said_yes(entry.affected, Request { step: :commit, attempt: entry.attempt })
+    and (last store.activate(_, attempt) returned _ and attempt == entry.attempt)
+    and (last journal.save(_, saved) returned _ and saved == entry)
+}
+
+spec fn all_said_yes(names: [Name], request: Request) -> Bool {
+  every name in names {
+    any Daemons.take_events() returned events { events.has(:replied(name, :yes(request))) }
+  }
+}
+
+// No commit was saved. If one was tried, the journal was then seen not to have it.
+spec fn is_uncommitted() -> Bool {
+  (every journal.save(_, saved) returned _ { saved.outcome is not :committed })
+    and after journal.save(_, saved) failed _ {
+      saved.outcome is not :committed or any journal.load(_, attempt) returned found {
+        attempt == saved.attempt and found.outcome is not :committed
+      }
+    }
+}
+
 fn carry_out(
   state: Path,
   edit roster: Roster,
@@ -90,6 +153,8 @@ fn carry_out(
   claim before roll_back(_, _) {
     last store.activate(_, attempt) returned _ and attempt == previous
   }
+
+  claim before go_forward(_, _, _) { store.stage returned _ }
 
   // So no affected daemon is ever started on files that the attempt may yet give up.
   claim before Daemons.start(daemon) {
@@ -174,6 +239,10 @@ spec fn is_against(event: Event, request: Request, voters: [Name]) -> Bool {
 
 // Returns the daemons that had to be restarted.
 fn roll_back(edit roster: Roster, entry: Entry) -> List<Name> {
+  claim before Roster.restart(_, names) {
+    every name in names { entry.affected.has(name) }
+  }
+
   // Each daemon either confirms that it has gone back, or is restarted.
   claim if succeeds {
     any Roster.restart(_, names) returned _ { names == result }
