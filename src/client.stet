@@ -8,6 +8,12 @@ import ./calls { Answer, Call, Greeting, Line }
 pub data Unanswered {}
 
 pub fn call(brewery_folder: Path, request: Call) -> Answer {
+  claim before Line.send<Call>(_, sent) { identical(sent, request) }
+  claim if succeeds { Line.receive<Answer> returned result }
+
+  // Once the call has been sent, no failure suggests that nothing happened.
+  claim if fails { (Line.send<Call> returned _) == (fails Unanswered) }
+
   connection = net.connect_at(calls.socket_in(brewery_folder)) catch e {
     fail error.other("can't reach the supervisor: {e}")
   }

@@ -9,6 +9,7 @@ import ./desk { Job }
 import ./journal { Entry }
 import ./report
 import ./roster { Board }
+import ./switch { Verdict }
 
 const max_callers = 32
 
@@ -43,6 +44,13 @@ fn serve_caller(take line: Line, state: Path, staff: [u32]) {
       and (Process.user() returned user or any member in staff { member == user })
   }
 
+  // It answers the call that was received, and sends just that answer.
+  claim before answer(call, _, _) {
+    last Line.receive<Call>(_) returned received and identical(received, call)
+  }
+
+  claim before Line.send<Answer>(_, sent) { last answer(_, _, _) returned sent }
+
   :known(caller) = Sockets.peer_credentials(line.connection)
     else fail error.other("the caller can't be identified")
   if caller.user != Process.user() and not staff.any(member => member == caller.user) {
@@ -57,6 +65,17 @@ fn serve_caller(take line: Line, state: Path, staff: [u32]) {
 }
 
 fn answer(call: Call, state: Path, user: Int) -> Answer {
+  claim before desk.submit(job) {
+    call is :apply(files) and identical(job.files, files) and job.user == user
+  }
+
+  // The answer to a set is its verdict, and it's a success just when that set is in force.
+  claim if succeeds and call is :apply(_) {
+    any desk.submit(_) returned verdict {
+      result.text == report.in_full(verdict) and result.is_success == leaves_in_force(verdict)
+    }
+  }
+
   match call {
     :apply(files) => {
       verdict = desk.submit(Job { files, user })
@@ -65,6 +84,14 @@ fn answer(call: Call, state: Path, user: Int) -> Answer {
     }
     :status => from_journal(state, 1, entries => report.status(entries[0], Board.read()))
     :history(count) => from_journal(state, count, entries => report.history(entries))
+  }
+}
+
+spec fn leaves_in_force(verdict: Verdict) -> Bool {
+  match verdict {
+    :attempted(entry) => entry.outcome is :committed
+    :unchanged => true
+    :refused(_) => false
   }
 }
 

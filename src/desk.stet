@@ -17,6 +17,12 @@ const changed = tasks.Notify.new()
 
 // The switch goes on even if the caller leaves.
 pub fn submit(job: Job) -> Verdict {
+  claim before Desk.hand_in(given) { identical(given, job) }
+  claim before Desk.collect() { Desk.hand_in returned true }
+  claim if succeeds {
+    (Desk.hand_in returned false and result is :refused(_)) or Desk.collect returned some(result)
+  }
+
   if not Desk.hand_in(job) { return :refused("another switch is under way") }
   :ok(verdict) = changed.wait_for_item(() => Desk.collect()) else fail NoAnswer {}
   verdict
@@ -27,6 +33,9 @@ pub fn wait_for_job() { _ = changed.wait_until(forever, () => Desk.has_job()) }
 pub fn Tray.new() -> Tray { Tray {} }
 
 fn Tray.hand_in(edit self, take job: Job) -> Bool {
+  claim result == (old @stage is :free)
+  claim if result { identical(@stage, :waiting(job)) } else { identical(@stage, old @stage) }
+
   if @stage is not :free { return false }
   @stage = :waiting(job)
   changed.wake_all()
@@ -36,17 +45,29 @@ fn Tray.hand_in(edit self, take job: Job) -> Bool {
 fn Tray.has_job(self) -> Bool { @stage is :waiting(_) }
 
 fn Tray.take_job(edit self) -> Job? {
+  claim match result {
+    some(job) => identical(old @stage, :waiting(job)) and @stage is :in_hand
+    none => old @stage is not :waiting(_) and identical(@stage, old @stage)
+  }
+
   :waiting(job) = copy @stage else return none
   @stage = :in_hand
   job
 }
 
 fn Tray.answer(edit self, take verdict: Verdict) {
+  claim @stage == :answered(verdict)
+
   @stage = :answered(verdict)
   changed.wake_all()
 }
 
 fn Tray.collect(edit self) -> Verdict? {
+  claim match result {
+    some(verdict) => old @stage == :answered(verdict) and @stage is :free
+    none => old @stage is not :answered(_) and identical(@stage, old @stage)
+  }
+
   :answered(verdict) = copy @stage else return none
   @stage = :free
   verdict

@@ -1,4 +1,5 @@
 import cli
+import error
 import io
 import sockets
 import unix
@@ -85,6 +86,15 @@ fn ask(brewery_folder: Path, call: Call) -> u8 {
 }
 
 fn run(options: Options) -> u8 {
+  // The set that's handed in is the one in the folder that was named.
+  claim before client.call(_, call) {
+    if options.command is :apply(folder) {
+      any sets.read_folder(from) returned files {
+        from == folder.path() and identical(call, :apply(files))
+      }
+    }
+  }
+
   brewery_folder = options.brewery?.path() else "."
   match options.command {
     :serve => serve(brewery_folder)
@@ -100,6 +110,14 @@ fn run(options: Options) -> u8 {
 }
 
 fn main() -> u8 {
+  // The exit code is the supervisor's answer, or else says whether the call was sent.
+  claim every client.call(_, _) returned answer {
+    result == if answer.is_success { 0 } else { 1 }
+  }
+
+  claim if client.call failed client.Unanswered {} { result == 3 }
+  claim if client.call failed error.Error { .. } { result == 2 }
+
   options = cli.read<Options>("switchover") catch e { return cli.report(e) }
   run(options) catch e { io.report(failed, "switchover: {e}") }
 }

@@ -70,6 +70,16 @@ fn work(state: Path, take position: Position, take roster: Roster) {
       or (last switch.apply(_, left, _, _, _) returned _ and identical(given, left))
   }
 
+  // It switches to the set that was handed in, and answers with what came of that.
+  claim before switch.apply(_, _, _, files, user) {
+    last Desk.take_job() returned some(job) and identical(job.files, files) and job.user == user
+  }
+
+  claim before Desk.answer(verdict) {
+    last switch.apply(_, _, _, _, _) returned verdict
+      and after Desk.take_job() returned some(_) { switch.apply called }
+  }
+
   loop {
     _ = roster.update([])
     if Desk.take_job() is some(job) {
