@@ -25,6 +25,7 @@ pub shared type FakeDaemons {
   pub conduct: Map<(Name, Step), Conduct> = Map(),  // They agree to whatever isn't listed.
   pub never_ready: Set<Name> = Set(),
   pub calls_seen: List<Text> = [],
+  pub requests_seen: List<Request> = [],
   pending: List<(MonotonicTime, Event)> = [],
 }
 
@@ -41,6 +42,7 @@ pub FakeDaemons is Daemons {
 
   fn send(edit self, name: Name, request: Request) -> Daemons.send {
     @calls_seen.push("{request.step.name} {name}")
+    @requests_seen.push(request)
     conduct = @conduct.get((name, request.step)) else :agree
     if conduct is :be_unreachable { return :failed }
     if @alive.get(name) is some(process) and not process.is_hung { @act(name, request, conduct) }

@@ -80,3 +80,11 @@ test "any entry reads back as it was saved" (entry: Entry) {
   journal.save("state", entry)
   expect journal.latest("state", 1) == [entry]
 }
+
+test "an install after a first one that was cut off gets a new number" {
+  first = install("state", settings_with("old"), 0)
+  journal.save("state", Entry { ..first, outcome: :unfinished })
+  expect recover("state") == Position { next_attempt: 2 }
+  expect install("state", settings_with("new"), 0).attempt == 2
+  expect sets.read_folder("state/current") == settings_with("new")
+}

@@ -237,3 +237,63 @@ test "the supervisor can be told to stop at any moment of a switch" {
   promised = tasks.limit_waits(10ms * each(0..30), () => rig.switch_to("new")) catch _ { none }
   expect_recovery(promised, sent_before: not Daemons.calls_seen.is_empty())
 }
+
+test "if the link can't be turned back, the switch fails and no daemon is told to reload" {
+  var rig = Rig.new()
+  Daemons.conduct[("logger", :commit)] = :ignore
+  outcome = tasks.cancel_when(
+    () => rig.switch_to("new") catch _ { none },
+    () => {
+      _ = tasks.sleep(2s)
+      Fs.failing_changes = [0]
+      _ = tasks.sleep(forever)
+    },
+  )
+
+  expect outcome is none and Daemons.calls_seen.last() == "commit logger"
+  expect_recovery(:rolled_back(:interrupted, []), sent_before: true)
+}
+
+type Change = Int where 0 <= it < max_changes
+type Mishap = nothing | disk_error(Change) | power_cut(Change, seed: u8) | stop(hundredths: Change)
+
+data Round { is_refused: Bool, mishap: Mishap }
+type Rounds = List<Round> where it.size <= 6
+
+// The model is just the last set that was committed. When staff get no answer, either may win.
+test "through any run of mishaps, the last committed set is in force and no number is reused" (
+  rounds: Rounds,
+) {
+  var rig = Rig.new(), in_force = "old", highest_heard = 0
+  for at, round in rounds {
+    offered = "new {at}"
+    Daemons.requests_seen.clear()
+    Daemons.conduct[("logger", :commit)] = if round.is_refused { :refuse } else { :agree }
+    verdict = rig.apply_despite(round.mishap, settings_with(offered))
+    if verdict is :attempted(Entry { outcome: :committed, .. }) { in_force = offered }
+    if verdict is none or round.mishap is :power_cut(_, _) | :stop(_) { rig = Rig.recover() }
+    if verdict is none and rig.position.files == settings_with(offered) { in_force = offered }
+
+    expect_all_on(in_force)
+    if round.is_refused { expect in_force != offered }
+    if round == Round { is_refused: false, mishap: :nothing } { expect in_force == offered }
+    expect Daemons.requests_seen.all(request => request.attempt > highest_heard)
+    highest_heard = Daemons.requests_seen.last()?.attempt else highest_heard
+  }
+}
+
+// Returns none if the switch failed, which ends a supervisor.
+fn Rig.apply_despite(edit self, mishap: Mishap, files: Files) -> Verdict? {
+  var limit = forever
+  match mishap {
+    :nothing => {}
+    :disk_error(change) => Fs.failing_changes = [change]
+    :power_cut(change, _) => Disk.power_loss_after = change
+    :stop(delay) => limit = 10ms * delay
+  }
+
+  verdict: Verdict? = tasks.limit_waits(limit, () => @apply(files)) catch _ { none }
+  Fs.failing_changes = []
+  if mishap is :power_cut(_, seed) { Disk.restart(seed) }
+  verdict
+}
