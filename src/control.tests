@@ -4,6 +4,7 @@ import system { FakeDisk, FakeLog }
 import ./client
 import ./desk { Desk, Tray }
 import ./helpers { max_changes, settings_with }
+import ./sets { Name }
 import ./store
 
 with fake_net
@@ -43,6 +44,23 @@ test "a stranger who ignores the greeting still hands nothing in" {
     line.send(Call.apply(settings_with("new"))) catch _ {}
     _ = tasks.sleep(1m)
     expect not Desk.has_job()
+  })
+}
+
+test "a caller who doesn't send a call, or doesn't read the answer, is dropped after 30 s" {
+  sends_call = each(false, true)
+  call_as(Credentials { process: 9, user: brewer, group: 9 }, () => {
+    // This makes the history too long for the socket's buffer.
+    changed = List.filled(1000, Name("n".repeat(200)))
+    journal.save("state", Entry { ..journal.load("state", 1), changed })
+
+    line = Line.new(net.connect_at("./control.sock"))
+    if sends_call { line.send(Call.history(1)) }
+    _ = tasks.sleep(29s)
+    expect Log.lines.is_empty()
+    _ = tasks.sleep(2s)
+    expect Log.lines is [only] and only.starts_with("a call failed")
+    _ = line.connection.id()  // The caller is still connected.
   })
 }
 

@@ -24,6 +24,8 @@ pub shared type FakeDaemons {
   pub alive: Map<Name, Process> = Map(),
   pub conduct: Map<(Name, Step), Conduct> = Map(),  // They agree to whatever isn't listed.
   pub never_ready: Set<Name> = Set(),
+  pub time_to_agree: Duration = 50ms,
+  pub time_to_launch: Duration = 0s,  // The supervisor is held up for this long by each start.
   pub calls_seen: List<Text> = [],
   pub requests_seen: List<Request> = [],
   pending: List<(MonotonicTime, Event)> = [],
@@ -34,6 +36,7 @@ pub fn FakeDaemons.new() -> FakeDaemons { FakeDaemons {} }
 pub FakeDaemons is Daemons {
   fn start(edit self, daemon: Daemon) -> Daemons.start {
     expect not @alive.has(daemon.name)
+    if @time_to_launch > 0s { Sim.delay(@time_to_launch.ms()) }
     @calls_seen.push("start {daemon.name}")
     @alive[daemon.name] = Process { settings: current_settings() }
     if not @never_ready.has(daemon.name) { @report(100ms, :replied(daemon.name, :ready)) }
@@ -86,7 +89,7 @@ fn FakeDaemons.act(edit self, name: Name, request: Request, conduct: Conduct) {
   }
 
   match conduct {
-    :agree => @report(50ms, :replied(name, :yes(request)))
+    :agree => @report(@time_to_agree, :replied(name, :yes(request)))
     :refuse => @report(20ms, :replied(name, :no(request, "too cold")))
     :die => @kill(name)
     :agree_then_die => {
@@ -109,7 +112,7 @@ pub fn FakeDaemons.lose_supervisor(edit self) {
   @pending.clear()
 }
 
-fn FakeDaemons.report(edit self, delay: Duration, event: Event) {
+pub fn FakeDaemons.report(edit self, delay: Duration, event: Event) {
   @pending.push((Clock.monotonic() + delay, event))
 }
 

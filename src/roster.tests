@@ -50,3 +50,12 @@ test "a restart waits for the old process to end, and for the new one to be read
   roster.restart(["chiller"])
   expect roster.is_running("chiller") and Daemons.calls_seen == ["stop chiller", "start chiller"]
 }
+
+test "a process that says it's ready while it's being stopped isn't taken to be running" {
+  Daemons.never_ready.add("logger")
+  var roster = started_roster()
+  roster.run_for(9200ms)
+  Daemons.report(10ms, :replied("logger", :ready))
+  roster.run_for(100ms)
+  expect roster.states["logger"] == :stopping
+}

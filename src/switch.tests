@@ -108,6 +108,33 @@ test "an affected daemon that dies stays down until the rollback is over, and ot
   expect_all_on("old")
 }
 
+test "an answer counts up to the deadline, and no longer" {
+  var rig = Rig.new()
+  Daemons.time_to_agree = 4900ms
+  expect rig.switch_to("new") == :committed
+  Daemons.time_to_agree = 5100ms
+  expect rig.switch_to("newer")
+    is :rolled_back(:objection(:prepare, Objection { trouble: :silent, .. }), _)
+  expect_all_on("new")
+}
+
+test "an answer that met the deadline counts even if the supervisor was busy past it" {
+  var rig = Rig.new()
+  Daemons.time_to_agree = 3s
+  Daemons.time_to_launch = 6s
+  Daemons.kill("taproom")
+  expect rig.switch_to("new") == :committed
+  expect Daemons.calls_seen.has("start taproom")
+}
+
+test "the supervisor sleeps while it waits for answers, even with a daemon held down" {
+  var rig = Rig.new()
+  Daemons.conduct[("fermenter", :prepare)] = :die
+  Daemons.conduct[("logger", :rollback)] = :ignore
+  _ = rig.switch_to("new")
+  expect Daemons.wait.calls.size < 20
+}
+
 test "a switch waits for an affected daemon that's starting" {
   var rig = Rig.new()
   Daemons.kill("logger")
@@ -229,6 +256,7 @@ test "a full disk ends the attempt, and the daemons carry on" {
   Fs.free_bytes = 20 * each(0..30)
   outcome = rig.switch_to("n".repeat(100))
   expect_all_on(if outcome == :committed { "n".repeat(100) } else { "old" })
+  expect not Fs.is_folder("state/draft")
 }
 
 test "the supervisor can be told to stop at any moment of a switch" {
