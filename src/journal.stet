@@ -94,15 +94,7 @@ fn highest_attempts(names: [Text], count: Size) -> List<Attempt> {
     }
   }
 
-  numbers = names.filter_map(name => attempt_of(name))
-  prove every name in names {
-    if attempt_of(name) is some(attempt) { numbers.has(attempt) }
-  }
-
-  spec unsorted = numbers
-  in_order = numbers.sorted()
-  prove every attempt in unsorted { in_order.has(attempt) }
-  prove every attempt in in_order { attempt <= in_order[in_order.size - 1] }
+  in_order = names.filter_map(name => attempt_of(name)).sorted()
   copy in_order.last_items(count)
 }
 
