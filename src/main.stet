@@ -86,7 +86,8 @@ fn ask(brewery_folder: Path, call: Call) -> u8 {
 }
 
 fn run(options: Options) -> u8 {
-  // The set that's handed in is the one in the folder that was named.
+  // Apply calls the supervisor, with the set in the folder that was named.
+  claim if succeeds and options.command is :apply(_) { client.call called }
   claim before client.call(_, call) {
     if options.command is :apply(folder) {
       any sets.read_folder(from) returned files {
