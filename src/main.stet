@@ -6,6 +6,7 @@ import unix
 import ./calls { Call }
 import ./client
 import ./control
+import ./daemons
 import ./desk
 import ./home
 import ./journal
@@ -46,6 +47,10 @@ claim never uses control.answer except [control.serve_caller]
 // Nothing writes the journal or turns the link but the functions whose claims say how.
 claim never uses journal.save except [store.recover, store.install, switch.apply]
 claim never uses store.activate except [store.recover, store.install, switch.apply]
+
+// Nothing else asks the daemons, or reads an entry that may not be durable yet.
+claim never uses daemons.Daemons.send except [switch.apply]
+claim never uses journal.load except [journal.latest, switch.apply]
 
 // Exit codes
 const declined: u8 = 1

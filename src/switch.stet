@@ -27,6 +27,11 @@ pub fn apply(
     (old roster).brewery.affected(sets.changed((old position).files, files)).has(name)
   }
 
+  claim before carry_out(_, _, entry, previous, _) {
+    entry.affected == (old roster).brewery.affected(sets.changed((old position).files, files))
+      and (old position).in_force == previous
+  }
+
   claim if succeeds and result is :attempted(entry) {
     entry.changed == sets.changed((old position).files, files)
       and entry.affected == (old roster).brewery.affected(entry.changed)
@@ -150,11 +155,16 @@ fn carry_out(
     result is :committed or go_forward never called or roll_back returned _
   }
 
-  claim before roll_back(_, _) {
-    last store.activate(_, attempt) returned _ and attempt == previous
+  claim before roll_back(_, given) {
+    given == entry and last store.activate(_, attempt) returned _ and attempt == previous
   }
 
-  claim before go_forward(_, _, _) { store.stage returned _ }
+  // The link only leaves the old files for new ones that are staged, and that all have prepared.
+  claim before store.activate(_, attempt) {
+    attempt == previous
+      or (store.stage(_, attempt, _) returned _
+        and all_said_yes(entry.affected, Request { step: :prepare, attempt }))
+  }
 
   // So no affected daemon is ever started on files that the attempt may yet give up.
   claim before Daemons.start(daemon) {
