@@ -7,6 +7,8 @@
   something that restarts it.
 - **Does the death of an unrelated daemon spoil a switch?** Here it doesn't: "any daemon" is taken
   to mean any that the switch affects. An unrelated one is simply restarted.
+- **May staff share the right to write the brewery's folder?** Here they may not, and `serve` refuses
+  such a folder, since whoever can write it can replace the staff list or the socket.
 
 ## Rules that must always hold
 1. The brewery is never left on mixed settings. When a switch is over, every running daemon has the
@@ -26,7 +28,9 @@
 - One call on the socket may be 64 MiB, which is about 48 MiB of files, and has 30 s to arrive.
 - Only one switch runs at a time, and a second is declined, not queued. A switch goes on if its
   caller leaves.
-- A set that's already in force, or that's declined, gets no number and no row in the history.
+- A set that's already in force, or that's declined, gets no number and no row in the history. But
+  one that's declined because the journal can't be written uses up a number, and may leave a row that
+  stays `unfinished`, as may a rollback that the journal couldn't record. Neither comes into force.
 - A switch waits for an affected daemon that's starting, and is declined if one is down. If a daemon
   can't start on the settings in force, stop the supervisor and use `install`.
 - All affected daemons get each request at once. Dependencies set no order, and may form a circle.
@@ -38,6 +42,7 @@
 - SIGTERM, SIGINT or SIGHUP stops the daemons, and abandons a switch that's under way.
 - If the disk fails, the attempt is rolled back. But if the link can't be turned back, or it's unclear
   whether the journal saved the commit, the supervisor stops every daemon and exits with 2.
+- `status` and `history` sync the journal before they answer, and exit with 1 if they can't.
 - A damaged latest entry in the journal keeps the supervisor from starting.
 - Every staged set is kept in state/settings. Any but the one in force may be deleted between
   switches. Nothing else in state/ may be edited by hand.

@@ -69,23 +69,64 @@ has a line such as `rehearse refuse commit`. The last word is a request, and the
 
 ## What's proved, and what's tested
 
-Proved:
-- A switch turns the link to the new files only after every affected daemon has said yes to prepare.
-  It's committed only after each has also said yes to commit, and only if none was heard to refuse
-  or to die while those answers were collected.
-- A yes counts only if it names this attempt and this step.
-- A switch ends as committed only once the journal has saved that. If one that has asked the daemons
-  ends as rolled back, and the supervisor wasn't stopped meanwhile, the link was turned back, and
-  then each affected daemon either confirmed the rollback or was handed over to be restarted.
-- The changed files are exactly those that were added, edited or removed. The daemons worked out from
-  them are exactly those that read one or depend, however indirectly, on one that does.
-- A call on the socket is carried out only if the system identifies its caller as staff or as the
-  supervisor's own user.
+The proofs say what the program never does, and what its answers mean. A supervisor that declined
+every set would satisfy them, so that a switch does go through when all agree is only tested.
 
-Only tested:
-- Recovery from the journal, and that the daemons really end up on one set. The tests cut the power
-  and fail the disk at each write of a simulated switch, and kill a real supervisor during real ones.
-- That a switch goes through when all agree, and that it contacts just the daemons that were worked out.
-- That the caller is told the switch's real outcome.
-- Deadlines, restarts, signals, pipes, reading replies, and overlapping callers.
-- Turning a stranger away, which is tested with simulated user IDs and not with a second account.
+### Proved
+
+**A switch**
+- The changed files are exactly those that were added, edited or removed between the set in force and
+  the set handed in. The affected daemons are exactly those that read one or depend, however
+  indirectly, on one that does. No other daemon is sent a request, or restarted for not rolling back.
+- The link is turned to the new files only after every affected daemon has said yes to prepare. The
+  switch is committed only after each has also said yes to commit, and only if none was heard to
+  refuse or to die while those answers were collected.
+- A yes counts only if it names this attempt and this step.
+- Once the daemons are being asked, none of the affected ones is started until the switch has been
+  committed or the link has been turned back.
+- A verdict of committed means that the set handed in was staged, the link was turned to it and the
+  journal saved that. With any other verdict no commit was saved, and the link was left alone or
+  turned back.
+- After a rollback that asked the daemons, each affected one has confirmed it or been started anew.
+- Neither the supervisor nor a switch goes ahead with a set that lacks a file that a daemon reads.
+
+These stop at the calls that reach the disk and the daemons. Writing the files, turning the link,
+sending a signal and reading a reply from a pipe are only tested.
+
+**Recovery** (src/lineage.stet has the argument)
+- Every entry that's saved names the last set that was committed before it. From such a journal,
+  recovery settles on the last committed set, turns the link to it, and picks a number above that of
+  every entry. It never marks an attempt as committed.
+- No daemon hears an attempt's number before the journal has saved it, so a kill can't free that
+  number to be used again.
+- The journal is synced between reading its latest entries and using them, whether for recovery,
+  `status` or `history`.
+
+This takes it as given that the journal holds what was saved: that a save is all or nothing and
+durable, that an entry reads back the same, and that one supervisor runs at a time. Those are only
+tested. It also needs nobody to edit state/ by hand.
+
+**Callers**
+- A call on the socket is carried out only if the system identifies its caller as one of the staff in
+  brewery.json, or as the supervisor's own user.
+- The supervisor switches to the set in the call, and answers with that switch's verdict. `apply`
+  exits with 0 if the answer says that the set is in force and with 1 if it says otherwise, and with
+  3 if the set was sent and no answer came.
+
+Each step of that is proved by itself. That a message crosses the socket unchanged, that callers who
+overlap each get their own verdict, and the wording of a report are only tested.
+
+### Only tested
+- That the daemons really end up on one set, and that what staff were told survives. The tests cut
+  the power and fail the disk at each write of a simulated switch, run such mishaps one after
+  another, and kill a real supervisor during real switches.
+- That the supervisor exits with 2, and says why, when a commit is in doubt.
+- That no daemon outlives its supervisor for long, and that a restart waits for the old process.
+- That an earlier process's pipe can't answer for a daemon.
+- Deadlines, signals, and reading brewery.json.
+- The modes of control.sock and state/. Letting staff in and turning a stranger away are tested with
+  simulated user IDs, and not with a second account.
+
+### Checked at run time
+- A journal entry is refused as damaged if it can't be parsed or holds another attempt's number.
+  Entries and staged files have no checksum, so other damage to them can go unnoticed.
