@@ -34,7 +34,9 @@
 - A switch waits for an affected daemon that's starting, and is declined if one is down. If a daemon
   can't start on the settings in force, stop the supervisor and use `install`.
 - All affected daemons get each request at once. Dependencies set no order, and may form a circle.
-- A daemon that dies, or isn't ready in time, is started again a second later, with no limit.
+- A daemon has died once its own process has. Any helpers that it started then get SIGTERM, and
+  SIGKILL after `stop_ms`, and `status` shows it as `stopping` until they're gone.
+- A daemon that dies, or isn't ready in time, is started again a second after that, with no limit.
 - Root isn't staff unless it's listed or runs the supervisor. The daemons run as the supervisor's
   user, in the brewery's folder, and share its output.
 - The supervisor won't start if the brewery's folder is writable by its group or by others. It makes

@@ -91,7 +91,7 @@ every set would satisfy them, so that a switch does go through when all agree is
 - Neither the supervisor nor a switch goes ahead with a set that lacks a file that a daemon reads.
 
 These stop at the calls that reach the disk and the daemons. Writing the files, turning the link,
-sending a signal and reading a reply from a pipe are only tested.
+sending a signal, reading a reply from a pipe and noticing a death are only tested.
 
 **Recovery** (src/lineage.stet has the argument)
 - Every entry that's saved names the last set that was committed before it. From such a journal,

@@ -3,8 +3,13 @@ import ./brewery { Daemon }
 import ./protocol { Reply, Request }
 import ./sets { Name }
 
-// A process's replies come before its end, and nothing of its own comes after that.
-pub type Event = replied(Name, Reply) | ended(Name, how: Text)
+pub type Event =
+  | replied(Name, Reply)
+  // Its own process is gone, and any that it started are being ended. If that's quick, there may
+  // only be `ended`.
+  | died(Name)
+  // Nothing is left of it, so it may be started again. This is its last event.
+  | ended(Name, how: Text)
 
 pub port Daemons {
   // Starts it on the current settings. If that fails, it's reported as having ended.

@@ -25,7 +25,8 @@ pub shared type FakeDaemons {
   pub conduct: Map<(Name, Step), Conduct> = Map(),  // They agree to whatever isn't listed.
   pub never_ready: Set<Name> = Set(),
   pub time_to_agree: Duration = 50ms,
-  pub time_to_launch: Duration = 0s,  // The supervisor is held up for this long by each start.
+  pub time_to_launch: Duration = 0s,       // The supervisor is held up for this long by each start.
+  pub time_for_helpers: Duration? = none,  // They outlast a daemon that dies by this long.
   pub calls_seen: List<Text> = [],
   pub requests_seen: List<Request> = [],
   pending: List<(MonotonicTime, Event)> = [],
@@ -104,7 +105,10 @@ fn FakeDaemons.act(edit self, name: Name, request: Request, conduct: Conduct) {
   }
 }
 
-pub fn FakeDaemons.kill(edit self, name: Name) { @report(30ms, :ended(name, "killed")) }
+pub fn FakeDaemons.kill(edit self, name: Name) {
+  if @time_for_helpers is not none { @report(30ms, :died(name)) }
+  @report(30ms + (@time_for_helpers else 0s), :ended(name, "killed"))
+}
 
 // They all go when their supervisor does.
 pub fn FakeDaemons.lose_supervisor(edit self) {
@@ -118,7 +122,7 @@ pub fn FakeDaemons.report(edit self, delay: Duration, event: Event) {
 
 fn name_in(event: Event) -> Name {
   match event {
-    :replied(name, _) | :ended(name, _) => name
+    :replied(name, _) | :died(name) | :ended(name, _) => name
   }
 }
 

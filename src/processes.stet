@@ -8,6 +8,7 @@ import io
 import net
 import streams
 import tasks
+import unix { Machine }
 import ./brewery { Daemon }
 import ./daemons { Daemons, Event }
 import ./home { Home }
@@ -17,6 +18,9 @@ import ./sets { Name }
 // The capacity of a pipe on Linux.
 const max_read_bytes = 65_536
 
+// A child only counts as having exited once its helpers have too, so a death has to be looked for.
+const death_check_interval = 100ms
+
 pub type Processes {
   folder: Path,
   state: Path,
@@ -25,6 +29,7 @@ pub type Processes {
   lock: net.Conn,
   children: children.Children<Name>,
   pipes: Map<Name, Pipe> = Map(),
+  living: Map<Name, Int> = Map(),  // the ID of each daemon's own process, until it's seen to die
   failed_starts: List<Event> = [],
 }
 
@@ -58,6 +63,8 @@ pub Processes is Daemons {
       panic("a daemon is only started while it's down")
     }
 
+    if @children.child(daemon.name) is some(child) { @living[daemon.name] = Exec.pid(child) }
+
     :done
   }
 
@@ -78,7 +85,7 @@ pub Processes is Daemons {
     pipes = @pipes.map((_, pipe) => exec.Awaited.readable(pipe.connection.id()))
     tasks.cancel_when_with(
       edit @children,
-      () => tasks.limit_waits(limit, () => wait_for_bytes(pipes)),
+      () => tasks.limit_waits(min(limit, death_check_interval), () => wait_for_bytes(pipes)),
       (edit children) => children.wait(),
     )
     :done
@@ -87,9 +94,19 @@ pub Processes is Daemons {
   fn take_events(edit self) -> List<Event> {
     var events = replace(edit @failed_starts, [])
     for name in @pipes.keys() { @pipes[name].read_replies(name, edit events) }
+
+    // This comes after the reading, so no reply is returned without the deaths that came before it.
+    for name in @living.keys() {
+      if Machine.process(@living[name]) is :failed(:missing) {
+        _ = @living.swap_remove(name)
+        events.push(:died(name))
+      }
+    }
+
     while @children.next() is some(news) {
       :exited(name, result) = news else panic("a daemon's output isn't piped")
       _ = @pipes.swap_remove(name)
+      _ = @living.swap_remove(name)
       events.push(:ended(name, describe(result.status)))
     }
 

@@ -105,6 +105,7 @@ fn Roster.note(edit self, event: Event, now: MonotonicTime) {
       @states[name] = :running
     }
     :replied(_, _) => {}
+    :died(name) => @states[name] = :stopping
     :ended(name, how) => {
       log(name, "is down: {how}")
       @states[name] = :down(now + restart_delay)
@@ -119,7 +120,7 @@ fn Roster.start(edit self, name: Name) {
 }
 
 fn Roster.stop(edit self, name: Name) {
-  if @states[name] is :down(_) { return }
+  if @states[name] is :down(_) | :stopping { return }
   Daemons.stop(name)
   @states[name] = :stopping
 }

@@ -31,6 +31,16 @@ test "every daemon is started, and one that dies is restarted after a pause" {
   expect roster.is_running("chiller") and Daemons.calls_seen == ["start chiller"]
 }
 
+test "a daemon that has died isn't running, and isn't restarted until its helpers are gone" {
+  var roster = started_roster()
+  Daemons.time_for_helpers = 20s
+  Daemons.kill("chiller")
+  roster.run_for(20s)
+  expect roster.states["chiller"] == :stopping and Daemons.calls_seen.is_empty()
+  roster.run_for(2s)
+  expect roster.is_running("chiller") and Daemons.calls_seen == ["start chiller"]
+}
+
 test "a daemon that's held stays down, and others don't" {
   var roster = started_roster()
   for name in ["chiller", "taproom"] { Daemons.kill(name) }

@@ -241,7 +241,7 @@ fn get_agreement(edit roster: Roster, request: Request, voters: [Name]) {
 
 spec fn is_against(event: Event, request: Request, voters: [Name]) -> Bool {
   match event {
-    :ended(name, _) => voters.has(name)
+    :died(name) | :ended(name, _) => voters.has(name)
     :replied(name, :no(refused, _)) => voters.has(name) and refused == request
     :replied(_, _) => false
   }
@@ -334,7 +334,7 @@ fn tally(edit answers: Ballot, events: [Event]) {
   for event in events {
     match event {
       :replied(name, reply) => answers.hear(name, reply)
-      :ended(name, _) => answers.object(name, :died)
+      :died(name) | :ended(name, _) => answers.object(name, :died)
     }
   }
 }

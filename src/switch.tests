@@ -77,6 +77,7 @@ test "a refusal, a death or silence at either step sends everyone back" {
     (Conduct.be_unreachable, Trouble.unreachable, false),
   )
   var rig = Rig.new()
+  Daemons.time_for_helpers = each(none, some(20s))
   Daemons.conduct[("fermenter", step)] = conduct
   restarted: List<Name> = if is_restarted { ["fermenter"] } else { [] }
   expect rig.switch_to("new") == objected(step, "fermenter", trouble, restarted)
@@ -175,8 +176,10 @@ type Plans = List<Plan> where it.size <= 4
 
 test "however the daemons behave, they all end up on the set that staff are told of" (
   plans: Plans,
+  have_helpers: Bool,
 ) {
   var rig = Rig.new(), expected = "old"
+  if have_helpers { Daemons.time_for_helpers = 20s }
   for round, plan in plans {
     Daemons.conduct.clear()
     for (who, step, conduct) in plan { Daemons.conduct[(Name(who.name), step)] = conduct }
