@@ -111,6 +111,15 @@ test "serve refuses settings that lack the file of a daemon that was declared si
   })
 }
 
+test "serve and install work after a daemon has left a folder among its settings" with scenarios {
+  in_empty_brewery(() => {
+    write_file("state/settings/1/__pycache__/recipe.pyc", "")
+    if each(true, false) { expect run_command("install new").exit_code == 0 }
+    _supervisor = start_supervisor()
+    expect run_command("apply new").stdout.starts_with("nothing to do")
+  })
+}
+
 test "SIGTERM, SIGINT and SIGHUP each stop the supervisor in good order" with scenarios {
   in_empty_brewery(() => {
     supervisor = start_supervisor()
