@@ -57,6 +57,37 @@ test "what's recovered after the disk has failed outlasts a power cut" {
   expect recover("state") == recovered
 }
 
+type Leftover = file | hidden_file | folder | pipe | broken_link | link_to_itself | link_to_outside
+type Leftovers = List<Leftover> where it.size <= 6
+
+fn leave(leftover: Leftover, name: Str) {
+  path: Path = "state/settings/1/{name}"
+  state = io.Folder.open_to_edit("state")
+  link = "settings/1/{name}"
+  match leftover {
+    :file => io.save(path, "cache")
+    :hidden_file => state.save("settings/1/.{name}", "cache")
+    :folder => io.make_folders("{path}/inner")
+    :pipe => file_details.make_pipe(path, 0o600)
+    :broken_link => file_details.make_symlink_below(state, link, "nothing")
+    :link_to_itself => file_details.make_symlink_below(state, link, name)
+    :link_to_outside => file_details.make_symlink_below(state, link, "../../journal/1.json")
+  }
+}
+
+test "whatever daemons leave beside the settings, those are recovered and can be replaced" (
+  leftovers: Leftovers,
+) {
+  _ = install("state", settings_with("old"), 0)
+  for at, leftover in leftovers { leave(leftover, "leftover {at}") }
+  recovered = recover("state")
+  expect recovered.in_force == 1
+  expect settings_with("old").all((name, contents) => recovered.files.get(name) == contents)
+
+  _ = install("state", settings_with("new"), 0)
+  expect recover("state").files == settings_with("new")
+}
+
 test "a damaged journal stops recovery, which doesn't guess" {
   _ = install("state", settings_with("old"), 0)
   Fs.write_file("state/journal/2.json", `{"attempt":2,`)
