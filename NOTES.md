@@ -46,5 +46,7 @@
   whether the journal saved the commit, the supervisor stops every daemon and exits with 2.
 - `status` and `history` sync the journal before they answer, and exit with 1 if they can't.
 - A damaged latest entry in the journal keeps the supervisor from starting.
+- What a daemon leaves in the folder of the set in force doesn't keep the supervisor from starting.
+  After a restart a plain file there counts as part of that set, so the next switch lists it as changed.
 - Every staged set is kept in state/settings. Any but the one in force may be deleted between
   switches. Nothing else in state/ may be edited by hand.

@@ -5,7 +5,7 @@ import io
 import ./journal { Entry }
 import ./lineage { follows, is_abandoned, is_sound, is_up_to_date }
 import ./protocol { Attempt }
-import ./sets { Files }
+import ./sets { Files, Name }
 
 // Where the journal has got to.
 pub data Position { next_attempt: Attempt = 1, in_force: Attempt? = none, files: Files = Files() }
@@ -30,6 +30,20 @@ fn write_draft(state: Path, files: Files) {
   }
 
   draft.sync_tree()
+}
+
+// Daemons may have left things of their own beside the set, such as Python's __pycache__. Only
+// plain files are staged, so anything else is passed over.
+fn read_staged(state: Path, attempt: Attempt) -> Files {
+  folder = folder_of(state, attempt)
+  var files = Files()
+  for entry in io.list(folder) {
+    if entry.stat.kind is :file and Name.of(entry.name) is some(name) {
+      files[name] = io.read("{folder}/{name}")
+    }
+  }
+
+  files
 }
 
 // Points `current` at an attempt's settings. After a failure it may point at either set.
@@ -67,8 +81,8 @@ pub fn recover(state: Path) -> Position {
   }
 
   claim if succeeds and result.in_force is some(attempt) {
-    activate(state, attempt) returned _ and any sets.read_folder(folder) returned files {
-      folder == folder_of(state, attempt) and identical(files, result.files)
+    activate(state, attempt) returned _ and any read_staged(from, staged) returned files {
+      from == state and staged == attempt and identical(files, result.files)
     }
   }
 
@@ -84,7 +98,7 @@ pub fn recover(state: Path) -> Position {
   next_attempt = last.attempt + 1
   in_force = last.in_force() else return Position { next_attempt }
   activate(state, in_force)
-  Position { next_attempt, in_force, files: sets.read_folder(folder_of(state, in_force)) }
+  Position { next_attempt, in_force, files: read_staged(state, in_force) }
 }
 
 // An entry that's left unfinished counts as rolled back too, so a full disk needn't stop anything.
