@@ -92,6 +92,13 @@ pub fn Roster.restart(edit self, names: [Name]) {
     }
   }
 
+  // Any other that's stopped meanwhile is one that never became ready.
+  claim before Roster.stop(roster, name) {
+    names.has(name) or roster.states.get(name) is some(:starting(_))
+  }
+
+  claim never uses Daemons.stop except [Roster.stop]
+
   for name in names { @stop(name) }
   @settle(names)
   for name in names { @start(name) }
@@ -120,6 +127,8 @@ fn Roster.start(edit self, name: Name) {
 }
 
 fn Roster.stop(edit self, name: Name) {
+  claim before Daemons.stop(stopped) { stopped == name }
+
   if @states[name] is :down(_) | :stopping { return }
   Daemons.stop(name)
   @states[name] = :stopping
