@@ -73,6 +73,24 @@ test "the supervisor answers on its socket" with scenarios {
   })
 }
 
+// This is an entry as a supervisor saves it. `stet test --thorough` also tries damaged copies of
+// it.
+const saved_entry = `{"attempt":3,"previous":2,"began":"2027-01-06T06:44:53.421166Z","user":1000,`
+  + `"changed":["chiller.conf"],"affected":["chiller"],"outcome":{"rolled_back":[{"objection":`
+  + `["commit",{"daemon":"chiller","trouble":{"refused":"too cold"}}]},["chiller"]]}}`
+
+test "a journal that was saved earlier is recovered from, and shown" with scenarios {
+  in_empty_brewery(() => {
+    expect run_command("install new").exit_code == 0
+    write_file("state/journal/3.json", saved_entry)
+    _supervisor = start_supervisor()
+    expect run_command("status").stdout == "in force: attempt 2\n"
+    expect run_command("history -n 1").stdout.lines()[1]
+      == "3        2027-01-06T06:44:53.421Z  1000  chiller.conf  chiller   "
+        + "rolled back: chiller refused to commit (too cold); restarted chiller"
+  })
+}
+
 test "serve needs settings, and status needs a supervisor" with scenarios {
   in_brewery(() => {
     serve = run_command("serve")
