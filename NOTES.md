@@ -9,6 +9,22 @@
   to mean any that the switch affects. An unrelated one is simply restarted.
 - **May staff share the right to write the brewery's folder?** Here they may not, and `serve` refuses
   such a folder, since whoever can write it can replace the staff list or the socket.
+- **Should `serve` also refuse a brewery.json or a state/ that others can write?** Here it starts,
+  and only warns about state/. Yet whoever can write either one gets around the staff list.
+- **Must the brewery recover if the daemons' watchers are killed too?** Each daemon has a `stet-exec`
+  process that ends it and its helpers, and `kill -9 $(pidof switchover)` hits those as well. Then
+  the daemons die, but their helpers run on with the settings that they had. The next supervisor
+  waits for them without limit, or starts beside them if they've closed descriptor 3. Only a control
+  group, such as a systemd service has, would end them for sure.
+- **Should damage to state/ be detected, and should `install` repair it?** Here there are no
+  checksums. A staged file that's cut short is loaded, and one wrong digit in the journal can put a
+  refused set in force. If the latest entry is unreadable or the set in force has been deleted,
+  `install` refuses just as `serve` does, so state/ has to be mended by hand or removed.
+- **May log lines be dropped?** Here none is. So the supervisor stands still, even in a switch, while
+  nobody reads its standard error, and any local user can add a line to the log by connecting.
+- **Should a daemon that's still busy get longer to roll back?** Here it has `answer_ms` from when the
+  rollback is sent. So one that takes most of that for each request is restarted if another refuses
+  at once, though it has done nothing wrong.
 
 ## Rules that must always hold
 1. The brewery is never left on mixed settings. When a switch is over, every running daemon has the
@@ -24,7 +40,8 @@
 
 ## Other rules
 - A set is a flat folder. Hidden names are left out, a subfolder is refused, and so is a set that
-  lacks a file that some daemon reads. A file that no daemon reads is switched along with the rest.
+  lacks a file that some daemon reads, or has a link that leads out of its folder. A file that no
+  daemon reads is switched along with the rest. Only names and contents are kept, and not modes.
 - One call on the socket may be 64 MiB, which is about 48 MiB of files, and has 30 s to arrive.
 - Only one switch runs at a time, and a second is declined, not queued. A switch goes on if its
   caller leaves.
@@ -45,8 +62,9 @@
 - If the disk fails, the attempt is rolled back. But if the link can't be turned back, or it's unclear
   whether the journal saved the commit, the supervisor stops every daemon and exits with 2.
 - `status` and `history` sync the journal before they answer, and exit with 1 if they can't.
-- A damaged latest entry in the journal keeps the supervisor from starting.
+- A damaged latest entry in the journal keeps the supervisor from starting. An older one only makes
+  `history` fail, if it's among those asked for.
 - What a daemon leaves in the folder of the set in force doesn't keep the supervisor from starting.
-  After a restart a plain file there counts as part of that set, so the next switch lists it as changed.
+  After a restart, a plain file there counts as part of that set, so the next switch lists it.
 - Every staged set is kept in state/settings. Any but the one in force may be deleted between
   switches. Nothing else in state/ may be edited by hand.

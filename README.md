@@ -44,7 +44,8 @@ A switch affects the daemons that read a changed file, and all that depend on th
 
 Otherwise the link is turned back, each is sent `rollback 7`, and any that doesn't say yes to that is
 restarted. If the supervisor is killed, its daemons end too. The next one waits until they're gone,
-and starts them all on the last settings that the journal has as committed.
+and starts them all on the last settings that the journal has as committed. Don't kill the
+`stet-exec` processes, which `pidof switchover` also lists, since it's they that end the daemons.
 
 ## Writing a daemon
 
@@ -80,18 +81,19 @@ every set would satisfy them, so that a switch does go through when all agree is
   indirectly, on one that does. No other daemon is sent a request, or restarted for not rolling back.
 - The link is turned to the new files only after every affected daemon has said yes to prepare. The
   switch is committed only after each has also said yes to commit, and only if none was heard to
-  refuse or to die while those answers were collected.
+  refuse a request or to die while the answers to it were collected.
 - A yes counts only if it names this attempt and this step.
 - Once the daemons are being asked, none of the affected ones is started until the switch has been
   committed or the link has been turned back.
 - A verdict of committed means that the set handed in was staged, the link was turned to it and the
   journal saved that. With any other verdict no commit was saved, and the link was left alone or
   turned back.
-- After a rollback that asked the daemons, each affected one has confirmed it or been started anew.
+- After a rollback that asked the daemons, each affected one has confirmed it, or the supervisor has
+  tried to start it anew. The report says `restarted` even if that failed, so see `status`.
 - Neither the supervisor nor a switch goes ahead with a set that lacks a file that a daemon reads.
 
-These stop at the calls that reach the disk and the daemons. Writing the files, turning the link,
-sending a signal, reading a reply from a pipe and noticing a death are only tested.
+These stop at the calls that reach the disk and the daemons. Reading and writing the files, turning
+the link, sending a signal, reading a reply from a pipe and noticing a death are only tested.
 
 **Recovery** (src/lineage.stet has the argument)
 - Every entry that's saved names the last set that was committed before it. From such a journal,
@@ -121,7 +123,9 @@ overlap each get their own verdict, and the wording of a report are only tested.
   the power and fail the disk at each write of a simulated switch, run such mishaps one after
   another, and kill a real supervisor during real switches.
 - That the supervisor exits with 2, and says why, when a commit is in doubt.
-- That no daemon outlives its supervisor for long, and that a restart waits for the old process.
+- That no daemon outlives its supervisor for long, and that a restart waits for the old process and
+  its helpers.
+- That recovery succeeds, whatever the daemons have left beside their settings.
 - That an earlier process's pipe can't answer for a daemon.
 - Deadlines, signals, and reading brewery.json.
 - The modes of control.sock and state/. Letting staff in and turning a stranger away are tested with
