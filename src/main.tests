@@ -91,6 +91,21 @@ test "a journal that was saved earlier is recovered from, and shown" with scenar
   })
 }
 
+fn expect_serve_to_refuse(file: Str) {
+  supervisor = start_command("serve")
+  expect supervisor.wait_for_exit(5s) == 2
+  expect supervisor.stderr().contains(file) and supervisor.stderr().contains("switchover install")
+}
+
+test "serve refuses a set in force whose file was cut short" with scenarios {
+  in_empty_brewery(() => {
+    write_file("new/chiller.conf", "glycol 12C")
+    expect run_command("install new").exit_code == 0
+    write_file("state/settings/2/chiller.conf", "glycol 1")
+    expect_serve_to_refuse("settings/2/chiller.conf")
+  })
+}
+
 test "serve needs settings, and status needs a supervisor" with scenarios {
   in_brewery(() => {
     serve = run_command("serve")

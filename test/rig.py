@@ -2,11 +2,13 @@
 import json
 import os
 import pathlib
+import shutil
 import signal
 import subprocess
 import time
 
 PROGRAM = os.environ["PROGRAM"]
+TOP = pathlib.Path.cwd()
 NAMES = ["chiller", "fermenter", "logger", "taproom"]
 DEPENDS_ON = {"fermenter": ["chiller"], "logger": ["fermenter"]}
 
@@ -18,9 +20,9 @@ def wait_until(condition, what):
         time.sleep(0.01)
 
 
-def run(*arguments, **options):
+def run(*arguments, timeout=60, **options):
     return subprocess.run(
-        [PROGRAM, *arguments], capture_output=True, text=True, timeout=60, **options
+        [PROGRAM, *arguments], capture_output=True, text=True, timeout=timeout, **options
     )
 
 
@@ -109,3 +111,17 @@ class Brewery:
 def apply(folder, exit_code, headline):
     result = run("apply", folder)
     assert (result.returncode, result.stdout.split("\n")[0]) == (exit_code, headline), result
+
+
+def expect_serve_to_refuse(*words):
+    """Checks that `serve` exits with 2, says these words and starts no daemon."""
+    shutil.rmtree("state/daemons", ignore_errors=True)
+    result = run("serve", timeout=20)
+    assert result.returncode == 2 and all(word in result.stderr for word in words), result
+    assert not os.path.exists("state/daemons") and result.stdout == "", result
+
+
+def move_to_new_folder(name):
+    """Goes to an empty folder in the one that the script started in, for another brewery."""
+    (TOP / name).mkdir(0o755)
+    os.chdir(TOP / name)

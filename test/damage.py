@@ -1,0 +1,63 @@
+#!/usr/bin/env python3
+"""No daemon is started from a damaged state/, and what daemons leave there isn't damage."""
+import os
+import pathlib
+import shutil
+
+from rig import Brewery, apply, expect_serve_to_refuse, move_to_new_folder, write_set
+
+
+def rewrite(path, old, new):
+    text = path.read_text()
+    assert old in text, text
+    path.chmod(0o600)
+    path.write_text(text.replace(old, new))
+
+
+def replace_with(path, make):
+    path.unlink()
+    make(path)
+
+
+ENTRY = pathlib.Path("state/journal/3.json")
+DAMAGE_TO_THE_ENTRY = {
+    "names a refused set": lambda: rewrite(ENTRY, '"previous":1', '"previous":2'),
+    "cut short": lambda: ENTRY.write_text("{"),
+    "a folder": lambda: replace_with(ENTRY, os.mkdir),
+    "a pipe": lambda: replace_with(ENTRY, os.mkfifo),
+}
+for how, damage in DAMAGE_TO_THE_ENTRY.items():
+    move_to_new_folder(f"entry {how}")
+    with Brewery() as brewery:
+        write_set("refused", chiller="v2\nrehearse refuse prepare")
+        for attempt in [2, 3]:
+            complaint = "chiller refused to prepare (it's in the script)"
+            apply("refused", 1, f"attempt {attempt}: rolled back: {complaint}")
+
+    damage()
+    expect_serve_to_refuse("journal/3.json", "install")
+
+FILE = pathlib.Path("state/settings/2/chiller.conf")
+DAMAGE_TO_THE_SET = {
+    "cut short": lambda: rewrite(FILE, "12C\n", "1"),
+    "one byte": lambda: rewrite(FILE, "12C", "92C"),
+    "no file": FILE.unlink,
+    "no folder": lambda: shutil.rmtree(FILE.parent),
+    "a pipe": lambda: replace_with(FILE, os.mkfifo),
+}
+for how, damage in DAMAGE_TO_THE_SET.items():
+    move_to_new_folder(f"set {how}")
+    with Brewery() as brewery:
+        apply(write_set("new", chiller="glycol 12C"), 0, "attempt 2: committed")
+
+    damage()
+    expect_serve_to_refuse("settings/2/chiller.conf", "install")
+
+move_to_new_folder("leftovers")
+with Brewery() as brewery:
+    pathlib.Path("state/current/chiller.pid").write_text("4711\n")
+    os.mkdir("state/current/__pycache__")
+    brewery.stop()
+    brewery.start()
+    brewery.expect_all_on("v1")
+    apply("first", 0, "nothing to do: these settings are already in force")
