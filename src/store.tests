@@ -82,7 +82,7 @@ test "whatever daemons leave beside the settings, those are recovered and can be
   for at, leftover in leftovers { leave(leftover, "leftover {at}") }
   recovered = recover("state")
   expect recovered.in_force == 1
-  expect settings_with("old").all((name, contents) => recovered.files.get(name) == contents)
+  expect recovered.files == settings_with("old")
 
   _ = install("state", settings_with("new"), 0)
   expect recover("state").files == settings_with("new")
@@ -99,6 +99,21 @@ test "an entry that holds another attempt's number counts as damaged" {
   Fs.write_file("state/journal/2.json", copy Fs.files["state/journal/1.json"])
   message = "{recover("state").next_attempt}" catch e { "{e}" }
   expect message == "journal/2.json is damaged: it holds attempt 1"
+}
+
+test "an entry with any one bit flipped, or cut short anywhere, stops recovery" {
+  for chiller in ["old", "new"] { _ = install("state", settings_with(chiller), 0) }
+  path = "state/journal/2.json"
+  saved = copy Fs.files[path]
+  for at in 0..saved.size {
+    Fs.files[path] = copy saved[..at]
+    expect recover("state") fails _
+    for bit in 0..8 {
+      Fs.files[path] = saved
+      Fs.files[path][at] ^= u8(1 << bit)
+      expect recover("state") fails _
+    }
+  }
 }
 
 test "a journal that can't be listed isn't taken for an empty one" {

@@ -328,3 +328,77 @@ fn Rig.apply_despite(edit self, mishap: Mishap, files: Files) -> Verdict? {
   if mishap is :power_cut(_, seed) { Disk.restart(seed) }
   verdict
 }
+
+type Harm =
+  | flip_bit(at: u16, bit: Bit)
+  | drop_byte(at: u16)
+  | add_byte(at: u16, byte: u8)
+  | cut_short(at: u16)
+  | make_unreadable
+  | delete
+
+type Bit = Int where 0 <= it < 8
+type Refusals = List<Bool> where it.size <= 3
+
+// Returns false if the file is too short to be harmed in that way.
+fn inflict(harm: Harm, path: Str) -> Bool {
+  size = Fs.files[path].size
+  match harm {
+    :flip_bit(_, _) | :drop_byte(_) | :cut_short(_) if size == 0 => return false
+    :flip_bit(at, bit) => Fs.files[path][at % size] ^= u8(1 << bit)
+    :drop_byte(at) => _ = Fs.files[path].remove(at % size)
+    :add_byte(at, byte) => Fs.files[path].insert(at % (size + 1), byte)
+    :cut_short(at) => Fs.files[path].truncate(at % size)
+    :make_unreadable => Fs.denied = [path]
+    :delete => _ = Fs.files.swap_remove(path)
+  }
+
+  true
+}
+
+// `vital` is the latest entry and the files of the set in force, and `spare` is the rest of state/.
+data Past { in_force: Files, attempts: Int, vital: List<Text>, spare: List<Text> }
+
+// Installs a set, and then makes an attempt for each of `refusals`.
+fn live_through(refusals: Refusals) -> Past {
+  var rig = Rig.new(), chiller = "old", committed = 1
+  for at, is_refused in refusals {
+    Daemons.conduct[("chiller", :prepare)] = if is_refused { :refuse } else { :agree }
+    _ = rig.switch_to("new {at}")
+    if not is_refused { (chiller, committed) = ("new {at}", at + 2) }
+  }
+
+  Daemons.conduct.clear()
+  in_force = settings_with(chiller)
+  attempts = refusals.size + 1
+  var vital: List<Text> = ["state/journal/{attempts}.json"]
+  for name, _ in in_force { vital.push("state/settings/{committed}/{name}") }
+  Past { in_force, attempts, vital, spare: Fs.files.keys().filter(path => not vital.has(path)) }
+}
+
+// Returns the file that was harmed. Deleting an entry is outside the promise.
+fn Past.harm_vital_file(self, harm: Harm, choice: u8) -> Text? {
+  path = @vital[choice % @vital.size]
+  if harm is :delete and path.ends_with(".json") { return none }
+  if inflict(harm, path) { path } else { none }
+}
+
+test "any harm to the latest entry or the set in force stops recovery, which names the file" (
+  refusals: Refusals,
+  harm: Harm,
+  choice: u8,
+) {
+  path = live_through(refusals).harm_vital_file(harm, choice) else return
+  message = "recovered {store.recover("state").in_force else 0}" catch e { "{e}" }
+  expect message.contains(path.trim_prefix("state/"))
+}
+
+test "harm to any other file makes no difference to recovery" (
+  refusals: Refusals,
+  harm: Harm,
+  choice: u8,
+) {
+  past = live_through(refusals)
+  if not past.spare.is_empty() { _ = inflict(harm, past.spare[choice % past.spare.size]) }
+  expect store.recover("state").files == past.in_force
+}
