@@ -16,10 +16,6 @@
   the daemons die, but their helpers run on with the settings that they had. The next supervisor
   waits for them without limit, or starts beside them if they've closed descriptor 3. Only a control
   group, such as a systemd service has, would end them for sure.
-- **Should damage to state/ be detected, and should `install` repair it?** Here there are no
-  checksums. A staged file that's cut short is loaded, and one wrong digit in the journal can put a
-  refused set in force. If the latest entry is unreadable or the set in force has been deleted,
-  `install` refuses just as `serve` does, so state/ has to be mended by hand or removed.
 - **May log lines be dropped?** Here none is. So the supervisor stands still, even in a switch, while
   nobody reads its standard error, and any local user can add a line to the log by connecting.
 - **Should a daemon that's still busy get longer to roll back?** Here it has `answer_ms` from when the
@@ -37,6 +33,8 @@
 5. Only staff can change the settings or look at the supervisor through its socket.
 6. Staff are told the truth: a switch that's reported as committed survives a kill or a power cut,
    and one that's reported as rolled back never comes into force.
+7. The supervisor never starts on settings other than those last committed or installed, even after
+   damage to state/.
 
 ## Other rules
 - A set is a flat folder. Hidden names are left out, a subfolder is refused, and so is a set that
@@ -62,9 +60,9 @@
 - If the disk fails, the attempt is rolled back. But if the link can't be turned back, or it's unclear
   whether the journal saved the commit, the supervisor stops every daemon and exits with 2.
 - `status` and `history` sync the journal before they answer, and exit with 1 if they can't.
-- A damaged latest entry in the journal keeps the supervisor from starting. An older one only makes
-  `history` fail, if it's among those asked for.
-- What a daemon leaves in the folder of the set in force doesn't keep the supervisor from starting.
-  After a restart, a plain file there counts as part of that set, so the next switch lists it.
+- A damaged entry that isn't the latest only makes `history` fail, if it's among those asked for.
+- Damage that's found as the supervisor stops is logged, and doesn't change its exit code.
+- What a daemon leaves beside a set is neither damage nor part of it. But a set from before there
+  were checksums has no list of its files, so until it's replaced a plain file there counts as one.
 - Every staged set is kept in state/settings. Any but the one in force may be deleted between
   switches. Nothing else in state/ may be edited by hand.

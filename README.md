@@ -47,6 +47,16 @@ restarted. If the supervisor is killed, its daemons end too. The next one waits 
 and starts them all on the last settings that the journal has as committed. Don't kill the
 `stet-exec` processes, which `pidof switchover` also lists, since it's they that end the daemons.
 
+## Damage to state/
+
+The journal has a checksum of each entry and of each file in a set. If the latest entry or a file of
+the set in force has changed or can't be read, or such a file is gone, `serve` starts no daemon,
+names the file and exits with 2.
+
+It doesn't notice deliberate forgery, an entry that has been deleted, or damage that's done while the
+supervisor runs. A state folder from before there were checksums still opens, and is unchecked until
+its next committed switch or install. The earlier program can't read the entries that this one saves.
+
 ## Writing a daemon
 
 [rehearsal/logger.sh](rehearsal/logger.sh) is a whole one. A daemon stays in the foreground, and a
@@ -99,6 +109,8 @@ the link, sending a signal, reading a reply from a pipe and noticing a death are
 - Every entry that's saved names the last set that was committed before it. From such a journal,
   recovery settles on the last committed set, turns the link to it, and picks a number above that of
   every entry. It never marks an attempt as committed.
+- An attempt's entry has the checksums of the set that was handed in, and passes on those of the set
+  that was in force.
 - No daemon hears an attempt's number before the journal has saved it, so a kill can't free that
   number to be used again.
 - The journal is synced between reading its latest entries and using them, whether for recovery,
@@ -106,7 +118,7 @@ the link, sending a signal, reading a reply from a pipe and noticing a death are
 
 This takes it as given that the journal holds what was saved: that a save is all or nothing and
 durable, that an entry reads back the same, and that one supervisor runs at a time. Those are only
-tested. It also needs nobody to edit state/ by hand.
+tested. It also needs any damage to be of a kind that's noticed.
 
 **Callers**
 - A call on the socket is carried out only if the system identifies its caller as one of the staff in
@@ -125,12 +137,15 @@ overlap each get their own verdict, and the wording of a report are only tested.
 - That the supervisor exits with 2, and says why, when a commit is in doubt.
 - That no daemon outlives its supervisor for long, and that a restart waits for the old process and
   its helpers.
-- That recovery succeeds, whatever the daemons have left beside their settings.
+- That recovery finds just the set in force, whatever the daemons have left beside it, that the
+  checksums catch damage, and that a state folder from before them opens.
 - That an earlier process's pipe can't answer for a daemon.
 - Deadlines, signals, and reading brewery.json.
 - The modes of control.sock and state/. Letting staff in and turning a stranger away are tested with
   simulated user IDs, and not with a second account.
 
 ### Checked at run time
-- A journal entry is refused as damaged if it can't be parsed or holds another attempt's number.
-  Entries and staged files have no checksum, so other damage to them can go unnoticed.
+- A journal entry counts as damaged if it doesn't match its checksum, can't be parsed or holds another
+  attempt's number.
+- Each time that the supervisor starts, the files of the set in force are compared with the latest
+  entry's checksums. It's proved that recovery only succeeds if they're all there and match.

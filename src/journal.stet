@@ -1,9 +1,9 @@
 // The journal has one file for each attempt, which is replaced in one step when the attempt ends.
 // Its latest entry alone decides which settings are in force.
-import error
 import io
 import json { Json }
 import ./ballot { Objection }
+import ./damage { Checksums, Damage }
 import ./protocol { Attempt, Step }
 import ./sets { Name }
 
@@ -15,6 +15,10 @@ pub data Entry {
   changed: List<Name>,
   affected: List<Name>,
   outcome: Outcome = :unfinished,
+  // These are of its own set and of the previous one. Sets from before there were checksums have
+  // none.
+  checksums: Checksums? = none,
+  previous_checksums: Checksums? = none,
 }
 
 pub Entry is Json { is_saved = true }
@@ -26,25 +30,45 @@ pub fn Entry.in_force(self) -> Attempt? {
   if @outcome is :committed { @attempt } else { @previous }
 }
 
+pub fn Entry.checksums_in_force(self) -> Checksums? {
+  if @outcome is :committed { @checksums } else { @previous_checksums }
+}
+
 pub fn save(state: Path, entry: Entry) {
+  members = json.encode(entry).trim_prefix("\{")
   io.make_folders(folder_in(state))
-  io.save("{state}/journal/{name_of(entry.attempt)}", "{json.encode(entry)}\n")
+  io.save("{state}/journal/{name_of(entry.attempt)}", sealed("{members}\n"))
+}
+
+// An entry's first member is the checksum of every byte that follows it.
+fn sealed(rest: [u8]) -> List<u8> {
+  concat(["\{\"checksum\":\"{damage.checksum(rest)}\",", rest])
 }
 
 pub fn load(state: Path, attempt: Attempt) -> Entry {
   claim if succeeds { result.attempt == attempt }
 
   name = name_of(attempt)
-  entry = json.decode_saved<Entry>(io.read("{state}/journal/{name}")) catch json.Error(e) {
-    fail error.other("journal/{name} is damaged: {e}")
-  }
+  file = "journal/{name}"
+  saved = io.read("{state}/journal/{name}") catch e { fail damage.unreadable(file, e) }
+  entry = parse(saved) else fail Damage { file, problem: "it has changed since it was saved" }
 
   // Recovery numbers the next attempt from this one, so a wrong number could be used twice.
   if entry.attempt != attempt {
-    fail error.other("journal/{name} is damaged: it holds attempt {entry.attempt}")
+    fail Damage { file, problem: "it holds attempt {entry.attempt}" }
   }
 
   entry
+}
+
+fn parse(saved: [u8]) -> Entry? {
+  if saved.cut(',') is (_, some(rest)) and sealed(rest) == saved {
+    return json.decode_saved<Entry>(concat(["\{", rest])) catch _ { none }
+  }
+
+  // It may be from before there were checksums, but only if it has no trace of one.
+  entry = json.decode_saved<Entry>(saved) catch _ { return none }
+  if entry.checksums is none { entry } else { none }
 }
 
 // Returns up to `count` entries, of which the newest is last.

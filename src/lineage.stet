@@ -29,7 +29,9 @@ pub spec fn is_up_to_date(position: Position, entries: [Entry]) -> Bool {
 
 // This is what an entry for a new attempt has to say, whatever its outcome.
 pub spec fn follows(entry: Entry, position: Position) -> Bool {
-  entry.attempt == position.next_attempt and entry.previous == position.in_force
+  entry.attempt == position.next_attempt
+    and entry.previous == position.in_force
+    and identical(entry.previous_checksums, position.checksums)
 }
 
 // This covers an attempt's later saves too, since each replaces its one entry.
@@ -52,4 +54,5 @@ pub spec fn is_abandoned(was: Entry, now: Entry) -> Bool {
     and now.outcome is :rolled_back(_, _)
     and now.attempt == was.attempt
     and now.previous == was.previous
+    and identical(now.previous_checksums, was.previous_checksums)
 }

@@ -73,8 +73,8 @@ test "the supervisor answers on its socket" with scenarios {
   })
 }
 
-// This is an entry as a supervisor saves it. `stet test --thorough` also tries damaged copies of
-// it.
+// This is an entry as it was saved before there were checksums. `stet test --thorough` also tries
+// damaged copies of it.
 const saved_entry = `{"attempt":3,"previous":2,"began":"2027-01-06T06:44:53.421166Z","user":1000,`
   + `"changed":["chiller.conf"],"affected":["chiller"],"outcome":{"rolled_back":[{"objection":`
   + `["commit",{"daemon":"chiller","trouble":{"refused":"too cold"}}]},["chiller"]]}}`

@@ -2,13 +2,19 @@
 // changes. `current` is a link to one of those, so that one rename switches every file.
 import file_details
 import io
+import ./damage { Checksums, Damage }
 import ./journal { Entry }
 import ./lineage { follows, is_abandoned, is_sound, is_up_to_date }
 import ./protocol { Attempt }
 import ./sets { Files, Name }
 
 // Where the journal has got to.
-pub data Position { next_attempt: Attempt = 1, in_force: Attempt? = none, files: Files = Files() }
+pub data Position {
+  next_attempt: Attempt = 1,
+  in_force: Attempt? = none,
+  checksums: Checksums? = none,  // as the journal has them for the set in force
+  files: Files = Files(),
+}
 
 pub fn stage(state: Path, attempt: Attempt, files: Files) {
   write_draft(state, files) catch e {
@@ -32,18 +38,44 @@ fn write_draft(state: Path, files: Files) {
   draft.sync_tree()
 }
 
-// Daemons may have left things of their own beside the set, such as Python's __pycache__. Only
-// plain files are staged, so anything else is passed over.
-fn read_staged(state: Path, attempt: Attempt) -> Files {
-  folder = folder_of(state, attempt)
+// Reads just the files that were staged, since daemons may have left their own beside them.
+fn read_staged(state: Path, attempt: Attempt, checksums: Checksums?) -> Files {
+  claim if succeeds and checksums is some(expected) { matches(result, expected) }
+
   var files = Files()
-  for entry in io.list(folder) {
-    if entry.stat.kind is :file and Name.of(entry.name) is some(name) {
-      files[name] = io.read("{folder}/{name}")
+  for name in checksums?.keys() else plain_files_in(state, attempt) {
+    file = "settings/{attempt}/{name}"
+    contents = io.read("{folder_of(state, attempt)}/{name}") catch e {
+      fail damage.unreadable(file, e)
     }
+
+    if checksums is some(expected) and expected[name] != damage.checksum(contents) {
+      fail Damage { file, problem: "it has changed since it was saved" }
+    }
+
+    files[name] = contents
+  }
+
+  // Even a set with no files needs its folder, for `current` to lead to.
+  if not io.exists(folder_of(state, attempt)) {
+    fail Damage { file: "settings/{attempt}", problem: "it's gone" }
   }
 
   files
+}
+
+spec fn matches(files: Files, checksums: Checksums) -> Bool {
+  (every name, _ in checksums { files.has(name) })
+    and every name, contents in files { checksums.get(name) == damage.checksum(contents) }
+}
+
+// This is the best guess at which files belong to a set that has no checksums.
+fn plain_files_in(state: Path, attempt: Attempt) -> List<Name> {
+  entries = io.list(folder_of(state, attempt)) catch e {
+    fail damage.unreadable("settings/{attempt}", e)
+  }
+
+  entries.filter(entry => entry.stat.kind is :file).filter_map(entry => Name.of(entry.name))
 }
 
 // Points `current` at an attempt's settings. After a failure it may point at either set.
@@ -81,9 +113,17 @@ pub fn recover(state: Path) -> Position {
   }
 
   claim if succeeds and result.in_force is some(attempt) {
-    activate(state, attempt) returned _ and any read_staged(from, staged) returned files {
+    activate(state, attempt) returned _ and any read_staged(from, staged, _) returned files {
       from == state and staged == attempt and identical(files, result.files)
     }
+  }
+
+  // Those are the files that the latest entry has checksums for, and each one matches.
+  claim if succeeds and result.in_force is not none {
+    last journal.latest(_, _) returned found
+      and found is [entry]
+      and identical(result.checksums, entry.checksums_in_force())
+      and if result.checksums is some(expected) { matches(result.files, expected) }
   }
 
   claim before journal.save(_, saved) {
@@ -98,7 +138,8 @@ pub fn recover(state: Path) -> Position {
   next_attempt = last.attempt + 1
   in_force = last.in_force() else return Position { next_attempt }
   activate(state, in_force)
-  Position { next_attempt, in_force, files: read_staged(state, in_force) }
+  checksums = last.checksums_in_force()
+  Position { next_attempt, in_force, checksums, files: read_staged(state, in_force, checksums) }
 }
 
 // An entry that's left unfinished counts as rolled back too, so a full disk needn't stop anything.
@@ -117,7 +158,7 @@ pub fn install(state: Path, files: Files, user: Int) -> Entry {
 
   claim before journal.save(_, saved) {
     if saved.outcome is :committed {
-      any stage(_, attempt, staged) returned _ {
+      saved.checksums == damage.checksums(files) and any stage(_, attempt, staged) returned _ {
         attempt == saved.attempt and identical(staged, files)
       }
     }
@@ -131,6 +172,8 @@ pub fn install(state: Path, files: Files, user: Int) -> Entry {
     user,
     changed: sets.changed(position.files, files),
     affected: [],
+    checksums: damage.checksums(files),
+    previous_checksums: position.checksums,
   }
 
   journal.save(state, entry)

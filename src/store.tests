@@ -3,23 +3,29 @@ import ./helpers { max_changes, settings_with }
 
 with Fs, Disk, FileInfo, FileControl = FakeDisk.new()
 
+fn position_on(chiller: Str, in_force: Attempt, next_attempt: Attempt) -> Position {
+  files = settings_with(chiller)
+  Position { next_attempt, in_force, checksums: damage.checksums(files), files }
+}
+
 test "before the first install, nothing is in force" { expect recover("state") == Position {} }
 
 test "the eleventh install follows the tenth" {
   for degrees in 1..=11 { _ = install("state", settings_with("{degrees}"), 0) }
-  expect recover("state") == Position { next_attempt: 12, in_force: 11, files: settings_with("11") }
+  expect recover("state") == position_on("11", in_force: 11, next_attempt: 12)
   expect journal.latest("state", 3).map(entry => entry.attempt) == [9, 10, 11]
   expect sets.read_folder("state/current") == settings_with("11")
 }
 
 test "recovery undoes a switch that the journal doesn't have as committed" {
   first = install("state", settings_with("old"), 0)
-  journal.save("state", Entry { ..first, attempt: 2, previous: 1, outcome: :unfinished })
+  second = Entry { ..first, attempt: 2, previous: 1, previous_checksums: first.checksums }
+  journal.save("state", Entry { ..second, outcome: :unfinished })
   stage("state", 2, settings_with("new"))
   activate("state", 2)
   expect sets.read_folder("state/current") == settings_with("new")
 
-  expect recover("state") == Position { next_attempt: 3, in_force: 1, files: settings_with("old") }
+  expect recover("state") == position_on("old", in_force: 1, next_attempt: 3)
   expect sets.read_folder("state/current") == settings_with("old")
   expect journal.load("state", 2).outcome == :rolled_back(:interrupted, [])
 }
@@ -114,6 +120,13 @@ test "an entry with any one bit flipped, or cut short anywhere, stops recovery" 
       expect recover("state") fails _
     }
   }
+}
+
+test "a set with no files is damaged if its folder is gone" {
+  _ = install("state", Files(), 0)
+  expect recover("state").in_force == 1
+  io.remove_tree("state/settings/1")
+  expect recover("state") fails Damage { file: "settings/1", .. }
 }
 
 test "a journal that can't be listed isn't taken for an empty one" {

@@ -4,6 +4,7 @@ import system
 import tasks
 import ./control
 import ./daemons { Daemons }
+import ./damage { Damage }
 import ./desk { Desk, Tray }
 import ./home { Home }
 import ./processes { Processes }
@@ -25,7 +26,10 @@ pub fn run(home: Home) {
   // Callers are checked against the staff in brewery.json.
   claim before control.serve_caller(_, _, staff) { staff == home.brewery.staff }
 
-  position = store.recover(home.state)
+  position = store.recover(home.state) catch Damage(found) {
+    fail error.other("{found}, so run `switchover install FOLDER`")
+  }
+
   in_force = position.in_force
     else fail error.other("there are no settings yet, so run `switchover install FOLDER` first")
   home.check_complete(position.files)
@@ -60,7 +64,9 @@ fn keep_running(home: Home, take position: Position, edit processes: Processes) 
     fail error.other("every daemon has been stopped: {system.unquoted_line(reason)}")
   }
 
-  _ = tasks.uncanceled(5s, () => store.recover(home.state))
+  _ = tasks.uncanceled(5s, () => store.recover(home.state)) catch Damage(found) {
+    Log.line("{found}")
+  }
 }
 
 fn work(state: Path, take position: Position, take roster: Roster) {

@@ -6,6 +6,7 @@
 import error
 import ./ballot { Ballot }
 import ./daemons { Daemons, Event }
+import ./damage
 import ./journal { Cause, Entry, Outcome }
 import ./lineage { follows, is_up_to_date }
 import ./protocol { Attempt, Request }
@@ -69,6 +70,16 @@ pub fn apply(
   // Every entry that's saved keeps the journal sound, as lineage.stet shows.
   claim before journal.save(_, saved) { follows(saved, old position) }
 
+  // Each has the checksums of the set that was handed in, so recovery can check it once it's in
+  // force.
+  claim before journal.save(_, saved) { saved.checksums == damage.checksums(files) }
+  claim if succeeds {
+    match result {
+      :attempted(entry) => identical(position.checksums, entry.checksums_in_force())
+      :unchanged | :refused(_) => identical(position.checksums, (old position).checksums)
+    }
+  }
+
   // A daemon only hears a number that's safely in the journal, so no kill can free it for reuse.
   claim before Daemons.send(_, request) {
     any journal.save(_, saved) returned _ { saved.attempt == request.attempt }
@@ -102,12 +113,23 @@ pub fn apply(
   previous = position.in_force else panic("the supervisor doesn't start without settings")
   attempt = position.next_attempt
   position.next_attempt += 1
-  var entry = Entry { attempt, previous, began: Clock.now(), user, changed, affected }
+  var entry = Entry {
+    attempt,
+    previous,
+    began: Clock.now(),
+    user,
+    changed,
+    affected,
+    checksums: damage.checksums(files),
+    previous_checksums: position.checksums,
+  }
+
   journal.save(state, entry) catch e { return :refused("the journal can't be written: {e}") }
 
   entry.outcome = carry_out(state, edit roster, entry, previous, files)
   if entry.outcome is :committed {
     position.in_force = attempt
+    position.checksums = entry.checksums
     position.files = files
   } else {
     store.record_rollback(state, entry)
