@@ -106,6 +106,18 @@ test "serve refuses a set in force whose file was cut short" with scenarios {
   })
 }
 
+test "install repairs a latest entry that was cut short, and history shows it" with scenarios {
+  in_empty_brewery(() => {
+    write_file("state/journal/1.json", "\{")
+    expect run_command("install new") == CommandResult { stdout: "attempt 2: installed\n" }
+    _supervisor = start_supervisor()
+    history = run_command("history")
+    expect history.exit_code == 0
+    expect history.stdout.lines()[1].words().list() == ["1", "-", "-", "-", "-", "damaged"]
+    expect history.stdout.lines()[2].ends_with("chiller.conf  none      committed")
+  })
+}
+
 test "serve needs settings, and status needs a supervisor" with scenarios {
   in_brewery(() => {
     serve = run_command("serve")

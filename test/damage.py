@@ -1,10 +1,11 @@
 #!/usr/bin/env python3
-"""No daemon is started from a damaged state/, and what daemons leave there isn't damage."""
+"""No daemon is started from a damaged state/, and `install` repairs it. Leftovers aren't damage."""
 import os
 import pathlib
+import re
 import shutil
 
-from rig import Brewery, apply, expect_serve_to_refuse, move_to_new_folder, write_set
+from rig import Brewery, apply, expect_serve_to_refuse, move_to_new_folder, run, write_set
 
 
 def rewrite(path, old, new):
@@ -19,6 +20,19 @@ def replace_with(path, make):
     make(path)
 
 
+def repair(brewery, attempt, chiller):
+    """Installs a set and starts on it. Returns each row's CHANGED and OUTCOME, by its number."""
+    result = run("install", write_set("repair", chiller=chiller))
+    assert (result.returncode, result.stdout) == (0, f"attempt {attempt}: installed\n"), result
+    with brewery:
+        brewery.expect_all_on(chiller)
+        result = run("history")
+    assert result.returncode == 0, result
+    rows = [re.split("  +", line) for line in result.stdout.splitlines()[1:]]
+    return {int(row[0]): (row[3], row[5]) for row in rows}
+
+
+EVERY_FILE = "chiller.conf, fermenter.conf, logger.conf, taproom.conf"
 ENTRY = pathlib.Path("state/journal/3.json")
 DAMAGE_TO_THE_ENTRY = {
     "names a refused set": lambda: rewrite(ENTRY, '"previous":1', '"previous":2'),
@@ -36,6 +50,12 @@ for how, damage in DAMAGE_TO_THE_ENTRY.items():
 
     damage()
     expect_serve_to_refuse("journal/3.json", "install")
+    assert repair(brewery, 4, "v1") == {
+        1: (EVERY_FILE, "committed"),
+        2: ("chiller.conf", f"rolled back: {complaint}"),
+        3: ("-", "damaged"),
+        4: (EVERY_FILE, "committed"),
+    }
 
 FILE = pathlib.Path("state/settings/2/chiller.conf")
 DAMAGE_TO_THE_SET = {
@@ -52,6 +72,7 @@ for how, damage in DAMAGE_TO_THE_SET.items():
 
     damage()
     expect_serve_to_refuse("settings/2/chiller.conf", "install")
+    assert repair(brewery, 3, "glycol 12C")[3] == (EVERY_FILE, "committed")
 
 move_to_new_folder("leftovers")
 with Brewery() as brewery:
