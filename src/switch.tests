@@ -357,7 +357,7 @@ fn inflict(harm: Harm, path: Str) -> Bool {
 }
 
 // `vital` is the latest entry and the files of the set in force, and `spare` is the rest of state/.
-data Past { in_force: Files, attempts: Int, vital: List<Text>, spare: List<Text> }
+data Past { in_force: Files, vital: List<Text>, spare: List<Text> }
 
 // Installs a set, and then makes an attempt for each of `refusals`.
 fn live_through(refusals: Refusals) -> Past {
@@ -370,10 +370,9 @@ fn live_through(refusals: Refusals) -> Past {
 
   Daemons.conduct.clear()
   in_force = settings_with(chiller)
-  attempts = refusals.size + 1
-  var vital: List<Text> = ["state/journal/{attempts}.json"]
+  var vital: List<Text> = ["state/journal/{refusals.size + 1}.json"]
   for name, _ in in_force { vital.push("state/settings/{committed}/{name}") }
-  Past { in_force, attempts, vital, spare: Fs.files.keys().filter(path => not vital.has(path)) }
+  Past { in_force, vital, spare: Fs.files.keys().filter(path => not vital.has(path)) }
 }
 
 // Returns the file that was harmed. Deleting an entry is outside the promise.
@@ -401,4 +400,60 @@ test "harm to any other file makes no difference to recovery" (
   past = live_through(refusals)
   if not past.spare.is_empty() { _ = inflict(harm, past.spare[choice % past.spare.size]) }
   expect store.recover("state").files == past.in_force
+}
+
+type Cut = kill(Change) | power_cut(Change, seed: u8) | disk_error(Change)
+type Cuts = List<Cut> where it.size <= 3
+
+// Returns the disk as it's left by an install that's cut off.
+fn install_until(cut: Cut, files: Files) -> FakeDisk {
+  match cut {
+    :kill(change) => Disk.snapshot_at = change
+    :power_cut(change, _) => Disk.power_loss_after = change
+    :disk_error(change) => Fs.failing_changes = [change]
+  }
+
+  _ = store.install("state", files, 0) catch _ {}
+  Fs.failing_changes = []
+  if cut is :power_cut(_, seed) { Disk.restart(seed) }
+  Disk.at_snapshot()
+}
+
+// Returns the settings that a supervisor would start on.
+fn startable_files() -> Files? {
+  position = store.recover("state") catch _ { return none }
+  if position.in_force is none { none } else { position.files }
+}
+
+// Each install that's cut off hands in a set of its own, and the last one hands in `files`.
+fn expect_repair(cuts: [Cut], files: Files, startable: Files? = none) {
+  cut = cuts.first() else {
+    numbers =
+      Fs.files.keys().filter_map(path => path.strip_prefix("state/journal/")?.cut('.').0.to_int())
+    entry = store.install("state", files, 0)
+    expect numbers.all(number => number < entry.attempt)
+    if startable is none { expect entry.changed == files.keys() }
+    expect startable_files() == files and sets.read_folder("state/current") == files
+    return
+  }
+
+  offered = settings_with("repair {cuts.size}")
+  left = install_until(cut, offered)
+  with Fs, Disk, FileInfo, FileControl = take left {
+    found = startable_files()
+    expect found == startable or found == offered
+    expect_repair(cuts[1..], files, found)
+  }
+}
+
+test "install repairs any such harm under a new number, however often it's cut off" (
+  refusals: Refusals,
+  harm: Harm,
+  choice: u8,
+  is_same_set: Bool,
+  cuts: Cuts,
+) {
+  past = live_through(refusals)
+  _ = past.harm_vital_file(harm, choice) else return
+  expect_repair(cuts, if is_same_set { past.in_force } else { settings_with("mended") })
 }
