@@ -34,7 +34,8 @@
 6. Staff are told the truth: a switch that's reported as committed survives a kill or a power cut,
    and one that's reported as rolled back never comes into force.
 7. The supervisor never starts on settings other than those last committed or installed, even after
-   damage to state/.
+   damage to state/, or a repair that's killed halfway.
+8. An attempt's number is never used twice, even after a repair.
 
 ## Other rules
 - A set is a flat folder. Hidden names are left out, a subfolder is refused, and so is a set that
@@ -60,7 +61,10 @@
 - If the disk fails, the attempt is rolled back. But if the link can't be turned back, or it's unclear
   whether the journal saved the commit, the supervisor stops every daemon and exits with 2.
 - `status` and `history` sync the journal before they answer, and exit with 1 if they can't.
-- A damaged entry that isn't the latest only makes `history` fail, if it's among those asked for.
+- A damaged entry that isn't the latest keeps nothing from starting. Its row in `history` has `-` for
+  what's unknown. `status` exits with 1 if the latest is damaged while the supervisor runs.
+- A repair leaves the damaged files where they are. If it's cut off after a damaged entry, no set is
+  in force, and `serve` says that there are no settings yet.
 - Damage that's found as the supervisor stops is logged, and doesn't change its exit code.
 - What a daemon leaves beside a set is neither damage nor part of it. But a set from before there
   were checksums has no list of its files, so until it's replaced a plain file there counts as one.

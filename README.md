@@ -51,7 +51,8 @@ and starts them all on the last settings that the journal has as committed. Don'
 
 The journal has a checksum of each entry and of each file in a set. If the latest entry or a file of
 the set in force has changed or can't be read, or such a file is gone, `serve` starts no daemon,
-names the file and exits with 2.
+names the file and exits with 2. `install` repairs that, under a new number and with all its files
+listed as changed. `history` shows a damaged entry with the outcome `damaged`.
 
 It doesn't notice deliberate forgery, an entry that has been deleted, or damage that's done while the
 supervisor runs. A state folder from before there were checksums still opens, and is unchecked until
@@ -109,6 +110,8 @@ the link, sending a signal, reading a reply from a pipe and noticing a death are
 - Every entry that's saved names the last set that was committed before it. From such a journal,
   recovery settles on the last committed set, turns the link to it, and picks a number above that of
   every entry. It never marks an attempt as committed.
+- A damaged entry may have been a commit. So once the latest is damaged, no set is in force until
+  another is installed. `install` picks a number above every entry's, damaged or not.
 - An attempt's entry has the checksums of the set that was handed in, and passes on those of the set
   that was in force.
 - No daemon hears an attempt's number before the journal has saved it, so a kill can't free that
@@ -139,6 +142,7 @@ overlap each get their own verdict, and the wording of a report are only tested.
   its helpers.
 - That recovery finds just the set in force, whatever the daemons have left beside it, that the
   checksums catch damage, and that a state folder from before them opens.
+- That `install` succeeds after damage, also when earlier repairs were cut off.
 - That an earlier process's pipe can't answer for a daemon.
 - Deadlines, signals, and reading brewery.json.
 - The modes of control.sock and state/. Letting staff in and turning a stranger away are tested with

@@ -82,8 +82,8 @@ fn answer(call: Call, state: Path, user: Int) -> Answer {
       is_in_force = verdict is :unchanged | :attempted(Entry { outcome: :committed, .. })
       Answer { text: report.in_full(verdict), is_success: is_in_force }
     }
-    :status => from_journal(state, 1, entries => report.status(entries[0], Board.read()))
-    :history(count) => from_journal(state, count, entries => report.history(entries))
+    :status => from_journal(() => report.status(journal.latest(state, 1)[0].entry(), Board.read()))
+    :history(count) => from_journal(() => report.history(journal.latest(state, count)))
   }
 }
 
@@ -95,10 +95,10 @@ spec fn leaves_in_force(verdict: Verdict) -> Bool {
   }
 }
 
-fn from_journal(state: Path, count: Size, show: fn([Entry]) -> Text) -> Answer {
-  entries = journal.latest(state, count) catch e {
+fn from_journal<E: Shown>(show: fn() -> Text fails E) -> Answer {
+  text = show() catch e {
     return Answer { text: report.printable(["the journal can't be read: {e}"]), is_success: false }
   }
 
-  Answer { text: show(entries) }
+  Answer { text }
 }

@@ -26,6 +26,24 @@ pub Entry is Json { is_saved = true }
 pub type Outcome = unfinished | committed | rolled_back(Cause, restarted: List<Name>)
 pub type Cause = objection(Step, Objection) | disk(problem: Text) | interrupted
 
+// What's found in the journal under an attempt's number.
+pub type Record = intact(Entry) | damaged(Attempt, Damage)
+
+pub fn Record.attempt(self) -> Attempt {
+  match self {
+    :intact(entry) => entry.attempt
+    :damaged(attempt, _) => attempt
+  }
+}
+
+// Fails if it's damaged.
+pub fn Record.entry(self) -> Entry {
+  match self {
+    :intact(entry) => entry
+    :damaged(_, found) => fail found
+  }
+}
+
 pub fn Entry.in_force(self) -> Attempt? {
   if @outcome is :committed { @attempt } else { @previous }
 }
@@ -72,7 +90,7 @@ fn parse(saved: [u8]) -> Entry? {
 }
 
 // Returns up to `count` entries, of which the newest is last.
-pub fn latest(state: Path, count: Size) -> List<Entry> {
+pub fn latest(state: Path, count: Size) -> List<Record> {
   // An entry can be read before it's durable, if its writer is waiting for the disk or was killed.
   // So the journal is synced after it's read, and a power cut can't undo what's returned.
   claim if succeeds {
@@ -84,7 +102,7 @@ pub fn latest(state: Path, count: Size) -> List<Entry> {
     every io.list_names(_) returned names {
       every name in names {
         if attempt_of(name) is some(attempt) {
-          result.last() is some(newest) and attempt <= newest.attempt
+          result.last() is some(newest) and attempt <= newest.attempt()
         }
       }
     }
@@ -99,15 +117,17 @@ pub fn latest(state: Path, count: Size) -> List<Entry> {
   folder = folder_in(state)
   names = io.list_names(folder) catch io.Error { reason: :missing, .. } { return [] }
   attempts = highest_attempts(names, count)
-  var entries = List<Entry>()
+  var records = List<Record>()
   for at, attempt in attempts {
-    invariant entries.size == at and (at == 0 or entries[at - 1].attempt == attempts[at - 1])
+    invariant records.size == at and (at == 0 or records[at - 1].attempt() == attempts[at - 1])
 
-    entries.push(load(state, attempt))
+    records.push(Record.intact(load(state, attempt)) catch Damage(found) {
+      :damaged(attempt, found)
+    })
   }
 
   io.sync(folder)
-  entries
+  records
 }
 
 fn highest_attempts(names: [Text], count: Size) -> List<Attempt> {

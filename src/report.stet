@@ -4,7 +4,7 @@ import printf
 import time
 import unicode
 import ./ballot { Objection }
-import ./journal { Cause, Entry, Outcome }
+import ./journal { Cause, Entry, Outcome, Record }
 import ./protocol { Step }
 import ./roster { State }
 import ./sets { Name }
@@ -28,9 +28,14 @@ pub fn in_full(verdict: Verdict) -> Text {
   printable(lines)
 }
 
-pub fn history(entries: [Entry]) -> Text {
+pub fn history(records: [Record]) -> Text {
   var rows: List<List<Text>> = [["ATTEMPT", "BEGAN", "USER", "CHANGED", "AFFECTED", "OUTCOME"]]
-  for entry in entries {
+  for record in records {
+    :intact(entry) = record else {
+      rows.push(["{record.attempt()}", "-", "-", "-", "-", "damaged"])
+      continue
+    }
+
     rows.push([
       "{entry.attempt}",
       time.format_ms(entry.began),

@@ -22,7 +22,7 @@ test "a rollback says who was at fault, and a daemon's reason can't control the 
 }
 
 test "the history has a row for each attempt" {
-  expect history([entry_with(:committed)]) == """
+  expect history([:intact(entry_with(:committed))]) == """
     ATTEMPT  BEGAN                     USER  CHANGED  AFFECTED         OUTCOME
     7        2027-01-15T08:00:00.250Z  1000  a.conf   chiller, logger  committed
 

@@ -3,7 +3,7 @@
 import file_details
 import io
 import ./damage { Checksums, Damage }
-import ./journal { Entry }
+import ./journal { Entry, Record }
 import ./lineage { follows, is_abandoned, is_sound, is_up_to_date }
 import ./protocol { Attempt }
 import ./sets { Files, Name }
@@ -95,17 +95,21 @@ pub fn activate(state: Path, attempt: Attempt) {
   folder.rename("next", "current", durable: false)
 }
 
-// Undoes an attempt that was cut off. No daemon may be running.
+// Undoes an attempt that was cut off, and fails if there's damage. No daemon may be running.
 pub fn recover(state: Path) -> Position {
-  // It settles on the last set that was ever committed, and on a number that no entry has.
-  claim every entries: List<Entry> {
-    if succeeds and is_sound(entries) and journal.latest(_, 1) returned entries.last_items(1) {
-      is_up_to_date(result, entries)
-    }
+  // It only goes on from a latest entry that's intact, and with the files that it has checksums
+  // for.
+  claim if succeeds {
+    last salvage(_) returned (position, none) and identical(position, result)
   }
 
-  claim journal.latest.calls.size == 1
-  claim before journal.latest(from, count) { from == state and count == 1 }
+  claim if succeeds {
+    last journal.latest(_, _) returned found and match found.last() {
+      none => result.in_force is none
+      some(:damaged(_, _)) => false
+      some(:intact(entry)) => result.in_force is none or has_files_of(result, entry)
+    }
+  }
 
   // The link is turned to that set and to no other, and its files are the ones that are returned.
   claim if succeeds {
@@ -118,28 +122,58 @@ pub fn recover(state: Path) -> Position {
     }
   }
 
-  // Those are the files that the latest entry has checksums for, and each one matches.
-  claim if succeeds and result.in_force is not none {
-    last journal.latest(_, _) returned found
-      and found is [entry]
-      and identical(result.checksums, entry.checksums_in_force())
-      and if result.checksums is some(expected) { matches(result.files, expected) }
+  (position, damaged) = salvage(state)
+  if damaged is some(found) { fail found }
+  position
+}
+
+spec fn has_files_of(position: Position, entry: Entry) -> Bool {
+  identical(position.checksums, entry.checksums_in_force())
+    and if position.checksums is some(expected) { matches(position.files, expected) }
+}
+
+// Recovers as much as can be known. After damage, the position has no files.
+fn salvage(state: Path) -> (Position, Damage?) {
+  // It settles on the last set that was ever committed, and on a number that no entry has.
+  claim every records: List<Record> {
+    if succeeds and is_sound(records) and journal.latest(_, 1) returned records.last_items(1) {
+      is_up_to_date(result.0, records)
+    }
   }
 
+  claim journal.latest.calls.size == 1
+  claim before journal.latest(from, count) { from == state and count == 1 }
   claim before journal.save(_, saved) {
-    last journal.latest(_, _) returned found and found is [was] and is_abandoned(was, saved)
+    last journal.latest(_, _) returned found
+      and found is [:intact(was)]
+      and is_abandoned(was, saved)
   }
 
-  [last] = journal.latest(state, 1) else return Position {}
+  // A damaged set keeps its checksums, so it's still refused after a repair that's cut off.
+  claim if succeeds and result.0.in_force is not none {
+    last journal.latest(_, _) returned found
+      and found is [:intact(entry)]
+      and identical(result.0.checksums, entry.checksums_in_force())
+  }
+
+  claim if succeeds and result.1 is not none { result.0.files.is_empty() }
+
+  [record] = journal.latest(state, 1) else return (Position {}, none)
+  var position = Position { next_attempt: record.attempt() + 1 }
+  last = record.entry() catch found { return (position, found) }
   if last.outcome is :unfinished {
     record_rollback(state, Entry { ..last, outcome: :rolled_back(:interrupted, []) })
   }
 
-  next_attempt = last.attempt + 1
-  in_force = last.in_force() else return Position { next_attempt }
+  in_force = last.in_force() else return (position, none)
+  position.in_force = in_force
+  position.checksums = last.checksums_in_force()
   activate(state, in_force)
-  checksums = last.checksums_in_force()
-  Position { next_attempt, in_force, checksums, files: read_staged(state, in_force, checksums) }
+  position.files = read_staged(state, in_force, position.checksums) catch Damage(found) {
+    return (position, found)
+  }
+
+  (position, none)
 }
 
 // An entry that's left unfinished counts as rolled back too, so a full disk needn't stop anything.
@@ -149,11 +183,12 @@ pub fn record_rollback(state: Path, entry: Entry) {
   }
 }
 
-// Puts a set in force without asking anyone. No daemon may be running.
+// Puts a set in force without asking anyone, which also repairs any damage. No daemon may be
+// running.
 pub fn install(state: Path, files: Files, user: Int) -> Entry {
   // Once it has recovered, it saves only the next attempt, and commits it only after staging it.
   claim before journal.save(_, saved) {
-    not recover returned _ or (last recover(_) returned position and follows(saved, position))
+    not salvage returned _ or (last salvage(_) returned (position, _) and follows(saved, position))
   }
 
   claim before journal.save(_, saved) {
@@ -164,7 +199,7 @@ pub fn install(state: Path, files: Files, user: Int) -> Entry {
     }
   }
 
-  position = recover(state)
+  (position, _) = salvage(state)
   var entry = Entry {
     attempt: position.next_attempt,
     previous: position.in_force,

@@ -13,7 +13,7 @@ test "before the first install, nothing is in force" { expect recover("state") =
 test "the eleventh install follows the tenth" {
   for degrees in 1..=11 { _ = install("state", settings_with("{degrees}"), 0) }
   expect recover("state") == position_on("11", in_force: 11, next_attempt: 12)
-  expect journal.latest("state", 3).map(entry => entry.attempt) == [9, 10, 11]
+  expect journal.latest("state", 3).map(record => record.attempt()) == [9, 10, 11]
   expect sets.read_folder("state/current") == settings_with("11")
 }
 
@@ -137,7 +137,7 @@ test "a journal that can't be listed isn't taken for an empty one" {
 
 test "any entry reads back as it was saved" (entry: Entry) {
   journal.save("state", entry)
-  expect journal.latest("state", 1) == [entry]
+  expect journal.latest("state", 1) == [:intact(entry)]
 }
 
 test "an install after a first one that was cut off gets a new number" {

@@ -7,7 +7,7 @@ import error
 import ./ballot { Ballot }
 import ./daemons { Daemons, Event }
 import ./damage
-import ./journal { Cause, Entry, Outcome }
+import ./journal { Cause, Entry, Outcome, Record }
 import ./lineage { follows, is_up_to_date }
 import ./protocol { Attempt, Request }
 import ./roster { Roster }
@@ -86,11 +86,11 @@ pub fn apply(
   }
 
   // The position keeps up with the journal, and never offers a number again once it has been tried.
-  claim every entries: List<Entry> {
-    if succeeds and is_up_to_date(old position, entries) {
+  claim every records: List<Record> {
+    if succeeds and is_up_to_date(old position, records) {
       match result {
-        :attempted(entry) => is_up_to_date(position, entries + [entry])
-        :unchanged | :refused(_) => is_up_to_date(position, entries)
+        :attempted(entry) => is_up_to_date(position, records + [:intact(entry)])
+        :unchanged | :refused(_) => is_up_to_date(position, records)
       }
     }
   }

@@ -44,7 +44,7 @@ fn Rig.switch_to(edit self, chiller: Str) -> Outcome? {
 // Checks the link, the journal and every daemon that depends on the chiller's file.
 fn expect_all_on(chiller: Str) {
   expect sets.read_folder("state/current") == settings_with(chiller)
-  in_force = journal.latest("state", 1)[0].in_force() else panic("settings were installed")
+  in_force = journal.latest("state", 1)[0].entry().in_force() else panic("settings were installed")
   expect sets.read_folder("state/settings/{in_force}") == settings_with(chiller)
   for name in ["chiller", "fermenter", "logger"] {
     expect Daemons.alive[name].settings == "settings/{in_force}"
