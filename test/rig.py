@@ -47,7 +47,8 @@ def process_table():
 
 
 class Brewery:
-    def __init__(self, commands=None, staff=(), **deadlines):
+    def __init__(self, commands=None, staff=(), stderr=None, **deadlines):
+        self.stderr = stderr
         daemons = [
             {
                 "name": name,
@@ -75,12 +76,18 @@ class Brewery:
         """Starts a supervisor with a new log, and waits for its daemons."""
         pathlib.Path("log").unlink(missing_ok=True)
         with open("log", "a") as log:
-            self.supervisor = subprocess.Popen([PROGRAM, "serve"], stdout=log, stderr=log)
+            stderr = self.stderr or log
+            self.supervisor = subprocess.Popen([PROGRAM, "serve"], stdout=log, stderr=stderr)
         try:
-            wait_until(lambda: self.log().count(" is ready") >= len(NAMES), "all are ready")
-        except AssertionError:
+            wait_until(self.is_ready, "all are ready")
+        except (AssertionError, subprocess.TimeoutExpired):
             self.__exit__(True)
             raise
+
+    def is_ready(self):
+        if self.stderr:
+            return run("status", timeout=20).stdout.count(": running") == len(NAMES)
+        return self.log().count(" is ready") >= len(NAMES)
 
     def stop(self, how=signal.SIGTERM):
         self.supervisor.send_signal(how)
