@@ -16,8 +16,9 @@
   the daemons die, but their helpers run on with the settings that they had. The next supervisor
   waits for them without limit, or starts beside them if they've closed descriptor 3. Only a control
   group, such as a systemd service has, would end them for sure.
-- **May log lines be dropped?** Here none is. So the supervisor stands still, even in a switch, while
-  nobody reads its standard error, and any local user can add a line to the log by connecting.
+- **Should the daemons' own output pass through the supervisor?** Here it doesn't: they share its
+  streams. So one that writes to a full log blocks itself, and is treated like any that hangs. Relaying
+  would prevent that, but a daemon would lose its output just when its supervisor is killed.
 - **Should a daemon that's still busy get longer to roll back?** Here it has `answer_ms` from when the
   rollback is sent. So one that takes most of that for each request is restarted if another refuses
   at once, though it has done nothing wrong.
@@ -36,6 +37,7 @@
 7. The supervisor never starts on settings other than those last committed or installed, even after
    damage to state/, or a repair that's killed halfway.
 8. An attempt's number is never used twice, even after a repair.
+9. Nothing that happens to the log holds up a switch, a deadline or a call.
 
 ## Other rules
 - A set is a flat folder. Hidden names are left out, a subfolder is refused, and so is a set that

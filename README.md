@@ -47,6 +47,10 @@ restarted. If the supervisor is killed, its daemons end too. The next one waits 
 and starts them all on the last settings that the journal has as committed. Don't kill the
 `stet-exec` processes, which `pidof switchover` also lists, since it's they that end the daemons.
 
+The supervisor logs to standard error, and never waits for that to be read. A line that doesn't fit is
+dropped, and once there's room `log lines dropped: N` says how many were. The daemons share its
+output, so one that writes to a full pipe does wait. A file on a disk that hangs isn't covered.
+
 ## Damage to state/
 
 The journal has a checksum of each entry and of each file in a set. If the latest entry or a file of
@@ -144,6 +148,7 @@ overlap each get their own verdict, and the wording of a report are only tested.
   checksums catch damage, and that a state folder from before them opens.
 - That `install` succeeds after damage, also when earlier repairs were cut off.
 - That an earlier process's pipe can't answer for a daemon.
+- That a log which stalls or fails holds nothing up, and that dropped lines are counted.
 - Deadlines, signals, and reading brewery.json.
 - The modes of control.sock and state/. Letting staff in and turning a stranger away are tested with
   simulated user IDs, and not with a second account.

@@ -2,6 +2,7 @@ import cli
 import error
 import io
 import sockets
+import tasks
 import unix
 import ./calls { Call }
 import ./client
@@ -10,6 +11,7 @@ import ./daemons
 import ./desk
 import ./home
 import ./journal
+import ./logbook { Backlog, Logbook }
 import ./pretend
 import ./roster
 import ./sets { Name }
@@ -57,7 +59,18 @@ const declined: u8 = 1
 const failed: u8 = 2
 const unanswered: u8 = 3
 
+// Nothing that the supervisor says waits for the log's reader, not even why it has failed.
 fn serve(brewery_folder: Path) -> u8 {
+  log = Logbook.open() else return supervise(brewery_folder)
+  with Log, Backlog = take log {
+    tasks.cancel_when(
+      () => supervise(brewery_folder) catch e { io.report(failed, "switchover: {e}") },
+      logbook.keep_up,
+    )
+  }
+}
+
+fn supervise(brewery_folder: Path) -> u8 {
   opened = home.open(brewery_folder)
   grace = opened.brewery.deadlines.stop + 15s
   _ = sockets.until_signal([:term, :int, :hup], grace, () => supervisor.run(opened))
