@@ -3,7 +3,7 @@
 import os
 import stat
 
-from rig import Brewery, run
+from rig import Brewery, expect_serve_to_refuse, move_to_new_folder, run
 
 
 def mode(path):
@@ -27,3 +27,26 @@ for umask in [0o000, 0o077]:
         refused = run("serve")
         assert refused.returncode == 2 and "writable only by its owner" in refused.stderr, refused
     os.chdir("..")
+
+# Whoever may write either of these gets around the staff list. Reading them does no harm.
+move_to_new_folder("loose")
+brewery = Brewery()
+for path, loose_modes, readable in [
+    ("brewery.json", [0o666, 0o664], 0o644),
+    ("state", [0o777, 0o770], 0o755),
+]:
+    for loose in loose_modes:
+        os.chmod(path, loose)
+        expect_serve_to_refuse(path, "writable only by its owner")
+    os.chmod(path, readable)
+
+with brewery:
+    brewery.expect_all_on("v1")
+
+# It's the mode of what a link leads to that counts.
+os.rename("brewery.json", "declared.json")
+os.symlink("declared.json", "brewery.json")
+with brewery:
+    brewery.expect_all_on("v1")
+os.chmod("declared.json", 0o646)
+expect_serve_to_refuse("brewery.json", "writable only by its owner")

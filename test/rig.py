@@ -60,6 +60,7 @@ class Brewery:
         ]
         declared = {"daemons": daemons, "staff": list(staff), "deadlines": deadlines}
         pathlib.Path("brewery.json").write_text(json.dumps(declared))
+        os.chmod("brewery.json", 0o644)
         result = run("install", write_set("first"))
         assert result.returncode == 0, result
 
