@@ -1,4 +1,5 @@
 // These tests run the real main on a simulated machine.
+import file_details
 import io
 import server/scenarios {
   CommandResult, HostProcess, becomes_true, main_host, read_file, run_command, start_command,
@@ -115,6 +116,31 @@ test "install repairs a latest entry that was cut short, and history shows it" w
     expect history.exit_code == 0
     expect history.stdout.lines()[1].words().list() == ["1", "-", "-", "-", "-", "damaged"]
     expect history.stdout.lines()[2].ends_with("chiller.conf  none      committed")
+  })
+}
+
+// Every mix of rights for the group and for others is tried, as is the sticky bit.
+test "serve starts just when nobody else can write brewery.json or state" with scenarios {
+  in_empty_brewery(() => {
+    is_state = each(false, true)
+    path: Path = if is_state { "state" } else { "brewery.json" }
+    sticky = each(0, 0o1000)
+    for group in 0..8 {
+      for others in 0..8 {
+        main_host().run_function(() => {
+          file_details.chmod(path, sticky + 0o700 + 8 * group + others) catch e { panic("{e}") }
+        })
+
+        supervisor = start_command("serve")
+        if [group, others].any(rights => rights is 2 | 3 | 6 | 7) {
+          expect supervisor.wait_for_exit(5s) == 2 and supervisor.stderr().contains(path.display())
+        } else {
+          expect becomes_true(5s, () => run_command("status").exit_code == 0)
+          supervisor.signal(:term)
+          expect supervisor.wait_for_exit(5s) == 0
+        }
+      }
+    }
   })
 }
 
