@@ -9,8 +9,9 @@
   to mean any that the switch affects. An unrelated one is simply restarted.
 - **May staff share the right to write the brewery's folder?** Here they may not, and `serve` refuses
   such a folder, since whoever can write it can replace the staff list or the socket.
-- **Should `serve` also refuse a brewery.json or a state/ that others can write?** Here it starts,
-  and only warns about state/. Yet whoever can write either one gets around the staff list.
+- **Should `serve` also look inside state/, and at who owns brewery.json?** Here it checks just the
+  two modes. What's inside state/ follows the umask, so if state/ is opened to 755 and the umask is
+  loose, others can write the journal. At 700, as the program makes it, they can't.
 - **Must the brewery recover if the daemons' watchers are killed too?** Each daemon has a `stet-exec`
   process that ends it and its helpers, and `kill -9 $(pidof switchover)` hits those as well. Then
   the daemons die, but their helpers run on with the settings that they had. The next supervisor
@@ -57,8 +58,9 @@
 - A daemon that dies, or isn't ready in time, is started again a second after that, with no limit.
 - Root isn't staff unless it's listed or runs the supervisor. The daemons run as the supervisor's
   user, in the brewery's folder, and share its output.
-- The supervisor won't start if the brewery's folder is writable by its group or by others. It makes
-  state/ private to its own user, but only warns if state/ is already there and isn't private.
+- `serve` exits with 2 if the brewery's folder, brewery.json or state/ is writable by its group or by
+  others. `install` doesn't check. A new state/ is private, and one that others can read only gets a
+  warning.
 - SIGTERM, SIGINT or SIGHUP stops the daemons, and abandons a switch that's under way.
 - If the disk fails, the attempt is rolled back. But if the link can't be turned back, or it's unclear
   whether the journal saved the commit, the supervisor stops every daemon and exits with 2.

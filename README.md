@@ -8,7 +8,7 @@ one refuses, dies or goes quiet, they all go back to the old ones.
     stet build -o tmp/switchover
     export PATH="$PWD/tmp:$PATH"
     cd rehearsal
-    chmod go-w .                 # nobody else may write a brewery's folder
+    chmod go-w . brewery.json    # nobody else may write these, or state/
     switchover install ale       # the first settings
     switchover serve & sleep 1   # starts the daemons
     switchover apply lager       # committed, and the logger is left alone
@@ -150,8 +150,8 @@ overlap each get their own verdict, and the wording of a report are only tested.
 - That an earlier process's pipe can't answer for a daemon.
 - That a log which stalls or fails holds nothing up, and that dropped lines are counted.
 - Deadlines, signals, and reading brewery.json.
-- The modes of control.sock and state/. Letting staff in and turning a stranger away are tested with
-  simulated user IDs, and not with a second account.
+- The modes of control.sock and state/, and refusing a brewery that others can write. Letting staff in
+  and turning a stranger away are tested with simulated user IDs, and not with a second account.
 
 ### Checked at run time
 - A journal entry counts as damaged if it doesn't match its checksum, can't be parsed or holds another

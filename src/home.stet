@@ -1,5 +1,6 @@
 // A brewery's folder holds the operator's brewery.json, and the supervisor's state/.
 import error
+import file_details
 import io
 import ./brewery { Brewery }
 import ./sets { Files }
@@ -26,6 +27,19 @@ pub fn open(folder: Path) -> Home {
 
   daemons_lock = io.lock("{state}/daemons.lock")
   Home { folder, state, brewery: declared, supervisor_lock, daemons_lock }
+}
+
+// Whoever can write brewery.json or the state folder gets around the staff list.
+pub fn check_modes(folder: Path) {
+  check_mode("{folder}/brewery.json", "brewery.json")
+  check_mode("{folder}/state", "state/")
+}
+
+fn check_mode(path: Path, name: Str) {
+  details = file_details.metadata(path, follow: true) else return
+  if (details.mode & 0o022) != 0 {
+    fail error.other("{name} must be writable only by its owner")
+  }
 }
 
 pub fn Home.check_complete(self, files: Files) {

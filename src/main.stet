@@ -71,6 +71,7 @@ fn serve(brewery_folder: Path) -> u8 {
 }
 
 fn supervise(brewery_folder: Path) -> u8 {
+  home.check_modes(brewery_folder)
   opened = home.open(brewery_folder)
   grace = opened.brewery.deadlines.stop + 15s
   _ = sockets.until_signal([:term, :int, :hup], grace, () => supervisor.run(opened))

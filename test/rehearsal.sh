@@ -6,7 +6,7 @@ mkdir bin
 ln -s "$PROGRAM" bin/switchover
 PATH=$PWD/bin:$PATH
 cp -R "$(dirname "$0")/../rehearsal" .
-chmod go-w rehearsal
+chmod go-w rehearsal rehearsal/brewery.json
 rm -rf rehearsal/state rehearsal/control.sock
 
 switchover -b rehearsal install rehearsal/ale > out
