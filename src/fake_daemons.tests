@@ -25,10 +25,14 @@ pub shared type FakeDaemons {
   pub conduct: Map<(Name, Step), Conduct> = Map(),  // They agree to whatever isn't listed.
   pub never_ready: Set<Name> = Set(),
   pub time_to_agree: Duration = 50ms,
+  // A daemon takes these requests one at a time, and this long to agree to each or to refuse it.
+  pub time_to_work: Map<(Name, Step), Duration> = Map(),
   pub time_to_launch: Duration = 0s,       // The supervisor is held up for this long by each start.
   pub time_for_helpers: Duration? = none,  // They outlast a daemon that dies by this long.
   pub calls_seen: List<Text> = [],
   pub requests_seen: List<Request> = [],
+  pub stopped_at: Map<Name, MonotonicTime> = Map(),
+  busy_until: Map<Name, MonotonicTime> = Map(),
   pending: List<(MonotonicTime, Event)> = [],
 }
 
@@ -55,6 +59,7 @@ pub FakeDaemons is Daemons {
 
   fn stop(edit self, name: Name) {
     @calls_seen.push("stop {name}")
+    @stopped_at[name] = Clock.monotonic()
     if @alive.has(name) { @report(1s, :ended(name, "stopped")) }
   }
 
@@ -74,6 +79,7 @@ pub FakeDaemons is Daemons {
       if not @alive.has(name_in(event)) { continue }
       if event is :ended(name, _) {
         @alive.swap_remove(name)
+        @busy_until.swap_remove(name)
         @pending.retain(((_, later)) => name_in(later) != name)
       }
 
@@ -89,9 +95,10 @@ fn FakeDaemons.act(edit self, name: Name, request: Request, conduct: Conduct) {
     @alive[name].settings = current_settings()
   }
 
+  work = @queue_work(name, request.step)
   match conduct {
-    :agree => @report(@time_to_agree, :replied(name, :yes(request)))
-    :refuse => @report(20ms, :replied(name, :no(request, "too cold")))
+    :agree => @report(work else @time_to_agree, :replied(name, :yes(request)))
+    :refuse => @report(work else 20ms, :replied(name, :no(request, "too cold")))
     :die => @kill(name)
     :agree_then_die => {
       @report(10ms, :replied(name, :yes(request)))
@@ -103,6 +110,15 @@ fn FakeDaemons.act(edit self, name: Name, request: Request, conduct: Conduct) {
     }
     :ignore | :act_silently | :be_unreachable => {}
   }
+}
+
+// Returns how long it will be until the daemon has finished this step and any before it.
+fn FakeDaemons.queue_work(edit self, name: Name, step: Step) -> Duration? {
+  time = try @time_to_work.get((name, step))
+  now = Clock.monotonic()
+  done = max(@busy_until.get(name) else now, now) + time
+  @busy_until[name] = done
+  done - now
 }
 
 pub fn FakeDaemons.kill(edit self, name: Name) {

@@ -1,3 +1,4 @@
+import sim
 import system { FakeDisk, FakeLog }
 import tasks
 import ./ballot { Objection, Trouble }
@@ -117,6 +118,44 @@ test "an answer counts up to the deadline, and no longer" {
   expect rig.switch_to("newer")
     is :rolled_back(:objection(:prepare, Objection { trouble: :silent, .. }), _)
   expect_all_on("new")
+}
+
+type Tenths = Int where 0 <= it <= 70
+data Pace { to_answer: Tenths, to_roll_back: Tenths }
+
+// The odd hundredths keep any two moments apart. Times are counted from when the step is sent.
+test "a daemon is stopped just when it misses its own deadline for the rollback" (
+  is_at_commit: Bool,
+  to_refuse: Tenths,
+  paces: [Pace; 3],
+) {
+  sim.set_max_delay(0ms)
+  var rig = Rig.new()
+  step: Step = if is_at_commit { :commit } else { :prepare }
+  began = Clock.monotonic() + if is_at_commit { Daemons.time_to_agree } else { 0s }
+  refused_at = 100ms * to_refuse + 50ms
+  sent_at = min(refused_at, 5s)
+  Daemons.conduct[("chiller", step)] = :refuse
+  Daemons.stopped_at.clear()
+
+  var expected_stops = Map<Name, MonotonicTime>()
+  for at, pace in paces {
+    name = everyone[at]
+    answered_at = if name == "chiller" { refused_at } else { 100ms * pace.to_answer + 20ms }
+    to_roll_back = 100ms * pace.to_roll_back + 10ms
+    Daemons.time_to_work[(name, step)] = answered_at
+    Daemons.time_to_work[(name, :rollback)] = to_roll_back
+
+    what_is_left = if answered_at > sent_at { 5s - sent_at } else { 0s }
+    deadline = sent_at + what_is_left + 5s
+    if max(answered_at, sent_at) + to_roll_back > deadline {
+      expected_stops[name] = began + deadline
+    }
+  }
+
+  expect rig.switch_to("new") is :rolled_back(_, restarted) and restarted == expected_stops.keys()
+  expect Daemons.stopped_at == expected_stops
+  expect_all_on("old")
 }
 
 test "an answer that met the deadline counts even if the supervisor was busy past it" {
