@@ -20,9 +20,6 @@
 - **Should the daemons' own output pass through the supervisor?** Here it doesn't: they share its
   streams. So one that writes to a full log blocks itself, and is treated like any that hangs. Relaying
   would prevent that, but a daemon would lose its output just when its supervisor is killed.
-- **Should a daemon that's still busy get longer to roll back?** Here it has `answer_ms` from when the
-  rollback is sent. So one that takes most of that for each request is restarted if another refuses
-  at once, though it has done nothing wrong.
 
 ## Rules that must always hold
 1. The brewery is never left on mixed settings. When a switch is over, every running daemon has the
@@ -53,6 +50,8 @@
 - A switch waits for an affected daemon that's starting, and is declined if one is down. If a daemon
   can't start on the settings in force, stop the supervisor and use `install`.
 - All affected daemons get each request at once. Dependencies set no order, and may form a circle.
+- One that hasn't confirmed a rollback is stopped at its own deadline, if another is still being waited
+  for, and is started again once that wait is over.
 - A daemon has died once its own process has. Any helpers that it started then get SIGTERM, and
   SIGKILL after `stop_ms`, and `status` shows it as `stopping` until they're gone.
 - A daemon that dies, or isn't ready in time, is started again a second after that, with no limit.

@@ -43,7 +43,10 @@ A switch affects the daemons that read a changed file, and all that depend on th
 4. If all say yes again, the journal records the attempt as committed.
 
 Otherwise the link is turned back, each is sent `rollback 7`, and any that doesn't say yes to that is
-restarted. If the supervisor is killed, its daemons end too. The next one waits until they're gone,
+restarted. Each has `answer_ms` for that, and one that still owes an answer also gets what's left of
+that answer's deadline.
+
+If the supervisor is killed, its daemons end too. The next one waits until they're gone,
 and starts them all on the last settings that the journal has as committed. Don't kill the
 `stet-exec` processes, which `pidof switchover` also lists, since it's they that end the daemons.
 

@@ -5,12 +5,15 @@ import ./sets { Name }
 pub type Trouble = refused(reason: Text) | died | silent | unreachable
 pub data Objection { daemon: Name, trouble: Trouble }
 
+pub type Deadlines = Map<Name, MonotonicTime>
+
 pub type Ballot {
   pub readonly request: Request,
   pub readonly voters: List<Name>,
   pub readonly said_yes: Set<Name> = Set(),
   // In order of arrival, with at most one for each daemon. An objection outweighs a yes.
   pub readonly objections: List<Objection> = [],
+  deadlines: Deadlines = Map(),  // those that haven't passed yet
 }
 
 pub fn Ballot.new(request: Request, voters: [Name]) -> Ballot {
@@ -40,12 +43,38 @@ pub fn Ballot.object(edit self, daemon: Name, trouble: Trouble) {
   }
 }
 
-// Ends the wait: whoever hasn't answered by now is silent.
-pub fn Ballot.close(edit self) {
-  claim @objections.size >= (old @objections).size
-
-  for daemon in @awaited() { @object(daemon, :silent) }
+// A voter that still owes an earlier answer gets what's left of that deadline first.
+pub fn Ballot.set_deadlines(
+  edit self,
+  now: MonotonicTime,
+  time_to_answer: Duration,
+  owed: Deadlines,
+) {
+  @deadlines =
+    Map.of(@voters, daemon => (daemon, max(owed.get(daemon) else now, now) + time_to_answer))
 }
+
+pub fn Ballot.next_deadline(self) -> MonotonicTime {
+  @deadlines.values().min() else panic("a ballot is decided once every deadline has passed")
+}
+
+// Returns the voters whose time has just run out and who haven't agreed. Any of them that hasn't
+// answered is silent.
+pub fn Ballot.expire(edit self, now: MonotonicTime) -> List<Name> {
+  claim @objections.size >= (old @objections).size
+  claim every daemon in result { @voters.has(daemon) }
+
+  overdue = @voters.filter(daemon => {
+    @deadlines.get(daemon) is some(deadline) and deadline <= now and not @has_agreed(daemon)
+  })
+
+  @deadlines.retain((_, deadline) => deadline > now)
+  for daemon in overdue { @object(daemon, :silent) }
+  overdue
+}
+
+// Returns the deadlines of the answers that haven't come yet.
+pub fn Ballot.owed(self) -> Deadlines { Map.of(@awaited(), daemon => (daemon, @deadlines[daemon])) }
 
 fn Ballot.has_objected(self, daemon: Name) -> Bool {
   @objections.any(objection => objection.daemon == daemon)

@@ -2,7 +2,11 @@ import ./protocol { Step }
 
 const prepare_7 = Request { step: :prepare, attempt: 7 }
 
-fn ballot_on(request: Request) -> Ballot { Ballot.new(request, ["chiller", "fermenter"]) }
+fn ballot_on(request: Request) -> Ballot {
+  var ballot = Ballot.new(request, ["chiller", "fermenter"])
+  ballot.set_deadlines(Clock.monotonic(), 5s, owed: Map())
+  ballot
+}
 
 test "it takes a yes from every voter" {
   var ballot = ballot_on(prepare_7)
@@ -17,7 +21,7 @@ test "an answer to another attempt or step leaves the daemon silent" {
   var ballot = ballot_on(prepare_7)
   ballot.hear("chiller", :yes(prepare_7))
   ballot.hear("fermenter", each(Reply.yes(other), Reply.no(other, ""), Reply.ready))
-  ballot.close()
+  expect ballot.expire(Clock.monotonic() + 5s) == ["fermenter"]
   expect ballot.objections == [Objection { daemon: "fermenter", trouble: :silent }]
 }
 

@@ -126,7 +126,7 @@ fn Roster.start(edit self, name: Name) {
   @states[name] = :starting(Clock.monotonic() + @brewery.deadlines.start)
 }
 
-fn Roster.stop(edit self, name: Name) {
+pub fn Roster.stop(edit self, name: Name) {
   claim before Daemons.stop(stopped) { stopped == name }
 
   if @states[name] is :down(_) | :stopping { return }

@@ -4,7 +4,7 @@
 // last step. Until then, whatever goes wrong leads back to the old ones: here if possible, and
 // otherwise by a failure, after which the caller has to stop every daemon and recover.
 import error
-import ./ballot { Ballot }
+import ./ballot { Ballot, Deadlines }
 import ./daemons { Daemons, Event }
 import ./damage
 import ./journal { Cause, Entry, Outcome, Record }
@@ -15,6 +15,9 @@ import ./sets { Files, Name }
 import ./store { Position }
 
 pub type Verdict = attempted(Entry) | unchanged | refused(reason: Text)
+
+// Why an attempt has to be rolled back, and which daemons are still busy with its last request.
+data Setback { cause: Cause, owed: Deadlines = Map() }
 
 pub fn apply(
   state: Path,
@@ -177,7 +180,7 @@ fn carry_out(
     result is :committed or go_forward never called or roll_back returned _
   }
 
-  claim before roll_back(_, given) {
+  claim before roll_back(_, given, _) {
     given == entry and last store.activate(_, attempt) returned _ and attempt == previous
   }
 
@@ -196,15 +199,15 @@ fn carry_out(
   }
 
   store.stage(state, entry.attempt, files) catch e { return :rolled_back(:disk("{e}"), []) }
-  go_forward(state, edit roster, entry) catch Cause(cause) {
+  go_forward(state, edit roster, entry) catch Setback { cause, owed } {
     store.activate(state, previous)
-    return :rolled_back(cause, roll_back(edit roster, entry))
+    return :rolled_back(cause, roll_back(edit roster, entry, owed))
   }
 
   :committed
 }
 
-// Fails with a Cause if the attempt has to be rolled back.
+// Fails with a Setback if the attempt has to be rolled back.
 fn go_forward(state: Path, edit roster: Roster, entry: Entry) {
   claim before store.activate(_, attempt) {
     attempt == entry.attempt and any get_agreement(_, request, voters) returned _ {
@@ -229,7 +232,7 @@ fn go_forward(state: Path, edit roster: Roster, entry: Entry) {
   }
 
   get_agreement(edit roster, Request { step: :prepare, attempt: entry.attempt }, entry.affected)
-  store.activate(state, entry.attempt) catch e { fail Cause.disk("{e}") }
+  store.activate(state, entry.attempt) catch e { fail Setback { cause: :disk("{e}") } }
   get_agreement(edit roster, Request { step: :commit, attempt: entry.attempt }, entry.affected)
   journal.save(state, Entry { ..entry, outcome: :committed }) catch e {
     // A save that fails may still have replaced the entry. Then neither set is safe to promise.
@@ -237,7 +240,7 @@ fn go_forward(state: Path, edit roster: Roster, entry: Entry) {
       fail error.other("attempt {entry.attempt} is in doubt, since the journal failed: {e}")
     }
 
-    fail Cause.disk("{e}")
+    fail Setback { cause: :disk("{e}") }
   }
 }
 
@@ -256,8 +259,9 @@ fn get_agreement(edit roster: Roster, request: Request, voters: [Name]) {
     }
   }
 
-  if ask(edit roster, request, voters).objections.first() is some(objection) {
-    fail Cause.objection(request.step, objection)
+  answers = ask(edit roster, request, voters, owed: Map())
+  if answers.objections.first() is some(objection) {
+    fail Setback { cause: :objection(request.step, objection), owed: answers.owed() }
   }
 }
 
@@ -270,7 +274,7 @@ spec fn is_against(event: Event, request: Request, voters: [Name]) -> Bool {
 }
 
 // Returns the daemons that had to be restarted.
-fn roll_back(edit roster: Roster, entry: Entry) -> List<Name> {
+fn roll_back(edit roster: Roster, entry: Entry, owed: Deadlines) -> List<Name> {
   claim before Roster.restart(_, names) {
     every name in names { entry.affected.has(name) }
   }
@@ -289,15 +293,22 @@ fn roll_back(edit roster: Roster, entry: Entry) -> List<Name> {
     }
   }
 
-  answers = ask(edit roster, Request { step: :rollback, attempt: entry.attempt }, entry.affected)
+  request = Request { step: :rollback, attempt: entry.attempt }
+  answers = ask(edit roster, request, entry.affected, owed)
   holdouts = entry.affected.filter(name => not answers.has_agreed(name))
   roster.restart(holdouts)
   holdouts
 }
 
 // Sends the request to every voter, and collects answers until they decide it or time is up.
-fn ask(edit roster: Roster, request: Request, voters: [Name]) -> Ballot {
+fn ask(edit roster: Roster, request: Request, voters: [Name], owed: Deadlines) -> Ballot {
   claim before Daemons.send(name, sent) { voters.has(name) and sent == request }
+
+  // Apart from a daemon that never became ready, only a voter is stopped, and only in a rollback.
+  claim before Roster.stop(current, name) {
+    (request.step is :rollback and voters.has(name))
+      or current.states.get(name) is some(:starting(_))
+  }
 
   // A voter that dies stays down, since the link may point at files that won't stay.
   claim before Daemons.start(daemon) { not voters.has(daemon.name) }
@@ -327,21 +338,30 @@ fn ask(edit roster: Roster, request: Request, voters: [Name]) -> Ballot {
     }
   }
 
-  deadline = Clock.monotonic() + roster.brewery.deadlines.answer
+  answers.set_deadlines(Clock.monotonic(), roster.brewery.deadlines.answer, owed)
   while not answers.is_decided() {
-    // Without this, the last claim takes a long search that any edit here can spoil.
+    // Without these, the last two claims take a long search that any edit here can spoil.
     invariant if answers.objections.is_empty() {
       every Daemons.take_events() returned events {
         every event in events { not is_against(event, request, voters) }
       }
     }
 
-    roster.wait(voters, deadline)
+    invariant answers.request == request and every name in answers.said_yes {
+      any Daemons.take_events() returned events { events.has(:replied(name, :yes(request))) }
+    }
+
+    roster.wait(voters, answers.next_deadline())
 
     // The time is read first, so an answer that met the deadline counts even if this task is slow.
-    is_time_up = Clock.monotonic() >= deadline
+    now = Clock.monotonic()
     tally(edit answers, roster.update(voters))
-    if is_time_up { answers.close() }
+    overdue = answers.expire(now)
+
+    // One that hasn't gone back in time mustn't run on the new settings while another has longer.
+    if request.step is :rollback {
+      for name in overdue { roster.stop(name) }
+    }
   }
 
   answers
