@@ -64,6 +64,13 @@ pub fn apply(
         or (last store.activate(_, attempt) returned _ and (old position).in_force == attempt))
   }
 
+  // Staff are never told that a daemon was restarted unless it's running.
+  claim if succeeds
+      and result is :attempted(entry)
+      and entry.outcome is :rolled_back(_, restarted) {
+    every name in restarted { roster.is_running(name) }
+  }
+
   claim if succeeds and result is :unchanged {
     every name: Name { files.get(name) == position.files.get(name) }
   }

@@ -6,6 +6,7 @@ import ./fake_daemons { Conduct, FakeDaemons }
 import ./helpers { brewery_json, max_changes, settings_with }
 import ./protocol { Step }
 import ./brewery
+import ./report
 
 with Fs, Disk, FileInfo, FileControl = FakeDisk.new(),
   Daemons = FakeDaemons.new(),
@@ -97,6 +98,28 @@ test "a daemon that has committed and won't go back is restarted" {
   Daemons.conduct[("chiller", :rollback)] = each(Conduct.refuse, Conduct.ignore, Conduct.die)
   expect rig.switch_to("new") == objected(:commit, "logger", :refused("too cold"), ["chiller"])
   expect_all_on("old")
+}
+
+type Fate = goes_back | comes_back | never_ready | dies_at_start
+
+test "the report says of each daemon that had to be restarted whether it came back" {
+  var rig = Rig.new(), came_back = List<Text>(), left_down = List<Text>()
+  Daemons.conduct[("chiller", :commit)] = :refuse
+  for name in ["chiller", "fermenter", "logger"] {
+    fate = each(Fate.all)
+    if fate is :goes_back { continue }
+    Daemons.conduct[(name, :rollback)] = :hang
+    if fate is :never_ready { Daemons.never_ready.add(name) }
+    if fate is :dies_at_start { Daemons.dies_at_start.add(name) }
+    if fate is :comes_back { came_back.push(name) } else { left_down.push(name) }
+  }
+
+  var expected = "attempt 2: rolled back: chiller refused to commit (too cold)"
+  if not came_back.is_empty() { expected.add("; restarted {came_back.join(", ")}") }
+  if not left_down.is_empty() { expected.add("; couldn't restart {left_down.join(", ")}") }
+  expect report.headline(rig.apply(settings_with("new"))) == expected
+  expect report.history(journal.latest("state", 1))
+    .contains("{expected.trim_prefix("attempt 2: ")}\n")
 }
 
 test "an affected daemon that dies stays down until the rollback is over, and others don't" {
