@@ -52,6 +52,8 @@
 - All affected daemons get each request at once. Dependencies set no order, and may form a circle.
 - One that hasn't confirmed a rollback is stopped at its own deadline, if another is still being waited
   for, and is started again once that wait is over.
+- One that becomes ready after a rollback, but has died again when the report is made, is listed under
+  `couldn't restart`. Entries from before that list existed say `restarted` of every one that was tried.
 - A daemon has died once its own process has. Any helpers that it started then get SIGTERM, and
   SIGKILL after `stop_ms`, and `status` shows it as `stopping` until they're gone.
 - A daemon that dies, or isn't ready in time, is started again a second after that, with no limit.

@@ -44,7 +44,8 @@ A switch affects the daemons that read a changed file, and all that depend on th
 
 Otherwise the link is turned back, each is sent `rollback 7`, and any that doesn't say yes to that is
 restarted. Each has `answer_ms` for that, and one that still owes an answer also gets what's left of
-that answer's deadline.
+that answer's deadline. The report names any that didn't come back, as in
+`; restarted fermenter; couldn't restart chiller`.
 
 If the supervisor is killed, its daemons end too. The next one waits until they're gone,
 and starts them all on the last settings that the journal has as committed. Don't kill the
@@ -107,7 +108,8 @@ every set would satisfy them, so that a switch does go through when all agree is
   journal saved that. With any other verdict no commit was saved, and the link was left alone or
   turned back.
 - After a rollback that asked the daemons, each affected one has confirmed it, or the supervisor has
-  tried to start it anew. The report says `restarted` even if that failed, so see `status`.
+  tried to start it anew. The verdict lists it as restarted if it's running when the rollback ends,
+  and otherwise as one that couldn't be restarted.
 - Neither the supervisor nor a switch goes ahead with a set that lacks a file that a daemon reads.
 
 These stop at the calls that reach the disk and the daemons. Reading and writing the files, turning

@@ -15,6 +15,7 @@ pub data Entry {
   changed: List<Name>,
   affected: List<Name>,
   outcome: Outcome = :unfinished,
+  left_down: List<Name> = [],  // the daemons that a rollback couldn't restart
   // These are of its own set and of the previous one. Sets from before there were checksums have
   // none.
   checksums: Checksums? = none,

@@ -4,7 +4,7 @@ import printf
 import time
 import unicode
 import ./ballot { Objection }
-import ./journal { Cause, Entry, Outcome, Record }
+import ./journal { Cause, Entry, Record }
 import ./protocol { Step }
 import ./roster { State }
 import ./sets { Name }
@@ -12,7 +12,7 @@ import ./switch { Verdict }
 
 pub fn headline(verdict: Verdict) -> Text {
   match verdict {
-    :attempted(entry) => "attempt {entry.attempt}: {outcome(entry.outcome)}"
+    :attempted(entry) => "attempt {entry.attempt}: {outcome(entry)}"
     :unchanged => "nothing to do: these settings are already in force"
     :refused(reason) => "not attempted: {reason}"
   }
@@ -42,7 +42,7 @@ pub fn history(records: [Record]) -> Text {
       "{entry.user}",
       listed(entry.changed),
       listed(entry.affected),
-      outcome(entry.outcome),
+      outcome(entry),
     ])
   }
 
@@ -62,12 +62,16 @@ pub fn printable(lines: [Text]) -> Text {
   lines.map(line => "{printf.replace_control_chars(line)}\n").join("")
 }
 
-fn outcome(ending: Outcome) -> Text {
-  match ending {
+fn outcome(entry: Entry) -> Text {
+  match entry.outcome {
     :unfinished => "unfinished"
     :committed => "committed"
-    :rolled_back(why, []) => "rolled back: {cause(why)}"
-    :rolled_back(why, restarted) => "rolled back: {cause(why)}; restarted {listed(restarted)}"
+    :rolled_back(why, restarted) => {
+      var text = "rolled back: {cause(why)}"
+      if not restarted.is_empty() { text.add("; restarted {listed(restarted)}") }
+      if not entry.left_down.is_empty() { text.add("; couldn't restart {listed(entry.left_down)}") }
+      text
+    }
   }
 }
 

@@ -1,3 +1,5 @@
+import ./journal { Outcome }
+
 fn entry_with(outcome: Outcome) -> Entry {
   Entry {
     attempt: 7,

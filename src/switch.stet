@@ -7,7 +7,7 @@ import error
 import ./ballot { Ballot, Deadlines }
 import ./daemons { Daemons, Event }
 import ./damage
-import ./journal { Cause, Entry, Outcome, Record }
+import ./journal { Cause, Entry, Record }
 import ./lineage { follows, is_up_to_date }
 import ./protocol { Attempt, Request }
 import ./roster { Roster }
@@ -123,7 +123,7 @@ pub fn apply(
   previous = position.in_force else panic("the supervisor doesn't start without settings")
   attempt = position.next_attempt
   position.next_attempt += 1
-  var entry = Entry {
+  begun = Entry {
     attempt,
     previous,
     began: Clock.now(),
@@ -134,9 +134,9 @@ pub fn apply(
     previous_checksums: position.checksums,
   }
 
-  journal.save(state, entry) catch e { return :refused("the journal can't be written: {e}") }
+  journal.save(state, begun) catch e { return :refused("the journal can't be written: {e}") }
 
-  entry.outcome = carry_out(state, edit roster, entry, previous, files)
+  entry = carry_out(state, edit roster, begun, previous, files)
   if entry.outcome is :committed {
     position.in_force = attempt
     position.checksums = entry.checksums
@@ -172,19 +172,31 @@ spec fn is_uncommitted() -> Bool {
     }
 }
 
+// Returns the entry as it should now be.
 fn carry_out(
   state: Path,
   edit roster: Roster,
   entry: Entry,
   previous: Attempt,
   files: Files,
-) -> Outcome {
+) -> Entry {
   // An attempt is reported as committed just when it went all the way.
-  claim if succeeds { (result is :committed) == (go_forward returned _) }
+  claim if succeeds { (result.outcome is :committed) == (go_forward returned _) }
 
   // Otherwise, if anyone was asked, the old files are put back and then the daemons are sent back.
   claim if succeeds {
-    result is :committed or go_forward never called or roll_back returned _
+    result.outcome is :committed or go_forward never called or roll_back returned _
+  }
+
+  // Each daemon that didn't go back is listed as restarted if it's running, and otherwise as left
+  // down.
+  claim if succeeds {
+    every roll_back(_, _, _) returned holdouts {
+      result.outcome is :rolled_back(_, restarted) and every name in holdouts {
+        restarted.has(name) == roster.is_running(name)
+          and result.left_down.has(name) != roster.is_running(name)
+      }
+    }
   }
 
   claim before roll_back(_, given, _) {
@@ -205,13 +217,21 @@ fn carry_out(
     }
   }
 
-  store.stage(state, entry.attempt, files) catch e { return :rolled_back(:disk("{e}"), []) }
-  go_forward(state, edit roster, entry) catch Setback { cause, owed } {
-    store.activate(state, previous)
-    return :rolled_back(cause, roll_back(edit roster, entry, owed))
+  store.stage(state, entry.attempt, files) catch e {
+    return Entry { ..entry, outcome: :rolled_back(:disk("{e}"), []) }
   }
 
-  :committed
+  go_forward(state, edit roster, entry) catch Setback { cause, owed } {
+    store.activate(state, previous)
+    holdouts = roll_back(edit roster, entry, owed)
+    return Entry {
+      ..entry,
+      outcome: :rolled_back(cause, holdouts.filter(name => roster.is_running(name))),
+      left_down: holdouts.filter(name => not roster.is_running(name)),
+    }
+  }
+
+  Entry { ..entry, outcome: :committed }
 }
 
 // Fails with a Setback if the attempt has to be rolled back.
@@ -280,7 +300,7 @@ spec fn is_against(event: Event, request: Request, voters: [Name]) -> Bool {
   }
 }
 
-// Returns the daemons that had to be restarted.
+// Returns the daemons that it had to try to restart.
 fn roll_back(edit roster: Roster, entry: Entry, owed: Deadlines) -> List<Name> {
   claim before Roster.restart(_, names) {
     every name in names { entry.affected.has(name) }

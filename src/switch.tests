@@ -4,6 +4,7 @@ import tasks
 import ./ballot { Objection, Trouble }
 import ./fake_daemons { Conduct, FakeDaemons }
 import ./helpers { brewery_json, max_changes, settings_with }
+import ./journal { Outcome }
 import ./protocol { Step }
 import ./brewery
 import ./report
