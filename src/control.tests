@@ -64,6 +64,47 @@ test "a caller who doesn't send a call, or doesn't read the answer, is dropped a
   })
 }
 
+// Asks for the history, and then reads this much of it every ten seconds.
+fn dawdle(bytes_at_a_time: Int) {
+  var line = Line.new(net.connect_at("./control.sock")), received = List<u8>()
+  expect line.receive<Greeting>() == :welcome
+  line.send(Call.history(1))
+  while tasks.sleep(10s) is :woke {
+    if bytes_at_a_time > 0 {
+      _ = Net.read_some(line.connection, edit received, bytes_at_a_time)
+    }
+  }
+}
+
+// The runtime itself gives up on a reader who takes less than 64 KB in 30 s. So it's only the
+// callers who read a little that show the supervisor's own limit at work.
+test "32 callers who read their answers slowly or never hold up the next for just 30 s" {
+  bytes_at_a_time = each(0, 32_768)
+  _ = store.install("state", settings_with("old"), owner)
+  changed = List.filled(2000, Name("n".repeat(200)))
+  journal.save("state", Entry { ..journal.load("state", 1), changed })
+  for _ in 0..33 {
+    Process.user.answer_next(owner)
+    Sockets.peer_credentials.answer_next(:known(Credentials { process: 9, user: brewer, group: 9 }))
+  }
+
+  listener = listen(".")
+  tasks.cancel_when(
+    () => {
+      _ = tasks.sleep(1s)
+      began = Clock.monotonic()
+      expect client.call(".", :status).text == "in force: attempt 1\n"
+      expect 28s <= Clock.monotonic() - began <= 30s
+    },
+    () => {
+      _ = tasks.all(
+        () => serve(listener, "state", [brewer]),
+        () => tasks.map_index(32, _ => dawdle(bytes_at_a_time) catch e { panic("{e}") }),
+      )
+    },
+  )
+}
+
 // Callers are served while a commit waits for the disk. A snapshot is the disk as they'd find it.
 test "a commit that status or history has shown outlasts a power cut" {
   _ = store.install("state", settings_with("old"), owner)
