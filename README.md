@@ -47,8 +47,8 @@ restarted. Each has `answer_ms` for that, and one that still owes an answer also
 that answer's deadline. The report names any that didn't come back, as in
 `; restarted fermenter; couldn't restart chiller`.
 
-If the supervisor is killed, its daemons end too. The next one waits until they're gone,
-and starts them all on the last settings that the journal has as committed. Don't kill the
+If the supervisor is killed, its daemons end too. The next one logs that it's waiting until they're
+gone, and starts them all on the last settings that the journal has as committed. Don't kill the
 `stet-exec` processes, which `pidof switchover` also lists, since it's they that end the daemons.
 
 The supervisor logs to standard error, and never waits for that to be read. A line that doesn't fit is

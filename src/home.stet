@@ -25,7 +25,11 @@ pub fn open(folder: Path) -> Home {
     fail error.other("another supervisor is running in {folder.display()}")
   }
 
-  daemons_lock = io.lock("{state}/daemons.lock")
+  daemons_lock = io.lock("{state}/daemons.lock", 0s) catch io.Error { reason: :busy, .. } {
+    Log.line("waiting for an earlier supervisor's daemons to end")
+    io.lock("{state}/daemons.lock")
+  }
+
   Home { folder, state, brewery: declared, supervisor_lock, daemons_lock }
 }
 

@@ -144,6 +144,17 @@ test "serve starts just when nobody else can write brewery.json or state" with s
   })
 }
 
+test "serve says that it's waiting for an earlier supervisor's daemons" with scenarios {
+  in_empty_brewery(() => {
+    lock = main_host().run_function(() => io.lock("state/daemons.lock") catch e { panic("{e}") })
+    supervisor = start_command("serve")
+    expect becomes_true(1s, () => supervisor.stderr().contains("waiting for an earlier supervisor"))
+    expect run_command("status").exit_code == 2
+    _ = take lock
+    expect becomes_true(5s, () => run_command("status").exit_code == 0)
+  })
+}
+
 test "serve needs settings, and status needs a supervisor" with scenarios {
   in_brewery(() => {
     serve = run_command("serve")

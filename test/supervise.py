@@ -7,9 +7,11 @@ from rig import NAMES, Brewery, run, wait_until
 
 # This daemon ignores SIGTERM, and has a helper that does too.
 STUBBORN = 'trap "" TERM; sleep 100 & echo ready > "$SWITCHOVER_REPLIES"; wait'
+WAITING = "waiting for an earlier supervisor's daemons"
 
 with Brewery(commands={"taproom": ["sh", "-c", STUBBORN]}, stop_ms=1000) as brewery:
     assert brewery.loaded() == {"chiller": "v1", "fermenter": "v1", "logger": "v1"}
+    assert WAITING not in brewery.log()
 
     for command in [["serve"], ["install", "first"]]:
         refused = run(*command)
@@ -23,6 +25,7 @@ with Brewery(commands={"taproom": ["sh", "-c", STUBBORN]}, stop_ms=1000) as brew
     assert len(earlier) == 5, earlier
     brewery.stop(signal.SIGKILL)
     brewery.start()
+    assert brewery.log().startswith(WAITING)
     assert not earlier & {pid for name in NAMES for pid in brewery.pids(name)}
 
     assert brewery.stop() == 0
