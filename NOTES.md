@@ -1,22 +1,9 @@
 # Notes
 
 ## Open questions
-- **Should the daemons outlive a killed supervisor?** Here they don't. Left running in the middle of
-  a switch, some would have the new settings and some the old, with nobody to put that right. So
-  they get SIGTERM, and the next supervisor starts them all afresh. Run the supervisor under
-  something that restarts it.
-- **Does the death of an unrelated daemon spoil a switch?** Here it doesn't: "any daemon" is taken
-  to mean any that the switch affects. An unrelated one is simply restarted.
-- **May staff share the right to write the brewery's folder?** Here they may not, and `serve` refuses
-  such a folder, since whoever can write it can replace the staff list or the socket.
 - **Should `serve` also look inside state/, and at who owns brewery.json?** Here it checks just the
   two modes. What's inside state/ follows the umask, so if state/ is opened to 755 and the umask is
   loose, others can write the journal. At 700, as the program makes it, they can't.
-- **Must the brewery recover if the daemons' watchers are killed too?** Each daemon has a `stet-exec`
-  process that ends it and its helpers, and `kill -9 $(pidof switchover)` hits those as well. Then
-  the daemons die, but their helpers run on with the settings that they had. The next supervisor
-  waits for them without limit, or starts beside them if they've closed descriptor 3. Only a control
-  group, such as a systemd service has, would end them for sure.
 - **Should the daemons' own output pass through the supervisor?** Here it doesn't: they share its
   streams. So one that writes to a full log blocks itself, and is treated like any that hangs. Relaying
   would prevent that, but a daemon would lose its output just when its supervisor is killed.
@@ -36,12 +23,17 @@
    damage to state/, or a repair that's killed halfway.
 8. An attempt's number is never used twice, even after a repair.
 9. Nothing that happens to the log holds up a switch, a deadline or a call.
+10. The daemons end with their supervisor, even one that's killed, so run it under something that
+    restarts it. Killing their `stet-exec` watchers too is outside this promise, and that of rule 1.
+11. The death of a daemon that a switch doesn't affect never spoils it. That one is just restarted.
+12. Only their owner may write the brewery's folder, brewery.json and state/.
 
 ## Other rules
 - A set is a flat folder. Hidden names are left out, a subfolder is refused, and so is a set that
   lacks a file that some daemon reads, or has a link that leads out of its folder. A file that no
   daemon reads is switched along with the rest. Only names and contents are kept, and not modes.
-- One call on the socket may be 64 MiB, which is about 48 MiB of files, and has 30 s to arrive.
+- One call on the socket may be 64 MiB, which is about 48 MiB of files, and has 30 s to arrive. Its
+  caller has 30 s to read the answer. 32 callers are served at once, and the rest wait.
 - Only one switch runs at a time, and a second is declined, not queued. A switch goes on if its
   caller leaves.
 - A set that's already in force, or that's declined, gets no number and no row in the history. But
@@ -50,8 +42,8 @@
 - A switch waits for an affected daemon that's starting, and is declined if one is down. If a daemon
   can't start on the settings in force, stop the supervisor and use `install`.
 - All affected daemons get each request at once. Dependencies set no order, and may form a circle.
-- One that hasn't confirmed a rollback is stopped at its own deadline, if another is still being waited
-  for, and is started again once that wait is over.
+- A daemon that hasn't confirmed a rollback is stopped by its own deadline, even if another has longer.
+  It's started again once the wait for the others is over.
 - One that becomes ready after a rollback, but has died again when the report is made, is listed under
   `couldn't restart`. Entries from before that list existed say `restarted` of every one that was tried.
 - A daemon has died once its own process has. Any helpers that it started then get SIGTERM, and
