@@ -64,7 +64,12 @@ pub fn apply(
         or (last store.activate(_, attempt) returned _ and (old position).in_force == attempt))
   }
 
-  // Staff are never told that a daemon was restarted unless it's running.
+  // The verdict is what came of the attempt, and never calls a daemon restarted unless it's
+  // running.
+  claim if succeeds and result is :attempted(entry) {
+    last carry_out(_, _, _, _, _) returned finished and identical(finished, entry)
+  }
+
   claim if succeeds
       and result is :attempted(entry)
       and entry.outcome is :rolled_back(_, restarted) {
