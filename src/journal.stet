@@ -95,7 +95,8 @@ pub fn latest(state: Path, count: Size) -> List<Record> {
   // An entry can be read before it's durable, if its writer is waiting for the disk or was killed.
   // So the journal is synced after it's read, and a power cut can't undo what's returned.
   claim if succeeds {
-    after load(_, _) returned _ { io.sync(folder_in(state)) returned _ }
+    (after load(_, _) returned _ { io.sync(folder_in(state)) returned _ })
+      and after load(_, _) failed _ { io.sync(folder_in(state)) returned _ }
   }
 
   // No file in the journal has a higher number than the last entry that's returned.

@@ -111,6 +111,10 @@ pub fn recover(state: Path) -> Position {
     }
   }
 
+  claim never uses journal.save except [salvage]
+  claim salvage.calls.size == 1
+  claim before salvage(from) { from == state }
+
   // The link is turned to that set and to no other, and its files are the ones that are returned.
   claim if succeeds {
     every activate(_, attempt) returned _ { result.in_force == attempt }
@@ -154,6 +158,10 @@ fn salvage(state: Path) -> (Position, Damage?) {
     last journal.latest(_, _) returned found
       and found is [:intact(entry)]
       and identical(result.0.checksums, entry.checksums_in_force())
+  }
+
+  claim if succeeds {
+    every activate(_, attempt) returned _ { result.0.in_force == attempt }
   }
 
   claim if succeeds and result.1 is not none { result.0.files.is_empty() }
