@@ -1,18 +1,15 @@
 # Notes
 
 ## Open questions
-- **Should `serve` also look inside state/, and at who owns brewery.json?** Here it checks just the
-  two modes. What's inside state/ follows the umask, so if state/ is opened to 755 and the umask is
-  loose, others can write the journal. At 700, as the program makes it, they can't.
-- **Should the daemons' own output pass through the supervisor?** Here it doesn't: they share its
-  streams. So one that writes to a full log blocks itself, and is treated like any that hangs. Relaying
-  would prevent that, but a daemon would lose its output just when its supervisor is killed.
+None.
 
 ## Rules that must always hold
 1. The brewery is never left on mixed settings. When a switch is over, every running daemon has the
    set that the journal names, even if the supervisor was killed on the way.
 2. New settings stay only if every affected daemon said yes to both prepare and commit. A refusal,
-   a death or silence sends everyone back, and a daemon that won't go back is restarted.
+   a death or silence sends everyone back, and a daemon that won't go back is restarted. The only
+   exception is a daemon that's down when a revert begins. It isn't asked, and stays down until the
+   outcome is settled.
 3. A late yes from an earlier attempt, or from an earlier step, never counts.
 4. A switch reaches every daemon whose files changed and every daemon that depends on one of those,
    however indirectly, and it disturbs no other.
@@ -27,6 +24,11 @@
     restarts it. Killing their `stet-exec` watchers too is outside this promise, and that of rule 1.
 11. The death of a daemon that a switch doesn't affect never spoils it. That one is just restarted.
 12. Only their owner may write the brewery's folder, brewery.json and state/.
+13. A set on trial stays only if it's kept or its time runs out, before any affected daemon dies or
+    objects. Otherwise, even after a kill or a power cut, every daemon goes back.
+14. A trial has one outcome, and everyone who waits for it is told the same.
+15. A revert brings back only a set that was once committed, byte for byte, and every affected daemon
+    that's running must agree.
 
 ## Other rules
 - A set is a flat folder. Hidden names are left out, a subfolder is refused, and so is a set that
@@ -39,8 +41,17 @@
 - A set that's already in force, or that's declined, gets no number and no row in the history. But
   one that's declined because the journal can't be written uses up a number, and may leave a row that
   stays `unfinished`, as may a rollback that the journal couldn't record. Neither comes into force.
-- A switch waits for an affected daemon that's starting, and is declined if one is down. If a daemon
-  can't start on the settings in force, stop the supervisor and use `install`.
+- A switch waits for an affected daemon that's starting or stopping. If one is then down, `apply` is
+  declined, and `revert` goes on without it. One that dies later spoils a revert like any switch.
+- A trial's time counts from the last yes to commit. A set that affects no daemon has its trial too.
+- A trial is over at the first thing that ends it. While its commit or rollback is carried out, the
+  attempt shows as `unfinished`, and a further `keep` or `undo` is told that it isn't on trial.
+- A death or an objection that's noticed together with a `keep`, an `undo` or the end of the time counts
+  as having come first. `undo` exits with 0 after any rollback, whatever its cause.
+- `revert N` calls N's entry damaged if it's missing and N is a number that has been used. That includes
+  a number that was used up because the journal couldn't be written.
+- A revert is committed before the daemons that were down are started. If the supervisor stops or the
+  disk fails just then, the commit stands, and `history` may not list them.
 - All affected daemons get each request at once. Dependencies set no order, and may form a circle.
 - A daemon that hasn't confirmed a rollback is stopped by its own deadline, even if another has longer.
   It's started again once the wait for the others is over.
@@ -50,10 +61,11 @@
   SIGKILL after `stop_ms`, and `status` shows it as `stopping` until they're gone.
 - A daemon that dies, or isn't ready in time, is started again a second after that, with no limit.
 - Root isn't staff unless it's listed or runs the supervisor. The daemons run as the supervisor's
-  user, in the brewery's folder, and share its output.
+  user, in the brewery's folder, and share its output, which it doesn't relay. One that blocks on a
+  full log is treated like any that hangs.
 - `serve` exits with 2 if the brewery's folder, brewery.json or state/ is writable by its group or by
-  others. `install` doesn't check. A new state/ is private, and one that others can read only gets a
-  warning.
+  others. It checks no owner, and nothing inside state/, where modes follow the umask. `install`
+  doesn't check. A new state/ is private, and one that others can read only gets a warning.
 - SIGTERM, SIGINT or SIGHUP stops the daemons, and abandons a switch that's under way.
 - If the disk fails, the attempt is rolled back. But if the link can't be turned back, or it's unclear
   whether the journal saved the commit, the supervisor stops every daemon and exits with 2.
@@ -66,4 +78,4 @@
 - What a daemon leaves beside a set is neither damage nor part of it. But a set from before there
   were checksums has no list of its files, so until it's replaced a plain file there counts as one.
 - Every staged set is kept in state/settings. Any but the one in force may be deleted between
-  switches. Nothing else in state/ may be edited by hand.
+  switches, and then can't be reverted to. Nothing else in state/ may be edited by hand.
