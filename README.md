@@ -84,8 +84,8 @@ slow daemon may see only the latest request, or see one twice. Its name is in `$
 
 `switchover pretend FILE...` is a stand-in that agrees to everything, unless one of its staged files
 has a line such as `rehearse refuse commit`. The last word is a request, and the one before it is
-`refuse`, `die`, `hang` (for good), `ignore` (just this request), `slow` (by a second) or `late`
-(says yes during the next attempt).
+`refuse`, `die`, `crash` (says yes, and exits a second later), `hang` (for good), `ignore` (just this
+request), `slow` (by a second) or `late` (says yes during the next attempt).
 
 ## What's proved, and what's tested
 

@@ -14,6 +14,7 @@ import ./sets { Name }
 type Mischief =
   | refuse
   | die
+  | crash   // says yes, and exits a second later
   | hang    // never answers again
   | ignore  // does nothing about this request
   | late    // holds its yes back until the next attempt
@@ -71,6 +72,11 @@ fn Pretender.handle(edit self, request: Request) {
     none => @agree(request)
     some(:refuse) => @reply(:no(request, "it's in the script"))
     some(:die) => fail error.other("{@name} is pretending to crash")
+    some(:crash) => {
+      @agree(request)
+      _ = tasks.sleep(1s)
+      fail error.other("{@name} is pretending to crash")
+    }
     some(:hang) => _ = tasks.sleep(forever)
     some(:ignore) => {}
     some(:late) => @held_back = request
