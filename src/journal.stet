@@ -25,7 +25,12 @@ pub data Entry {
 pub Entry is Json { is_saved = true }
 
 pub type Outcome = unfinished | committed | rolled_back(Cause, restarted: List<Name>)
-pub type Cause = objection(Step, Objection) | disk(problem: Text) | interrupted
+
+pub type Cause =
+  | objection(Step, Objection)
+  | died_on_trial(Name)
+  | disk(problem: Text)
+  | interrupted
 
 // What's found in the journal under an attempt's number.
 pub type Record = intact(Entry) | damaged(Attempt, Damage)

@@ -78,6 +78,7 @@ fn outcome(entry: Entry) -> Text {
 fn cause(why: Cause) -> Text {
   match why {
     :objection(step, objection) => complaint(step, objection)
+    :died_on_trial(daemon) => "{daemon} died during the trial"
     :disk(problem) => "the disk failed: {problem}"
     :interrupted => "the supervisor stopped before it finished"
   }

@@ -71,25 +71,25 @@ fn keep_running(home: Home, take position: Position, edit processes: Processes) 
 
 fn work(state: Path, take position: Position, take roster: Roster) {
   // Each switch starts from where recovery or the switch before it left off.
-  claim before switch.apply(_, given, _, _, _) {
+  claim before switch.apply(_, given, _, _, _, _) {
     (switch.apply never called and identical(given, position))
-      or (last switch.apply(_, left, _, _, _) returned _ and identical(given, left))
+      or (last switch.apply(_, left, _, _, _, _) returned _ and identical(given, left))
   }
 
   // It switches to the set that was handed in, and answers with what came of that.
-  claim before switch.apply(_, _, _, files, user) {
+  claim before switch.apply(_, _, _, files, user, _) {
     last Desk.take_job() returned some(job) and identical(job.files, files) and job.user == user
   }
 
   claim before Desk.answer(verdict) {
-    last switch.apply(_, _, _, _, _) returned verdict
+    last switch.apply(_, _, _, _, _, _) returned verdict
       and after Desk.take_job() returned some(_) { switch.apply called }
   }
 
   loop {
     _ = roster.update([])
     if Desk.take_job() is some(job) {
-      verdict = switch.apply(state, edit position, edit roster, job.files, job.user)
+      verdict = switch.apply(state, edit position, edit roster, job.files, job.user, :plain)
       Log.line(system.unquoted_line("user {job.user}: {report.headline(verdict)}"))
       Desk.answer(verdict)
     }

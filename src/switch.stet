@@ -4,7 +4,7 @@
 // last step. Until then, whatever goes wrong leads back to the old ones: here if possible, and
 // otherwise by a failure, after which the caller has to stop every daemon and recover.
 import error
-import ./ballot { Ballot, Deadlines }
+import ./ballot { Ballot, Deadlines, Objection }
 import ./daemons { Daemons, Event }
 import ./damage
 import ./journal { Cause, Entry, Record }
@@ -13,7 +13,9 @@ import ./protocol { Attempt, Request }
 import ./roster { Roster }
 import ./sets { Files, Name }
 import ./store { Position }
+import ./trial { Seconds }
 
+pub type Kind = plain | trial(Seconds)
 pub type Verdict = attempted(Entry) | unchanged | refused(reason: Text)
 
 // Why an attempt has to be rolled back, and which daemons are still busy with its last request.
@@ -25,13 +27,14 @@ pub fn apply(
   edit roster: Roster,
   take files: Files,
   user: Int,
+  kind: Kind,
 ) -> Verdict {
   // The daemons that are asked are those that the difference between the two sets affects.
   claim before Daemons.send(name, _) {
     (old roster).brewery.affected(sets.changed((old position).files, files)).has(name)
   }
 
-  claim before carry_out(_, _, entry, previous, _) {
+  claim before carry_out(_, _, entry, previous, _, _) {
     entry.affected == (old roster).brewery.affected(sets.changed((old position).files, files))
       and (old position).in_force == previous
   }
@@ -67,7 +70,7 @@ pub fn apply(
   // The verdict is what came of the attempt, and never calls a daemon restarted unless it's
   // running.
   claim if succeeds and result is :attempted(entry) {
-    last carry_out(_, _, _, _, _) returned finished and identical(finished, entry)
+    last carry_out(_, _, _, _, _, _) returned finished and identical(finished, entry)
   }
 
   claim if succeeds
@@ -141,7 +144,7 @@ pub fn apply(
 
   journal.save(state, begun) catch e { return :refused("the journal can't be written: {e}") }
 
-  entry = carry_out(state, edit roster, begun, previous, files)
+  entry = carry_out(state, edit roster, begun, previous, files, kind)
   if entry.outcome is :committed {
     position.in_force = attempt
     position.checksums = entry.checksums
@@ -184,6 +187,7 @@ fn carry_out(
   entry: Entry,
   previous: Attempt,
   files: Files,
+  kind: Kind,
 ) -> Entry {
   // An attempt is reported as committed just when it went all the way.
   claim if succeeds { (result.outcome is :committed) == (go_forward returned _) }
@@ -226,7 +230,7 @@ fn carry_out(
     return Entry { ..entry, outcome: :rolled_back(:disk("{e}"), []) }
   }
 
-  go_forward(state, edit roster, entry) catch Setback { cause, owed } {
+  go_forward(state, edit roster, entry, kind) catch Setback { cause, owed } {
     store.activate(state, previous)
     holdouts = roll_back(edit roster, entry, owed)
     return Entry {
@@ -240,7 +244,7 @@ fn carry_out(
 }
 
 // Fails with a Setback if the attempt has to be rolled back.
-fn go_forward(state: Path, edit roster: Roster, entry: Entry) {
+fn go_forward(state: Path, edit roster: Roster, entry: Entry, kind: Kind) {
   claim before store.activate(_, attempt) {
     attempt == entry.attempt and any get_agreement(_, request, voters) returned _ {
       request == Request { step: :prepare, attempt } and voters == entry.affected
@@ -266,6 +270,7 @@ fn go_forward(state: Path, edit roster: Roster, entry: Entry) {
   get_agreement(edit roster, Request { step: :prepare, attempt: entry.attempt }, entry.affected)
   store.activate(state, entry.attempt) catch e { fail Setback { cause: :disk("{e}") } }
   get_agreement(edit roster, Request { step: :commit, attempt: entry.attempt }, entry.affected)
+  if kind is :trial(seconds) { hold_trial(edit roster, entry, seconds) }
   journal.save(state, Entry { ..entry, outcome: :committed }) catch e {
     // A save that fails may still have replaced the entry. Then neither set is safe to promise.
     if journal.load(state, entry.attempt).outcome is :committed {
@@ -294,6 +299,24 @@ fn get_agreement(edit roster: Roster, request: Request, voters: [Name]) {
   answers = ask(edit roster, request, voters, owed: Map())
   if answers.objections.first() is some(objection) {
     fail Setback { cause: :objection(request.step, objection), owed: answers.owed() }
+  }
+}
+
+// Returns if the set is to stay, and otherwise fails with a Setback.
+fn hold_trial(edit roster: Roster, entry: Entry, seconds: Seconds) {
+  ends_at = Clock.monotonic() + 1s * seconds
+  var answers = Ballot.new(Request { step: :commit, attempt: entry.attempt }, entry.affected)
+  loop {
+    // The events are taken last, so the set can't stay over a death that hadn't been noticed yet.
+    is_time_up = Clock.monotonic() >= ends_at
+    tally(edit answers, roster.update(entry.affected))
+    match answers.objections.first() {
+      some(Objection { daemon, trouble: :died }) => fail Setback { cause: :died_on_trial(daemon) }
+      some(objection) => fail Setback { cause: :objection(:commit, objection) }
+      none => if is_time_up { return }
+    }
+
+    roster.wait(entry.affected, ends_at)
   }
 }
 

@@ -35,13 +35,13 @@ fn Rig.new() -> Rig {
   Rig.recover()
 }
 
-fn Rig.apply(edit self, files: Files) -> Verdict {
-  apply("state", edit @position, edit @roster, files, 1000)
+fn Rig.apply(edit self, files: Files, kind: Kind = :plain) -> Verdict {
+  apply("state", edit @position, edit @roster, files, 1000, kind)
 }
 
 // A change to the chiller's file affects everyone but the taproom.
-fn Rig.switch_to(edit self, chiller: Str) -> Outcome? {
-  if @apply(settings_with(chiller)) is :attempted(entry) { entry.outcome } else { none }
+fn Rig.switch_to(edit self, chiller: Str, kind: Kind = :plain) -> Outcome? {
+  if @apply(settings_with(chiller), kind) is :attempted(entry) { entry.outcome } else { none }
 }
 
 // Checks the link, the journal and every daemon that depends on the chiller's file.
@@ -285,7 +285,7 @@ test "the power can fail at any point of a switch or of its rollback" {
   var rig = Rig.new()
   Daemons.conduct[("logger", :commit)] = each(Conduct.agree, Conduct.refuse)
   Disk.power_loss_after = each(0..max_changes)
-  promised = rig.switch_to("new") catch _ { none }
+  promised = rig.switch_to("new", each(Kind.plain, Kind.trial(3))) catch _ { none }
   Disk.restart(each(0..4))
   expect_recovery(promised, sent_before: not Daemons.calls_seen.is_empty())
 }
@@ -295,7 +295,7 @@ test "any one change to the disk can fail" {
   Daemons.conduct[("logger", :commit)] = each(Conduct.agree, Conduct.refuse)
   Fs.failing_changes = [each(0..max_changes)]
   var is_fatal = false
-  promised = rig.switch_to("new") catch _ {
+  promised = rig.switch_to("new", each(Kind.plain, Kind.trial(3))) catch _ {
     is_fatal = true
     none
   }
@@ -519,4 +519,73 @@ test "install repairs any such harm under a new number, however often it's cut o
   past = live_through(refusals)
   _ = past.harm_vital_file(harm, choice) else return
   expect_repair(cuts, if is_same_set { past.in_force } else { settings_with("mended") })
+}
+
+// The daemons take 50 ms over each step, so a trial begins this long after its switch.
+const until_trial = 100ms
+
+fn takes_back_yes(name: Name, attempt: Attempt, reason: Text) -> Event {
+  :replied(name, :no(Request { step: :commit, attempt }, reason))
+}
+
+test "a set on trial is in use but not in force, and is committed when its time is up" {
+  sim.set_max_delay(0ms)
+  seconds: Seconds = each(1, 3, 86_400)
+  var rig = Rig.new()
+  began = Clock.monotonic()
+  (outcome, _) = tasks.all(
+    () => rig.switch_to("new", :trial(seconds)),
+    () => {
+      _ = tasks.sleep(1s * seconds)
+      expect Daemons.alive["chiller"].settings == "settings/2"
+      expect journal.load("state", 2).in_force() == 1
+    },
+  )
+
+  expect outcome == :committed and Clock.monotonic() - began == until_trial + 1s * seconds
+  expect_all_on("new")
+}
+
+test "a death during a trial sends everyone back, and only the dead daemon is restarted" {
+  var rig = Rig.new()
+  Daemons.report(1s, :ended("chiller", "killed"))
+  expect report.headline(rig.apply(settings_with("new"), :trial(60)))
+    == "attempt 2: rolled back: chiller died during the trial; restarted chiller"
+  expect Daemons.calls_seen[6..].join(", ") == "rollback fermenter, rollback logger, start chiller"
+  expect_all_on("old")
+}
+
+test "only an affected daemon can take back its yes, and only to this attempt's commit" {
+  var rig = Rig.new()
+  Daemons.report(1s, takes_back_yes("fermenter", 1, "old news"))
+  Daemons.report(2s, takes_back_yes("taproom", 2, "not my business"))
+  Daemons.report(3s, :replied("logger", :no(Request { step: :prepare, attempt: 2 }, "too late")))
+  Daemons.report(4s, takes_back_yes("fermenter", 2, "too warm"))
+  expect report.headline(rig.apply(settings_with("new"), :trial(60)))
+    == "attempt 2: rolled back: fermenter refused to commit (too warm)"
+  expect_all_on("old")
+}
+
+test "an unaffected daemon that dies during a trial is restarted before it ends" {
+  var rig = Rig.new()
+  Daemons.report(1s, :ended("taproom", "killed"))
+  expect rig.switch_to("new", :trial(3)) == :committed and rig.roster.is_running("taproom")
+}
+
+test "a death in a trial's last moments counts, even if the supervisor was busy past the end" {
+  var rig = Rig.new()
+  Daemons.time_to_launch = 6s
+  Daemons.report(1s, :ended("taproom", "killed"))
+  Daemons.report(3s, :ended("logger", "killed"))
+  expect rig.switch_to("new", :trial(3)) == :rolled_back(:died_on_trial("logger"), ["logger"])
+  expect_all_on("old")
+}
+
+test "a trial that's cut off is abandoned, however much later the next supervisor starts" {
+  var rig = Rig.new()
+  expect tasks.limit_waits(500ms * each(1..=6), () => rig.switch_to("new", :trial(3))) fails _
+  Disk.restart(each(0..4))
+  _ = tasks.sleep(5s)
+  expect_recovery(:rolled_back(:interrupted, []), sent_before: true)
+  expect journal.load("state", 2).outcome == :rolled_back(:interrupted, [])
 }
