@@ -5,14 +5,19 @@ import json { Json }
 import net
 import streams
 import ./sets { Files }
+import ./trial { Seconds }
 
 pub type Greeting = welcome | not_staff(user: Int)
-pub type Call = apply(Files) | status | history(count: Size)
+pub type Call = apply(Files) | try_out(Files, Seconds) | status | history(count: Size)
 pub data Answer { text: Text, is_success: Bool = true }
+
+// These come before the answer to `try_out`, and only that.
+pub type Notice = on_trial(text: Text) | no_more
 
 pub Greeting is Json
 pub Call is Json
 pub Answer is Json
+pub Notice is Json
 
 const max_message_bytes = 64 << 20
 

@@ -1,8 +1,9 @@
 // The staff's side of the control socket.
 import error
+import io
 import net
 import tasks
-import ./calls { Answer, Call, Greeting, Line }
+import ./calls { Answer, Call, Greeting, Line, Notice }
 
 // The call was sent, so the supervisor may have acted on it.
 pub data Unanswered {}
@@ -22,5 +23,15 @@ pub fn call(brewery_folder: Path, request: Call) -> Answer {
   greeting = tasks.limit_waits(1m, () => line.receive<Greeting>())
   if greeting is :not_staff(user) { fail error.other("user {user} isn't on the staff list") }
   line.send(request)
+  if request is :try_out(_, _) {
+    print_notices(edit line) catch _ { fail Unanswered {} }
+  }
+
   line.receive<Answer>() catch _ { fail Unanswered {} }
+}
+
+fn print_notices(edit line: Line) {
+  while line.receive<Notice>() is :on_trial(text) {
+    io.write_stdout(text) catch _ {}  // The exit code still has to tell the outcome.
+  }
 }

@@ -4,12 +4,13 @@ import net
 import sockets
 import tasks
 import unix
-import ./calls { Answer, Call, Greeting, Line }
-import ./desk { Job }
+import ./calls { Answer, Call, Greeting, Line, Notice }
+import ./desk { Desk, Job }
 import ./journal { Entry }
 import ./report
 import ./roster { Board }
 import ./switch { Verdict }
+import ./trial { Countdown, Trial }
 
 const max_callers = 32
 
@@ -39,17 +40,17 @@ pub fn serve(listener: net.Conn, state: Path, staff: [u32]) {
 
 fn serve_caller(take line: Line, state: Path, staff: [u32]) {
   // Nothing is done for anyone but the staff and the supervisor's own user.
-  claim before answer(_, _, user) {
+  claim before answer(_, _, user, _) {
     (last Sockets.peer_credentials(_) returned :known(peer) and peer.user == user)
       and (Process.user() returned user or any member in staff { member == user })
   }
 
   // It answers the call that was received, and sends just that answer.
-  claim before answer(call, _, _) {
+  claim before answer(call, _, _, _) {
     last Line.receive<Call>(_) returned received and identical(received, call)
   }
 
-  claim before Line.send<Answer>(_, sent) { last answer(_, _, _) returned sent }
+  claim before Line.send<Answer>(_, sent) { last answer(_, _, _, _) returned sent }
 
   :known(caller) = Sockets.peer_credentials(line.connection)
     else fail error.other("the caller can't be identified")
@@ -60,32 +61,53 @@ fn serve_caller(take line: Line, state: Path, staff: [u32]) {
 
   line.send(Greeting.welcome)
   call = tasks.limit_waits(caller_time_limit, () => line.receive<Call>())
-  reply = answer(call, state, caller.user)
-  tasks.limit_waits(caller_time_limit, () => line.send(reply))
+  reply = answer(call, state, caller.user, begun => announce(line, begun))
+  tasks.limit_waits(caller_time_limit, () => {
+    if call is :try_out(_, _) { line.send(Notice.no_more) }
+    line.send(reply)
+  })
 }
 
-fn answer(call: Call, state: Path, user: Int) -> Answer {
-  claim before desk.submit(job) {
-    call is :apply(files) and identical(job.files, files) and job.user == user
+// Even if the caller has left, its verdict has to be collected before the desk takes another job.
+fn announce(line: Line, begun: Trial) {
+  notice = Notice.on_trial(report.trial_begun(begun))
+  tasks.limit_waits(caller_time_limit, () => line.send(notice)) catch _ {}
+}
+
+fn answer(call: Call, state: Path, user: Int, on_trial: fn(Trial)) -> Answer {
+  claim before desk.submit(job, _) {
+    match call {
+      :apply(files) => identical(job, Job { files, user, kind: :plain })
+      :try_out(files, seconds) => identical(job, Job { files, user, kind: :trial(seconds) })
+      else => false
+    }
   }
 
   // The answer to a set is its verdict, and it's a success just when that set is in force.
-  claim if succeeds and call is :apply(_) {
-    any desk.submit(_) returned verdict {
+  claim if succeeds and call is :apply(_) | :try_out(_, _) {
+    any desk.submit(_, _) returned verdict {
       result.text == report.in_full(verdict) and result.is_success == leaves_in_force(verdict)
     }
   }
 
   match call {
-    :apply(files) => {
-      verdict = desk.submit(Job { files, user })
-      is_in_force = verdict is :unchanged | :attempted(Entry { outcome: :committed, .. })
-      Answer { text: report.in_full(verdict), is_success: is_in_force }
-    }
-    :status => from_journal(() => report.status(journal.latest(state, 1)[0].entry(), Board.read()))
-    :history(count) => from_journal(() => report.history(journal.latest(state, count)))
+    :apply(files) => carry_out(Job { files, user, kind: :plain }, on_trial)
+    :try_out(files, seconds) => carry_out(Job { files, user, kind: :trial(seconds) }, on_trial)
+    :status => from_journal(() => {
+      latest = journal.latest(state, 1)[0].entry()
+      report.status(latest, Board.read(), countdown())
+    })
+    :history(count) => from_journal(() => report.history(journal.latest(state, count), countdown()))
   }
 }
+
+fn carry_out(job: Job, on_trial: fn(Trial)) -> Answer {
+  verdict = desk.submit(job, on_trial)
+  is_in_force = verdict is :unchanged | :attempted(Entry { outcome: :committed, .. })
+  Answer { text: report.in_full(verdict), is_success: is_in_force }
+}
+
+fn countdown() -> Countdown? { (try Desk.trial()).countdown(Clock.monotonic()) }
 
 spec fn leaves_in_force(verdict: Verdict) -> Bool {
   match verdict {

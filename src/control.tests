@@ -113,9 +113,42 @@ test "a commit that status or history has shown outlasts a power cut" {
   call = each(Call.status, Call.history(9))
   midway = Disk.at_snapshot()
   with Fs, Disk, FileInfo, FileControl = take midway {
-    shown = answer(call, "state", brewer).text
+    shown = answer(call, "state", brewer, _ => {}).text
     Disk.restart(0)
     is_shown = shown.contains("in force: attempt 2") or shown.count("committed") == 2
     expect store.recover("state").in_force == if is_shown { 2 } else { 1 }
   }
+}
+
+test "a trial's verdict is collected even if its caller left before it was announced" {
+  call_as(Credentials { process: 9, user: brewer, group: 9 }, () => {
+    var line = Line.new(net.connect_at("./control.sock"))
+    expect line.receive<Greeting>() == :welcome
+    line.send(Call.try_out(settings_with("new"), 60))
+    _ = take line
+    desk.wait_for_job()
+    _ = Desk.take_job()
+    _ = tasks.sleep(1s)
+    Desk.open_trial(Trial.new(2, 60, Clock.monotonic()))
+    _ = tasks.sleep(1s)
+    Desk.answer(:unchanged)
+    _ = tasks.sleep(1s)
+    expect Desk.collect() is none
+  })
+}
+
+test "a caller waits out a trial of a whole day" {
+  call_as(Credentials { process: 9, user: brewer, group: 9 }, () => {
+    (reply, _) = tasks.all(
+      () => client.call(".", :try_out(settings_with("new"), 86_400)),
+      () => {
+        desk.wait_for_job()
+        expect Desk.take_job()?.kind == :trial(86_400)
+        _ = tasks.sleep(24h)
+        Desk.answer(:unchanged)
+      },
+    )
+
+    expect reply.is_success
+  })
 }

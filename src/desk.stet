@@ -2,21 +2,36 @@
 // passes the verdict back.
 import tasks
 import ./sets { Files }
-import ./switch { Verdict }
+import ./switch { Kind, Verdict }
+import ./trial { Trial }
 
-pub data Job { files: Files, user: Int }
+pub data Job { files: Files, user: Int, kind: Kind }
 
 // A new job is only accepted once the last one's verdict has been collected, so no caller can be
 // given another's.
 type Stage = free | waiting(Job) | in_hand | answered(Verdict)
-pub type Tray { stage: Stage = :free }
 
-pub shared port Desk = Tray { hand_in, has_job, take_job, answer, collect }
+pub type Tray {
+  stage: Stage = :free,
+  trial: Trial? = none,  // the latest job's, once that has begun
+}
+
+pub shared port Desk = Tray {
+  hand_in,
+  has_job,
+  take_job,
+  open_trial,
+  close_trial,
+  trial,
+  has_news,
+  answer,
+  collect,
+}
 
 const changed = tasks.Notify.new()
 
 // The switch goes on even if the caller leaves.
-pub fn submit(job: Job) -> Verdict {
+pub fn submit(job: Job, announce: fn(Trial)) -> Verdict {
   claim before Desk.hand_in(given) { identical(given, job) }
   claim before Desk.collect() { Desk.hand_in returned true }
   claim if succeeds {
@@ -24,6 +39,8 @@ pub fn submit(job: Job) -> Verdict {
   }
 
   if not Desk.hand_in(job) { return :refused("another switch is under way") }
+  _ = changed.wait_until(forever, () => Desk.has_news())
+  if Desk.trial() is some(begun) { announce(begun) }
   :ok(verdict) = changed.wait_for_item(() => Desk.collect()) else fail NoAnswer {}
   verdict
 }
@@ -38,6 +55,7 @@ fn Tray.hand_in(edit self, take job: Job) -> Bool {
 
   if @stage is not :free { return false }
   @stage = :waiting(job)
+  @trial = none
   changed.wake_all()
   true
 }
@@ -54,6 +72,19 @@ fn Tray.take_job(edit self) -> Job? {
   @stage = :in_hand
   job
 }
+
+fn Tray.open_trial(edit self, trial: Trial) {
+  @trial = trial
+  changed.wake_all()
+}
+
+fn Tray.close_trial(edit self) {
+  if edit @trial is some(trial) { trial.close() }
+}
+
+fn Tray.trial(self) -> Trial? { @trial }
+
+fn Tray.has_news(self) -> Bool { @trial is not none or @stage is :answered(_) }
 
 fn Tray.answer(edit self, take verdict: Verdict) {
   claim @stage == :answered(verdict)

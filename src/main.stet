@@ -18,6 +18,7 @@ import ./sets { Name }
 import ./store
 import ./supervisor
 import ./switch
+import ./trial { Seconds }
 
 // Moves a brewery's daemons to new settings together, or not at all.
 data Options {
@@ -28,12 +29,18 @@ data Options {
 Options is cli.Cli { brewery as "-b --brewery FOLDER", command as "COMMAND" }
 
 type Command =
-  | serve                       // run the supervisor and its daemons
-  | apply(folder: cli.File)     // switch to the settings in a folder
-  | status                      // show the settings in force, and each daemon's state
-  | history(History)            // list the latest attempts
-  | install(folder: cli.File)   // put settings in force while the supervisor is stopped
-  | pretend(files: List<Name>)  // be a stand-in daemon that reads these settings files
+  | serve                           // run the supervisor and its daemons
+  | apply(folder: cli.File, Apply)  // switch to the settings in a folder
+  | status                          // show the settings in force, and each daemon's state
+  | history(History)                // list the latest attempts
+  | install(folder: cli.File)       // put settings in force while the supervisor is stopped
+  | pretend(files: List<Name>)      // be a stand-in daemon that reads these settings files
+
+data Apply {
+  trial: Seconds?,  // run on them for this long before they're committed
+}
+
+Apply is cli.Cli { trial as "--trial SECONDS" }
 
 data History {
   last: Size = 20,  // how many attempts to list
@@ -106,11 +113,14 @@ fn ask(brewery_folder: Path, call: Call) -> u8 {
 
 fn run(options: Options) -> u8 {
   // Apply calls the supervisor, with the set in the folder that was named.
-  claim if succeeds and options.command is :apply(_) { client.call called }
+  claim if succeeds and options.command is :apply(_, _) { client.call called }
   claim before client.call(_, call) {
-    if options.command is :apply(folder) {
+    if options.command is :apply(folder, how) {
       any sets.read_folder(from) returned files {
-        from == folder.path() and identical(call, :apply(files))
+        from == folder.path() and match how.trial {
+          none => identical(call, :apply(files))
+          some(seconds) => identical(call, :try_out(files, seconds))
+        }
       }
     }
   }
@@ -118,7 +128,11 @@ fn run(options: Options) -> u8 {
   brewery_folder = options.brewery?.path() else "."
   match options.command {
     :serve => serve(brewery_folder)
-    :apply(folder) => ask(brewery_folder, :apply(sets.read_folder(folder.path())))
+    :apply(folder, how) => {
+      files = sets.read_folder(folder.path())
+      call: Call = if how.trial is some(seconds) { :try_out(files, seconds) } else { :apply(files) }
+      ask(brewery_folder, call)
+    }
     :status => ask(brewery_folder, :status)
     :history(history) => ask(brewery_folder, :history(history.last))
     :install(folder) => install(brewery_folder, folder.path())

@@ -240,3 +240,59 @@ test "whichever change to the disk fails, apply's exit code is true, and doubt e
     expect exit_codes == Set.of([0, 1, 3])
   })
 }
+
+// Returns the `apply` that's waiting for the outcome.
+fn start_trial(seconds: Int, attempt: Int = 2) -> HostProcess {
+  write_file("new/chiller.conf", "set {attempt}")
+  caller = start_command("apply --trial {seconds} new")
+  notice = "attempt {attempt}: on trial for {seconds} s\n"
+  expect becomes_true(500ms, () => caller.stdout() == notice)
+  caller
+}
+
+fn report_of(headline: Str) -> Text { "{headline}\n  changed: chiller.conf\n  affected: none\n" }
+
+test "a trial is announced and shown, keeps other switches out, and ends in a commit"
+    with scenarios {
+  with_supervisor(() => {
+    seconds = each(3, 120)
+    caller = start_trial(seconds)
+    expect linked_settings() == "set 2"
+    expect run_command("status").stdout
+      == "in force: attempt 1\non trial: attempt 2, {seconds} s left\n"
+    expect run_command("history").stdout.lines() is [_, first, second]
+      and first.ends_with("  committed")
+      and second.ends_with("  on trial")
+    expect run_command("apply {each("", "--trial 9")} partial")
+      == CommandResult { exit_code: 1, stdout: "not attempted: another switch is under way\n" }
+
+    expect caller.wait_for_exit(1s * seconds) == 0
+    expect caller.stdout()
+      == "attempt 2: on trial for {seconds} s\n{report_of("attempt 2: committed")}"
+    expect run_command("status").stdout == "in force: attempt 2\n"
+  })
+}
+
+test "a trial takes a whole number of seconds from 1 to 86400" with scenarios {
+  with_supervisor(() => {
+    expect run_command("apply --trial {each("0", "86401", "1.5", "-1", "3s")} partial").exit_code
+      == 2
+    expect run_command("history").stdout.lines().size == 2
+  })
+}
+
+test "a set that's already in force has no trial, even just after another's" with scenarios {
+  with_supervisor(() => {
+    expect start_trial(1).wait_for_exit(2s) == 0
+    expect run_command("apply --trial 60 new")
+      == CommandResult { stdout: "nothing to do: these settings are already in force\n" }
+  })
+}
+
+test "a trial that's committed exits with 0 even if nothing can be printed" with scenarios {
+  with_supervisor(() => {
+    caller = start_command("apply --trial 3 partial")
+    caller.close_output()
+    expect caller.wait_for_exit(1m) == 0 and caller.stderr().contains("the report was lost")
+  })
+}

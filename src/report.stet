@@ -9,6 +9,7 @@ import ./protocol { Step }
 import ./roster { State }
 import ./sets { Name }
 import ./switch { Verdict }
+import ./trial { Countdown, Trial }
 
 pub fn headline(verdict: Verdict) -> Text {
   match verdict {
@@ -28,7 +29,11 @@ pub fn in_full(verdict: Verdict) -> Text {
   printable(lines)
 }
 
-pub fn history(records: [Record]) -> Text {
+pub fn trial_begun(trial: Trial) -> Text {
+  "attempt {trial.attempt}: on trial for {trial.seconds} s\n"
+}
+
+pub fn history(records: [Record], on_trial: Countdown? = none) -> Text {
   var rows: List<List<Text>> = [["ATTEMPT", "BEGAN", "USER", "CHANGED", "AFFECTED", "OUTCOME"]]
   for record in records {
     :intact(entry) = record else {
@@ -42,18 +47,23 @@ pub fn history(records: [Record]) -> Text {
       "{entry.user}",
       listed(entry.changed),
       listed(entry.affected),
-      outcome(entry),
+      if on_trial?.attempt == entry.attempt { "on trial" } else { outcome(entry) },
     ])
   }
 
   unicode.format_table(rows, [])
 }
 
-pub fn status(latest: Entry, states: Map<Name, State>) -> Text {
+pub fn status(latest: Entry, states: Map<Name, State>, on_trial: Countdown? = none) -> Text {
   in_force = latest.in_force() else panic("the supervisor doesn't start without settings")
   var lines = List<Text>()
   lines.push("in force: attempt {in_force}")
-  if latest.outcome is :unfinished { lines.push("unfinished: attempt {latest.attempt}") }
+  if on_trial is some(Countdown { attempt, seconds_left }) and attempt == latest.attempt {
+    lines.push("on trial: attempt {attempt}, {seconds_left} s left")
+  } else if latest.outcome is :unfinished {
+    lines.push("unfinished: attempt {latest.attempt}")
+  }
+
   for name, state in states { lines.push("{name}: {state_word(state)}") }
   printable(lines)
 }

@@ -37,3 +37,16 @@ test "until an attempt is committed, the settings before it are in force" {
     == "in force: attempt 5\nunfinished: attempt 7\nchiller: running\n"
   expect status(entry_with(:committed), states) == "in force: attempt 7\nchiller: running\n"
 }
+
+test "the time that's left of a trial is rounded up, and one that's over shows as unfinished" {
+  began = Clock.monotonic()
+  (elapsed, line) = each(
+    (0s, "on trial: attempt 7, 60 s left"),
+    (20s - 1us, "on trial: attempt 7, 41 s left"),
+    (20s, "on trial: attempt 7, 40 s left"),
+    (60s - 1us, "on trial: attempt 7, 1 s left"),
+    (60s, "unfinished: attempt 7"),
+  )
+  on_trial = Trial.new(7, 60, began).countdown(began + elapsed)
+  expect status(entry_with(:unfinished), Map(), on_trial) == "in force: attempt 5\n{line}\n"
+}

@@ -77,8 +77,11 @@ fn work(state: Path, take position: Position, take roster: Roster) {
   }
 
   // It switches to the set that was handed in, and answers with what came of that.
-  claim before switch.apply(_, _, _, files, user, _) {
-    last Desk.take_job() returned some(job) and identical(job.files, files) and job.user == user
+  claim before switch.apply(_, _, _, files, user, kind) {
+    last Desk.take_job() returned some(job)
+      and identical(job.files, files)
+      and job.user == user
+      and job.kind == kind
   }
 
   claim before Desk.answer(verdict) {
@@ -89,7 +92,7 @@ fn work(state: Path, take position: Position, take roster: Roster) {
   loop {
     _ = roster.update([])
     if Desk.take_job() is some(job) {
-      verdict = switch.apply(state, edit position, edit roster, job.files, job.user, :plain)
+      verdict = switch.apply(state, edit position, edit roster, job.files, job.user, job.kind)
       Log.line(system.unquoted_line("user {job.user}: {report.headline(verdict)}"))
       Desk.answer(verdict)
     }

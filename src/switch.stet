@@ -4,16 +4,17 @@
 // last step. Until then, whatever goes wrong leads back to the old ones: here if possible, and
 // otherwise by a failure, after which the caller has to stop every daemon and recover.
 import error
-import ./ballot { Ballot, Deadlines, Objection }
+import ./ballot { Ballot, Deadlines }
 import ./daemons { Daemons, Event }
 import ./damage
+import ./desk { Desk }
 import ./journal { Cause, Entry, Record }
 import ./lineage { follows, is_up_to_date }
 import ./protocol { Attempt, Request }
 import ./roster { Roster }
 import ./sets { Files, Name }
 import ./store { Position }
-import ./trial { Seconds }
+import ./trial { Seconds, Trial }
 
 pub type Kind = plain | trial(Seconds)
 pub type Verdict = attempted(Entry) | unchanged | refused(reason: Text)
@@ -304,19 +305,21 @@ fn get_agreement(edit roster: Roster, request: Request, voters: [Name]) {
 
 // Returns if the set is to stay, and otherwise fails with a Setback.
 fn hold_trial(edit roster: Roster, entry: Entry, seconds: Seconds) {
-  ends_at = Clock.monotonic() + 1s * seconds
+  begun = Trial.new(entry.attempt, seconds, Clock.monotonic())
+  Desk.open_trial(begun)
   var answers = Ballot.new(Request { step: :commit, attempt: entry.attempt }, entry.affected)
   loop {
     // The events are taken last, so the set can't stay over a death that hadn't been noticed yet.
-    is_time_up = Clock.monotonic() >= ends_at
+    is_time_up = Clock.monotonic() >= begun.ends_at
     tally(edit answers, roster.update(entry.affected))
-    match answers.objections.first() {
-      some(Objection { daemon, trouble: :died }) => fail Setback { cause: :died_on_trial(daemon) }
-      some(objection) => fail Setback { cause: :objection(:commit, objection) }
-      none => if is_time_up { return }
+    if answers.objections.first() is some(objection) {
+      Desk.close_trial()
+      if objection.trouble is :died { fail Setback { cause: :died_on_trial(objection.daemon) } }
+      fail Setback { cause: :objection(:commit, objection) }
     }
 
-    roster.wait(entry.affected, ends_at)
+    if is_time_up { return }
+    roster.wait(entry.affected, begun.ends_at)
   }
 }
 

@@ -2,6 +2,7 @@ import sim
 import system { FakeDisk, FakeLog }
 import tasks
 import ./ballot { Objection, Trouble }
+import ./desk { Tray }
 import ./fake_daemons { Conduct, FakeDaemons }
 import ./helpers { brewery_json, max_changes, settings_with }
 import ./journal { Outcome }
@@ -11,6 +12,7 @@ import ./report
 
 with Fs, Disk, FileInfo, FileControl = FakeDisk.new(),
   Daemons = FakeDaemons.new(),
+  Desk = Tray.new(),
   Log = FakeLog.new()
 
 const everyone: List<Name> = ["chiller", "fermenter", "logger", "taproom"]
