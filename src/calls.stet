@@ -8,7 +8,15 @@ import ./sets { Files }
 import ./trial { Seconds }
 
 pub type Greeting = welcome | not_staff(user: Int)
-pub type Call = apply(Files) | try_out(Files, Seconds) | status | history(count: Size)
+
+pub type Call =
+  | apply(Files)
+  | try_out(Files, Seconds)
+  | keep(attempt: Int)
+  | undo(attempt: Int)
+  | status
+  | history(count: Size)
+
 pub data Answer { text: Text, is_success: Bool = true }
 
 // These come before the answer to `try_out`, and only that.

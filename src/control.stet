@@ -10,7 +10,7 @@ import ./journal { Entry }
 import ./report
 import ./roster { Board }
 import ./switch { Verdict }
-import ./trial { Countdown, Trial }
+import ./trial { Countdown, Ruling, Trial }
 
 const max_callers = 32
 
@@ -93,6 +93,8 @@ fn answer(call: Call, state: Path, user: Int, on_trial: fn(Trial)) -> Answer {
   match call {
     :apply(files) => carry_out(Job { files, user, kind: :plain }, on_trial)
     :try_out(files, seconds) => carry_out(Job { files, user, kind: :trial(seconds) }, on_trial)
+    :keep(attempt) => end_trial(attempt, :keep)
+    :undo(attempt) => end_trial(attempt, :undo(user))
     :status => from_journal(() => {
       latest = journal.latest(state, 1)[0].entry()
       report.status(latest, Board.read(), countdown())
@@ -105,6 +107,13 @@ fn carry_out(job: Job, on_trial: fn(Trial)) -> Answer {
   verdict = desk.submit(job, on_trial)
   is_in_force = verdict is :unchanged | :attempted(Entry { outcome: :committed, .. })
   Answer { text: report.in_full(verdict), is_success: is_in_force }
+}
+
+fn end_trial(attempt: Int, ruling: Ruling) -> Answer {
+  verdict = desk.end_trial(attempt, ruling)
+    else return Answer { text: "attempt {attempt} isn't on trial\n", is_success: false }
+  is_kept = verdict is :attempted(Entry { outcome: :committed, .. })
+  Answer { text: report.in_full(verdict), is_success: is_kept == (ruling is :keep) }
 }
 
 fn countdown() -> Countdown? { (try Desk.trial()).countdown(Clock.monotonic()) }

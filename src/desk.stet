@@ -1,18 +1,19 @@
 // Passes one set of settings at a time from a caller's task to the task that runs the daemons, and
-// passes the verdict back.
+// passes the verdict back. During a trial, it does the same with a ruling.
 import tasks
 import ./sets { Files }
 import ./switch { Kind, Verdict }
-import ./trial { Trial }
+import ./trial { Ruling, Trial }
 
 pub data Job { files: Files, user: Int, kind: Kind }
 
-// A new job is only accepted once the last one's verdict has been collected, so no caller can be
-// given another's.
+// A new job is only accepted once the last one's verdict has been collected by all who wait for it,
+// so no caller can be given another's.
 type Stage = free | waiting(Job) | in_hand | answered(Verdict)
 
 pub type Tray {
   stage: Stage = :free,
+  waiters: Int = 0,      // who have yet to collect the verdict
   trial: Trial? = none,  // the latest job's, once that has begun
 }
 
@@ -21,6 +22,7 @@ pub shared port Desk = Tray {
   has_job,
   take_job,
   open_trial,
+  rule,
   close_trial,
   trial,
   has_news,
@@ -41,11 +43,25 @@ pub fn submit(job: Job, announce: fn(Trial)) -> Verdict {
   if not Desk.hand_in(job) { return :refused("another switch is under way") }
   _ = changed.wait_until(forever, () => Desk.has_news())
   if Desk.trial() is some(begun) { announce(begun) }
+  wait_for_verdict()
+}
+
+// Ends a trial and returns its verdict, or returns none if that attempt isn't on trial.
+pub fn end_trial(attempt: Int, ruling: Ruling) -> Verdict? {
+  if not Desk.rule(attempt, ruling, Clock.monotonic()) { return none }
+  wait_for_verdict()
+}
+
+fn wait_for_verdict() -> Verdict {
   :ok(verdict) = changed.wait_for_item(() => Desk.collect()) else fail NoAnswer {}
   verdict
 }
 
 pub fn wait_for_job() { _ = changed.wait_until(forever, () => Desk.has_job()) }
+
+pub fn wait_for_ruling() {
+  _ = changed.wait_until(forever, () => Desk.trial()?.ruling is not none)
+}
 
 pub fn Tray.new() -> Tray { Tray {} }
 
@@ -55,6 +71,7 @@ fn Tray.hand_in(edit self, take job: Job) -> Bool {
 
   if @stage is not :free { return false }
   @stage = :waiting(job)
+  @waiters = 1
   @trial = none
   changed.wake_all()
   true
@@ -78,6 +95,14 @@ fn Tray.open_trial(edit self, trial: Trial) {
   changed.wake_all()
 }
 
+fn Tray.rule(edit self, attempt: Int, ruling: Ruling, now: MonotonicTime) -> Bool {
+  edit trial = @trial else return false
+  if not trial.rule(attempt, ruling, now) { return false }
+  @waiters += 1
+  changed.wake_all()
+  true
+}
+
 fn Tray.close_trial(edit self) {
   if edit @trial is some(trial) { trial.close() }
 }
@@ -95,11 +120,14 @@ fn Tray.answer(edit self, take verdict: Verdict) {
 
 fn Tray.collect(edit self) -> Verdict? {
   claim match result {
-    some(verdict) => old @stage == :answered(verdict) and @stage is :free
+    some(verdict) => old @stage == :answered(verdict)
+      and @waiters == old @waiters - 1
+      and @stage == if @waiters == 0 { :free } else { :answered(verdict) }
     none => old @stage is not :answered(_) and identical(@stage, old @stage)
   }
 
   :answered(verdict) = copy @stage else return none
-  @stage = :free
+  @waiters -= 1
+  if @waiters == 0 { @stage = :free }
   verdict
 }

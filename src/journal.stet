@@ -29,6 +29,7 @@ pub type Outcome = unfinished | committed | rolled_back(Cause, restarted: List<N
 pub type Cause =
   | objection(Step, Objection)
   | died_on_trial(Name)
+  | undone(user: Int)
   | disk(problem: Text)
   | interrupted
 

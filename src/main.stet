@@ -31,6 +31,8 @@ Options is cli.Cli { brewery as "-b --brewery FOLDER", command as "COMMAND" }
 type Command =
   | serve                           // run the supervisor and its daemons
   | apply(folder: cli.File, Apply)  // switch to the settings in a folder
+  | keep(attempt: Int)              // commit the attempt that's on trial
+  | undo(attempt: Int)              // roll back the attempt that's on trial
   | status                          // show the settings in force, and each daemon's state
   | history(History)                // list the latest attempts
   | install(folder: cli.File)       // put settings in force while the supervisor is stopped
@@ -48,8 +50,10 @@ data History {
 
 History is cli.Cli { last as "-n --last" }
 
-// There's no way to hand in settings, or to see the daemons' states, that doesn't check the caller.
+// There's no way to hand in settings, end a trial or see the daemons' states that doesn't check the
+// caller.
 claim never uses desk.submit except [control.answer]
+claim never uses desk.Desk.rule except [control.answer]
 claim never uses roster.Board.read except [control.answer]
 claim never uses control.answer except [control.serve_caller]
 
@@ -133,6 +137,8 @@ fn run(options: Options) -> u8 {
       call: Call = if how.trial is some(seconds) { :try_out(files, seconds) } else { :apply(files) }
       ask(brewery_folder, call)
     }
+    :keep(attempt) => ask(brewery_folder, :keep(attempt))
+    :undo(attempt) => ask(brewery_folder, :undo(attempt))
     :status => ask(brewery_folder, :status)
     :history(history) => ask(brewery_folder, :history(history.last))
     :install(folder) => install(brewery_folder, folder.path())

@@ -5,6 +5,7 @@ import server/scenarios {
   CommandResult, HostProcess, becomes_true, main_host, read_file, run_command, start_command,
   write_file,
 }
+import tasks
 import ./helpers { max_changes }
 
 const declared = `{"daemons": [{"name": "chiller", "command": ["d"], "files": ["chiller.conf"]}]}`
@@ -294,5 +295,77 @@ test "a trial that's committed exits with 0 even if nothing can be printed" with
     caller = start_command("apply --trial 3 partial")
     caller.close_output()
     expect caller.wait_for_exit(1m) == 0 and caller.stderr().contains("the report was lost")
+  })
+}
+
+fn not_on_trial(attempt: Int) -> CommandResult {
+  CommandResult { exit_code: 1, stdout: "attempt {attempt} isn't on trial\n" }
+}
+
+test "a trial outlasts its caller, and can be kept only by its own number and only once"
+    with scenarios {
+  with_supervisor(() => {
+    start_trial(86_400).signal(:kill)
+    for other in [1, 3, 0, -2] {
+      expect run_command("keep {other}") == not_on_trial(other)
+      expect run_command("undo {other}") == not_on_trial(other)
+    }
+
+    expect run_command("keep 2") == CommandResult { stdout: report_of("attempt 2: committed") }
+    expect run_command("{each("keep", "undo")} 2") == not_on_trial(2)
+    expect run_command("apply partial").stdout.starts_with("attempt 3: committed")
+  })
+}
+
+test "undo exits with 0 and its trial's apply with 1, and both print the report" with scenarios {
+  with_supervisor(() => {
+    caller = start_trial(60)
+    stdout = report_of("attempt 2: rolled back: undone by user 0")
+    expect run_command("undo 2") == CommandResult { stdout }
+    expect caller.wait_for_exit(1s) == 1 and caller.stdout().ends_with(stdout)
+    expect linked_settings() == "4"
+  })
+}
+
+test "a trial is abandoned if the supervisor is stopped or killed" with scenarios {
+  in_empty_brewery(() => {
+    supervisor = start_supervisor()
+    caller = start_trial(3)
+    expect caller.wait_for_exit(500ms) is none
+    supervisor.signal(each(unix.SignalKind.kill, :term))
+    expect caller.wait_for_exit(1s) == 3
+    expect run_command("keep 2").exit_code == 2
+
+    _ = tasks.sleep(5s)
+    _next = start_supervisor()
+    expect linked_settings() == "4"
+    expect run_command("history").stdout
+      .ends_with("rolled back: the supervisor stopped before it finished\n")
+    expect run_command("keep 2") == not_on_trial(2)
+  })
+}
+
+test "whichever change to the disk fails after keep, it and apply exit alike, and truly"
+    with scenarios {
+  in_empty_brewery(() => {
+    var supervisor = start_supervisor(), in_force = "4", exit_codes = Set<Int>()
+    for change in 0..12 {
+      attempt = change + 2
+      caller = start_trial(60, attempt)
+      main_host().edit_disk(disk => { disk.failing_changes = [change] })
+      kept = run_command("keep {attempt}")
+      main_host().edit_disk(disk => { disk.failing_changes = [] })
+      exit_codes.add(kept.exit_code)
+      expect caller.wait_for_exit(5s) == kept.exit_code and caller.stdout().ends_with(kept.stdout)
+      if kept.exit_code == 3 {
+        expect supervisor.wait_for_exit(5s) == 2
+        supervisor = start_supervisor()
+      }
+
+      if kept.exit_code != 1 { in_force = "set {attempt}" }
+      expect linked_settings() == in_force
+    }
+
+    expect exit_codes == Set.of([0, 1, 3])
   })
 }

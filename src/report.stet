@@ -89,6 +89,7 @@ fn cause(why: Cause) -> Text {
   match why {
     :objection(step, objection) => complaint(step, objection)
     :died_on_trial(daemon) => "{daemon} died during the trial"
+    :undone(user) => "undone by user {user}"
     :disk(problem) => "the disk failed: {problem}"
     :interrupted => "the supervisor stopped before it finished"
   }

@@ -4,6 +4,7 @@
 // last step. Until then, whatever goes wrong leads back to the old ones: here if possible, and
 // otherwise by a failure, after which the caller has to stop every daemon and recover.
 import error
+import tasks
 import ./ballot { Ballot, Deadlines }
 import ./daemons { Daemons, Event }
 import ./damage
@@ -310,6 +311,7 @@ fn hold_trial(edit roster: Roster, entry: Entry, seconds: Seconds) {
   var answers = Ballot.new(Request { step: :commit, attempt: entry.attempt }, entry.affected)
   loop {
     // The events are taken last, so the set can't stay over a death that hadn't been noticed yet.
+    ruling = Desk.trial()?.ruling
     is_time_up = Clock.monotonic() >= begun.ends_at
     tally(edit answers, roster.update(entry.affected))
     if answers.objections.first() is some(objection) {
@@ -318,8 +320,13 @@ fn hold_trial(edit roster: Roster, entry: Entry, seconds: Seconds) {
       fail Setback { cause: :objection(:commit, objection) }
     }
 
-    if is_time_up { return }
-    roster.wait(entry.affected, begun.ends_at)
+    match ruling {
+      some(:keep) => return
+      some(:undo(user)) => fail Setback { cause: :undone(user) }
+      none => if is_time_up { return }
+    }
+
+    tasks.cancel_when(() => roster.wait(entry.affected, begun.ends_at), desk.wait_for_ruling)
   }
 }
 

@@ -9,6 +9,7 @@ import ./journal { Outcome }
 import ./protocol { Step }
 import ./brewery
 import ./report
+import ./trial { Ruling }
 
 with Fs, Disk, FileInfo, FileControl = FakeDisk.new(),
   Daemons = FakeDaemons.new(),
@@ -590,4 +591,72 @@ test "a trial that's cut off is abandoned, however much later the next superviso
   _ = tasks.sleep(5s)
   expect_recovery(:rolled_back(:interrupted, []), sent_before: true)
   expect journal.load("state", 2).outcome == :rolled_back(:interrupted, [])
+}
+
+type Happening = keep | undo | death(Who) | objection(Who) | bystander_dies
+type Happenings = List<(Tenths, Happening)> where it.size <= 5
+
+// The model is the ticket's list: the first of these ends the trial. The odd milliseconds keep any
+// two moments apart.
+test "whatever happens during a trial, the first thing that ends it decides the outcome" (
+  happenings: Happenings,
+) {
+  sim.set_max_delay(0ms)
+  var rig = Rig.new(), timed = List<(Duration, Happening)>()
+  for at, (tenths, happening) in happenings {
+    timed.push((100ms * tenths + 5ms * (at + 1), happening))
+  }
+
+  timed.sort_by(((delay, _)) => delay)
+  first = timed.first_where(((delay, what)) => delay < 5s and what is not :bystander_dies)?.1
+  for (delay, happening) in timed {
+    event: Event = match happening {
+      :death(who) => :ended(Name(who.name), "killed")
+      :objection(who) => takes_back_yes(Name(who.name), 2, "too warm")
+      :bystander_dies => :ended("taproom", "killed")
+      :keep | :undo => continue
+    }
+
+    Daemons.report(until_trial + delay, event)
+  }
+
+  (outcome, were_heard) = tasks.all(
+    () => rig.switch_to("new", :trial(5)),
+    () => tasks.map(timed, ((delay, happening)) => {
+      _ = tasks.sleep(until_trial + delay)
+      ruling: Ruling = if happening is :keep { :keep } else { :undo(1001) }
+      happening is :keep | :undo and Desk.rule(2, ruling, Clock.monotonic())
+    }),
+  )
+
+  expect match first {
+    none | some(:keep) => outcome == :committed
+    some(:undo) => outcome is :rolled_back(:undone(1001), _)
+    some(:death(who)) => outcome is :rolled_back(:died_on_trial(name), _) and name == who.name
+    some(:objection(who)) => outcome is :rolled_back(:objection(:commit, objection), _)
+      and objection == Objection { daemon: Name(who.name), trouble: :refused("too warm") }
+    some(:bystander_dies) => false
+  }
+
+  expect were_heard.count(was_heard => was_heard) == if first is :keep | :undo { 1 } else { 0 }
+  rig.run_for(1m)
+  expect_all_on(if outcome == :committed { "new" } else { "old" })
+}
+
+test "a supervisor that's busy past a trial's end still goes by what happened first" {
+  (is_dead, ruling, ruled_at, expected) = each(
+    (false, Ruling.undo(1001), 2900ms, Outcome.rolled_back(:undone(1001), [])),
+    (false, Ruling.undo(1001), 4s, Outcome.committed),
+    (true, Ruling.keep, 2900ms, Outcome.rolled_back(:died_on_trial("logger"), ["logger"])),
+  )
+  var rig = Rig.new()
+  Daemons.time_to_launch = 6s
+  Daemons.report(1s, :ended("taproom", "killed"))
+  if is_dead { Daemons.report(2500ms, :ended("logger", "killed")) }
+  (outcome, was_heard) = tasks.all(
+    () => rig.switch_to("new", :trial(3)),
+    () => tasks.sleep(ruled_at) is :woke and Desk.rule(2, ruling, Clock.monotonic()),
+  )
+
+  expect outcome == expected and was_heard == (ruled_at < 3s)
 }

@@ -3,19 +3,30 @@
 import ./protocol { Attempt }
 
 pub type Seconds = Int where 1 <= it <= 86_400, "must be from 1 to 86400"
+pub type Ruling = keep | undo(user: Int)
 
 pub type Trial {
   pub readonly attempt: Attempt,
   pub readonly seconds: Seconds,
   pub readonly ends_at: MonotonicTime,
-  is_closed: Bool = false,
+  pub readonly ruling: Ruling? = none,
+  is_closed: Bool = false,  // by a daemon's death or objection
 }
 
 pub fn Trial.new(attempt: Attempt, seconds: Seconds, now: MonotonicTime) -> Trial {
   Trial { attempt, seconds, ends_at: now + 1s * seconds }
 }
 
-pub fn Trial.is_on(self, now: MonotonicTime) -> Bool { not @is_closed and now < @ends_at }
+pub fn Trial.is_on(self, now: MonotonicTime) -> Bool {
+  @ruling is none and not @is_closed and now < @ends_at
+}
+
+// Returns false if that attempt isn't on trial.
+pub fn Trial.rule(edit self, attempt: Int, ruling: Ruling, now: MonotonicTime) -> Bool {
+  if attempt != @attempt or not @is_on(now) { return false }
+  @ruling = ruling
+  true
+}
 
 pub fn Trial.close(edit self) { @is_closed = true }
 
