@@ -14,6 +14,7 @@ pub type Call =
   | try_out(Files, Seconds)
   | keep(attempt: Int)
   | undo(attempt: Int)
+  | revert(to: Int)
   | status
   | history(count: Size)
 

@@ -77,22 +77,24 @@ fn announce(line: Line, begun: Trial) {
 fn answer(call: Call, state: Path, user: Int, on_trial: fn(Trial)) -> Answer {
   claim before desk.submit(job, _) {
     match call {
-      :apply(files) => identical(job, Job { files, user, kind: :plain })
-      :try_out(files, seconds) => identical(job, Job { files, user, kind: :trial(seconds) })
+      :apply(files) => identical(job, Job { order: :apply(files), user })
+      :try_out(files, seconds) => identical(job, Job { order: :try_out(files, seconds), user })
+      :revert(to) => job == Job { order: :revert(to), user }
       else => false
     }
   }
 
   // The answer to a set is its verdict, and it's a success just when that set is in force.
-  claim if succeeds and call is :apply(_) | :try_out(_, _) {
+  claim if succeeds and call is :apply(_) | :try_out(_, _) | :revert(_) {
     any desk.submit(_, _) returned verdict {
       result.text == report.in_full(verdict) and result.is_success == leaves_in_force(verdict)
     }
   }
 
   match call {
-    :apply(files) => carry_out(Job { files, user, kind: :plain }, on_trial)
-    :try_out(files, seconds) => carry_out(Job { files, user, kind: :trial(seconds) }, on_trial)
+    :apply(files) => submit(Job { order: :apply(files), user }, on_trial)
+    :try_out(files, seconds) => submit(Job { order: :try_out(files, seconds), user }, on_trial)
+    :revert(to) => submit(Job { order: :revert(to), user }, on_trial)
     :keep(attempt) => end_trial(attempt, :keep)
     :undo(attempt) => end_trial(attempt, :undo(user))
     :status => from_journal(() => {
@@ -103,7 +105,7 @@ fn answer(call: Call, state: Path, user: Int, on_trial: fn(Trial)) -> Answer {
   }
 }
 
-fn carry_out(job: Job, on_trial: fn(Trial)) -> Answer {
+fn submit(job: Job, on_trial: fn(Trial)) -> Answer {
   verdict = desk.submit(job, on_trial)
   is_in_force = verdict is :unchanged | :attempted(Entry { outcome: :committed, .. })
   Answer { text: report.in_full(verdict), is_success: is_in_force }

@@ -143,7 +143,7 @@ test "a caller waits out a trial of a whole day" {
       () => client.call(".", :try_out(settings_with("new"), 86_400)),
       () => {
         desk.wait_for_job()
-        expect Desk.take_job()?.kind == :trial(86_400)
+        expect Desk.take_job()?.order is some(:try_out(_, 86_400))
         _ = tasks.sleep(24h)
         Desk.answer(:unchanged)
       },

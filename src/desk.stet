@@ -1,11 +1,12 @@
-// Passes one set of settings at a time from a caller's task to the task that runs the daemons, and
+// Passes one job at a time from a caller's task to the task that runs the daemons, and
 // passes the verdict back. During a trial, it does the same with a ruling.
 import tasks
 import ./sets { Files }
-import ./switch { Kind, Verdict }
-import ./trial { Ruling, Trial }
+import ./switch { Verdict }
+import ./trial { Ruling, Seconds, Trial }
 
-pub data Job { files: Files, user: Int, kind: Kind }
+pub type Order = apply(Files) | try_out(Files, Seconds) | revert(to: Int)
+pub data Job { order: Order, user: Int }
 
 // A new job is only accepted once the last one's verdict has been collected by all who wait for it,
 // so no caller can be given another's.

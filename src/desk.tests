@@ -13,7 +13,7 @@ fn work() {
 // Returns true if this user's job was done, and false if the desk was busy.
 fn call_as(user: Int) -> Bool {
   _ = tasks.sleep(500ms * user)
-  verdict = submit(Job { files: settings_with(""), user, kind: :plain }, _ => {})
+  verdict = submit(Job { order: :apply(settings_with("")), user }, _ => {})
   expect verdict == :refused("for user {user}")
     or verdict == :refused("another switch is under way")
   verdict == :refused("for user {user}")

@@ -14,6 +14,7 @@ pub data Entry {
   user: Int,
   changed: List<Name>,
   affected: List<Name>,
+  revert_to: Attempt? = none,  // whose set it brings back, if it's a revert
   outcome: Outcome = :unfinished,
   left_down: List<Name> = [],  // the daemons that a rollback couldn't restart
   // These are of its own set and of the previous one. Sets from before there were checksums have

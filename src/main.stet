@@ -33,6 +33,7 @@ type Command =
   | apply(folder: cli.File, Apply)  // switch to the settings in a folder
   | keep(attempt: Int)              // commit the attempt that's on trial
   | undo(attempt: Int)              // roll back the attempt that's on trial
+  | revert(attempt: Int)            // switch to the settings that an earlier attempt committed
   | status                          // show the settings in force, and each daemon's state
   | history(History)                // list the latest attempts
   | install(folder: cli.File)       // put settings in force while the supervisor is stopped
@@ -63,7 +64,7 @@ claim never uses store.activate except [store.recover, store.install, switch.app
 
 // Nothing else asks the daemons, or reads an entry that may not be durable yet.
 claim never uses daemons.Daemons.send except [switch.apply]
-claim never uses journal.load except [journal.latest, switch.apply]
+claim never uses journal.load except [journal.latest, switch.apply, switch.revert]
 
 // Exit codes
 const declined: u8 = 1
@@ -139,6 +140,7 @@ fn run(options: Options) -> u8 {
     }
     :keep(attempt) => ask(brewery_folder, :keep(attempt))
     :undo(attempt) => ask(brewery_folder, :undo(attempt))
+    :revert(attempt) => ask(brewery_folder, :revert(attempt))
     :status => ask(brewery_folder, :status)
     :history(history) => ask(brewery_folder, :history(history.last))
     :install(folder) => install(brewery_folder, folder.path())

@@ -264,7 +264,7 @@ test "a trial is announced and shown, keeps other switches out, and ends in a co
     expect run_command("history").stdout.lines() is [_, first, second]
       and first.ends_with("  committed")
       and second.ends_with("  on trial")
-    expect run_command("apply {each("", "--trial 9")} partial")
+    expect run_command(each("apply partial", "apply --trial 9 partial", "revert 1"))
       == CommandResult { exit_code: 1, stdout: "not attempted: another switch is under way\n" }
 
     expect caller.wait_for_exit(1s * seconds) == 0
@@ -367,5 +367,39 @@ test "whichever change to the disk fails after keep, it and apply exit alike, an
     }
 
     expect exit_codes == Set.of([0, 1, 3])
+  })
+}
+
+test "revert is a new attempt, which history still shows after a restart" with scenarios {
+  in_empty_brewery(() => {
+    supervisor = start_supervisor()
+    write_file("new/chiller.conf", "2")
+    expect run_command("apply new").exit_code == 0
+    expect run_command("revert 1")
+      == CommandResult { stdout: report_of("attempt 3: revert to 1 committed") }
+    expect run_command("revert {each(1, 3)}")
+      == CommandResult { stdout: "nothing to do: these settings are already in force\n" }
+    for other in [4, 9, 0, -1] {
+      stdout = "not attempted: attempt {other} wasn't committed\n"
+      expect run_command("revert {other}") == CommandResult { exit_code: 1, stdout }
+    }
+
+    supervisor.signal(:kill)
+    _next = start_supervisor()
+    expect run_command("status").stdout == "in force: attempt 3\n" and linked_settings() == "4"
+    expect run_command("history").stdout.ends_with("  revert to 1 committed\n")
+  })
+}
+
+test "revert declines an entry from before there were checksums" with scenarios {
+  with_supervisor(() => {
+    expect run_command("apply partial").exit_code == 0
+    write_file(
+      "state/journal/1.json",
+      `{"attempt":1,"began":"2027-01-06T06:44:53.421166Z","user":0,"changed":["chiller.conf"],`
+        + `"affected":[],"outcome":"committed"}`,
+    )
+    stdout = "not attempted: attempt 1 is from before there were checksums\n"
+    expect run_command("revert 1") == CommandResult { exit_code: 1, stdout }
   })
 }

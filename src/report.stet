@@ -73,16 +73,19 @@ pub fn printable(lines: [Text]) -> Text {
 }
 
 fn outcome(entry: Entry) -> Text {
+  var text = ""
+  if entry.revert_to is some(attempt) { text.add("revert to {attempt} ") }
   match entry.outcome {
-    :unfinished => "unfinished"
-    :committed => "committed"
+    :unfinished => text.add("unfinished")
+    :committed => text.add("committed")
     :rolled_back(why, restarted) => {
-      var text = "rolled back: {cause(why)}"
+      text.add("rolled back: {cause(why)}")
       if not restarted.is_empty() { text.add("; restarted {listed(restarted)}") }
       if not entry.left_down.is_empty() { text.add("; couldn't restart {listed(entry.left_down)}") }
-      text
     }
   }
+
+  text
 }
 
 fn cause(why: Cause) -> Text {

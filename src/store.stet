@@ -39,7 +39,7 @@ fn write_draft(state: Path, files: Files) {
 }
 
 // Reads just the files that were staged, since daemons may have left their own beside them.
-fn read_staged(state: Path, attempt: Attempt, checksums: Checksums?) -> Files {
+pub fn read_staged(state: Path, attempt: Attempt, checksums: Checksums?) -> Files {
   claim if succeeds and checksums is some(expected) { matches(result, expected) }
 
   var files = Files()

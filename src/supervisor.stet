@@ -5,13 +5,13 @@ import tasks
 import ./control
 import ./daemons { Daemons }
 import ./damage { Damage }
-import ./desk { Desk, Tray }
+import ./desk { Desk, Job, Tray }
 import ./home { Home }
 import ./processes { Processes }
 import ./report
 import ./roster { Roster }
 import ./store { Position }
-import ./switch
+import ./switch { Verdict }
 
 pub fn run(home: Home) {
   // The daemons start from what was recovered, and only if it has every file that they read.
@@ -76,27 +76,46 @@ fn work(state: Path, take position: Position, take roster: Roster) {
       or (last switch.apply(_, left, _, _, _, _) returned _ and identical(given, left))
   }
 
-  // It switches to the set that was handed in, and answers with what came of that.
+  // It switches to the set that was handed in or named, and answers with what came of that.
   claim before switch.apply(_, _, _, files, user, kind) {
-    last Desk.take_job() returned some(job)
-      and identical(job.files, files)
-      and job.user == user
-      and job.kind == kind
+    last Desk.take_job() returned some(job) and job.user == user and match job.order {
+      :apply(given) => identical(given, files) and kind == :plain
+      :try_out(given, seconds) => identical(given, files) and kind == :trial(seconds)
+      :revert(number) => kind is :revert(to) and to == number
+    }
   }
 
   claim before Desk.answer(verdict) {
-    last switch.apply(_, _, _, _, _, _) returned verdict
-      and after Desk.take_job() returned some(_) { switch.apply called }
+    last carry_out(_, _, _, _) returned verdict
+      and after Desk.take_job() returned some(_) { carry_out called }
   }
 
   loop {
     _ = roster.update([])
     if Desk.take_job() is some(job) {
-      verdict = switch.apply(state, edit position, edit roster, job.files, job.user, job.kind)
+      verdict = carry_out(state, edit position, edit roster, job)
       Log.line(system.unquoted_line("user {job.user}: {report.headline(verdict)}"))
       Desk.answer(verdict)
     }
 
     tasks.cancel_when(() => roster.wait([]), desk.wait_for_job)
+  }
+}
+
+fn carry_out(state: Path, edit position: Position, edit roster: Roster, job: Job) -> Verdict {
+  claim if succeeds {
+    if job.order is :revert(number) {
+      last switch.revert(_, _, _, to, _) returned result and to == number
+    } else {
+      last switch.apply(_, _, _, _, _, _) returned result
+    }
+  }
+
+  match job.order {
+    :apply(files) => switch.apply(state, edit position, edit roster, files, job.user, :plain)
+    :try_out(files, seconds) => {
+      switch.apply(state, edit position, edit roster, files, job.user, :trial(seconds))
+    }
+    :revert(to) => switch.revert(state, edit position, edit roster, to, job.user)
   }
 }

@@ -17,7 +17,7 @@ import ./sets { Files, Name }
 import ./store { Position }
 import ./trial { Seconds, Trial }
 
-pub type Kind = plain | trial(Seconds)
+pub type Kind = plain | trial(Seconds) | revert(to: Attempt)
 pub type Verdict = attempted(Entry) | unchanged | refused(reason: Text)
 
 // Why an attempt has to be rolled back, and which daemons are still busy with its last request.
@@ -140,6 +140,7 @@ pub fn apply(
     user,
     changed,
     affected,
+    revert_to: if kind is :revert(to) { to } else { none },
     checksums: damage.checksums(files),
     previous_checksums: position.checksums,
   }
@@ -156,6 +157,27 @@ pub fn apply(
   }
 
   :attempted(entry)
+}
+
+// Switches to the set that an earlier attempt committed.
+pub fn revert(
+  state: Path,
+  edit position: Position,
+  edit roster: Roster,
+  to: Int,
+  user: Int,
+) -> Verdict {
+  uncommitted = Verdict.refused("attempt {to} wasn't committed")
+  if to < 1 or to >= position.next_attempt { return uncommitted }
+
+  // A commit that's found here is durable, since recovery synced the journal, and one that has been
+  // in doubt since would have ended the supervisor.
+  entry = journal.load(state, to) catch e { return :refused("{e}") }
+  if entry.outcome is not :committed { return uncommitted }
+  checksums =
+    entry.checksums else return :refused("attempt {to} is from before there were checksums")
+  files = store.read_staged(state, to, checksums) catch e { return :refused("{e}") }
+  apply(state, edit position, edit roster, files, user, :revert(to))
 }
 
 spec fn has_gone_through(entry: Entry) -> Bool {

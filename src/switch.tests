@@ -660,3 +660,97 @@ test "a supervisor that's busy past a trial's end still goes by what happened fi
 
   expect outcome == expected and was_heard == (ruled_at < 3s)
 }
+
+fn Rig.revert(edit self, to: Int) -> Text {
+  report.headline(revert("state", edit @position, edit @roster, to, 1000))
+}
+
+// Attempt 2 is in force.
+fn Rig.on_bad_settings() -> Rig {
+  var rig = Rig.new()
+  expect rig.switch_to("bad") == :committed
+  Daemons.calls_seen.clear()
+  rig
+}
+
+test "a revert asks the affected daemons, and brings back just the set's own files" {
+  var rig = Rig.on_bad_settings()
+  Fs.write_file("state/settings/1/chiller.pid", "77")
+  expect rig.revert(1) == "attempt 3: revert to 1 committed"
+  expect Daemons.calls_seen.join(", ")
+    == "prepare chiller, prepare fermenter, prepare logger, "
+      + "commit chiller, commit fermenter, commit logger"
+  expect_all_on("old")
+}
+
+test "a running daemon can refuse a revert" {
+  var rig = Rig.on_bad_settings()
+  step = each(Step.prepare, Step.commit)
+  Daemons.conduct[("logger", step)] = :refuse
+  expect rig.revert(1)
+    == "attempt 3: revert to 1 rolled back: logger refused to {step.name} (too cold)"
+  expect_all_on("bad")
+}
+
+type Move = commit | refuse | fail_trial | cut_off | restart | revert(to: Small)
+type Small = Int where -1 <= it <= 9
+type Moves = List<Move> where it.size <= 8
+
+// The model is the chiller's file of each attempt, or none if that wasn't committed.
+test "after any history, a revert brings back just the sets that were committed" (moves: Moves) {
+  var rig = Rig.new(), in_force = "old", attempts: List<Text?> = ["old"]
+  for at, move in moves {
+    offered = "new {at}"
+    match move {
+      :commit => {
+        expect rig.switch_to(offered) == :committed
+        in_force = offered
+        attempts.push(offered)
+      }
+      :refuse => {
+        Daemons.conduct[("logger", :commit)] = :refuse
+        expect rig.switch_to(offered) is :rolled_back(_, _)
+        Daemons.conduct.clear()
+        attempts.push(none)
+      }
+      :fail_trial => {
+        Daemons.report(5s, takes_back_yes("logger", attempts.size + 1, ""))
+        expect rig.switch_to(offered, :trial(60)) is :rolled_back(_, _)
+        attempts.push(none)
+      }
+      :cut_off => {
+        expect tasks.limit_waits(5s, () => rig.switch_to(offered, :trial(60))) fails _
+        rig = Rig.recover()
+        attempts.push(none)
+      }
+      :restart => rig = Rig.recover()
+      :revert(to) => {
+        headline = rig.revert(to)
+        match attempts.get(to - 1) {
+          some(some(earlier)) if earlier == in_force => expect headline.starts_with("nothing to do")
+          some(some(earlier)) => {
+            in_force = earlier
+            expect headline == "attempt {attempts.size + 1}: revert to {to} committed"
+            attempts.push(in_force)
+          }
+          else => expect headline == "not attempted: attempt {to} wasn't committed"
+        }
+      }
+    }
+
+    expect_all_on(in_force)
+    expect journal.latest("state", 99).size == attempts.size
+  }
+}
+
+test "any harm to an entry or its set keeps a revert from starting, which names the file" (
+  harm: Harm,
+  is_entry: Bool,
+) {
+  var rig = Rig.on_bad_settings()
+  file = if is_entry { "journal/1.json" } else { "settings/1/chiller.conf" }
+  expect inflict(harm, "state/{file}")
+  expect rig.revert(1).starts_with("not attempted: {file} is damaged: ")
+  expect Daemons.calls_seen.is_empty() and rig.position.next_attempt == 3
+  expect_all_on("bad")
+}
