@@ -25,6 +25,8 @@ pub shared type FakeDaemons {
   pub conduct: Map<(Name, Step), Conduct> = Map(),  // They agree to whatever isn't listed.
   pub never_ready: Set<Name> = Set(),
   pub dies_at_start: Set<Name> = Set(),
+  pub dies_on: Set<(Name, Text)> = Set(),  // Each exits at once when it's started on that set.
+  pub started_on: List<(Name, Text)> = [],
   pub time_to_agree: Duration = 50ms,
   // A daemon takes these requests one at a time, and this long to agree to each or to refuse it.
   pub time_to_work: Map<(Name, Step), Duration> = Map(),
@@ -45,7 +47,9 @@ pub FakeDaemons is Daemons {
     if @time_to_launch > 0s { Sim.delay(@time_to_launch.ms()) }
     @calls_seen.push("start {daemon.name}")
     @alive[daemon.name] = Process { settings: current_settings() }
-    if @dies_at_start.has(daemon.name) { @kill(daemon.name) }
+    started = (daemon.name, @alive[daemon.name].settings)
+    @started_on.push(started)
+    if @dies_at_start.has(daemon.name) or @dies_on.has(started) { @kill(daemon.name) }
     if not @never_ready.has(daemon.name) { @report(100ms, :replied(daemon.name, :ready)) }
     :done
   }

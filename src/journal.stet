@@ -15,8 +15,10 @@ pub data Entry {
   changed: List<Name>,
   affected: List<Name>,
   revert_to: Attempt? = none,  // whose set it brings back, if it's a revert
+  unasked: List<Name> = [],    // the affected daemons that were down when a revert began
   outcome: Outcome = :unfinished,
-  left_down: List<Name> = [],  // the daemons that a rollback couldn't restart
+  restarted_after_commit: List<Name> = [],
+  left_down: List<Name> = [],  // the daemons that couldn't be restarted
   // These are of its own set and of the previous one. Sets from before there were checksums have
   // none.
   checksums: Checksums? = none,
@@ -50,6 +52,12 @@ pub fn Record.entry(self) -> Entry {
     :intact(entry) => entry
     :damaged(_, found) => fail found
   }
+}
+
+pub fn Entry.voters(self) -> List<Name> { @affected.filter(name => not @unasked.has(name)) }
+
+pub fn Entry.restarted(self) -> [Name] {
+  if @outcome is :rolled_back(_, restarted) { restarted } else { @restarted_after_commit }
 }
 
 pub fn Entry.in_force(self) -> Attempt? {

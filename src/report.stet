@@ -75,16 +75,14 @@ pub fn printable(lines: [Text]) -> Text {
 fn outcome(entry: Entry) -> Text {
   var text = ""
   if entry.revert_to is some(attempt) { text.add("revert to {attempt} ") }
-  match entry.outcome {
-    :unfinished => text.add("unfinished")
-    :committed => text.add("committed")
-    :rolled_back(why, restarted) => {
-      text.add("rolled back: {cause(why)}")
-      if not restarted.is_empty() { text.add("; restarted {listed(restarted)}") }
-      if not entry.left_down.is_empty() { text.add("; couldn't restart {listed(entry.left_down)}") }
-    }
-  }
+  text.add(match entry.outcome {
+    :unfinished => "unfinished"
+    :committed => "committed"
+    :rolled_back(why, _) => "rolled back: {cause(why)}"
+  })
 
+  if not entry.restarted().is_empty() { text.add("; restarted {listed(entry.restarted())}") }
+  if not entry.left_down.is_empty() { text.add("; couldn't restart {listed(entry.left_down)}") }
   text
 }
 

@@ -126,7 +126,8 @@ pub fn apply(
 
   affected = roster.brewery.affected(changed)
   roster.settle(affected)
-  if affected.first_where(name => not roster.is_running(name)) is some(name) {
+  down = affected.filter(name => not roster.is_running(name))
+  if kind is not :revert(_) and down.first() is some(name) {
     return :refused("{name} isn't running")
   }
 
@@ -141,6 +142,7 @@ pub fn apply(
     changed,
     affected,
     revert_to: if kind is :revert(to) { to } else { none },
+    unasked: down,
     checksums: damage.checksums(files),
     previous_checksums: position.checksums,
   }
@@ -152,11 +154,19 @@ pub fn apply(
     position.in_force = attempt
     position.checksums = entry.checksums
     position.files = files
+    if not entry.unasked.is_empty() { record_restarts(state, entry) }
   } else {
     store.record_rollback(state, entry)
   }
 
   :attempted(entry)
+}
+
+// The commit has been saved already, so it stands whether or not this is.
+fn record_restarts(state: Path, entry: Entry) {
+  journal.save(state, entry) catch e {
+    Log.line("the journal couldn't record which daemons attempt {entry.attempt} restarted: {e}")
+  }
 }
 
 // Switches to the set that an earlier attempt committed.
@@ -251,37 +261,46 @@ fn carry_out(
   }
 
   store.stage(state, entry.attempt, files) catch e {
-    return Entry { ..entry, outcome: :rolled_back(:disk("{e}"), []) }
+    (restarted, left_down) = start_unasked(edit roster, entry)
+    return Entry { ..entry, outcome: :rolled_back(:disk("{e}"), restarted), left_down }
   }
 
   go_forward(state, edit roster, entry, kind) catch Setback { cause, owed } {
     store.activate(state, previous)
     holdouts = roll_back(edit roster, entry, owed)
-    return Entry {
-      ..entry,
-      outcome: :rolled_back(cause, holdouts.filter(name => roster.is_running(name))),
-      left_down: holdouts.filter(name => not roster.is_running(name)),
-    }
+    (restarted, left_down) = running_and_down(roster, holdouts)
+    return Entry { ..entry, outcome: :rolled_back(cause, restarted), left_down }
   }
 
-  Entry { ..entry, outcome: :committed }
+  (restarted, left_down) = start_unasked(edit roster, entry)
+  Entry { ..entry, outcome: :committed, restarted_after_commit: restarted, left_down }
+}
+
+// Returns those that came back, and those that didn't.
+fn start_unasked(edit roster: Roster, entry: Entry) -> (List<Name>, List<Name>) {
+  if not entry.unasked.is_empty() { roster.restart(entry.unasked) }
+  running_and_down(roster, entry.unasked)
+}
+
+fn running_and_down(roster: Roster, names: [Name]) -> (List<Name>, List<Name>) {
+  (names.filter(name => roster.is_running(name)), names.filter(name => not roster.is_running(name)))
 }
 
 // Fails with a Setback if the attempt has to be rolled back.
 fn go_forward(state: Path, edit roster: Roster, entry: Entry, kind: Kind) {
   claim before store.activate(_, attempt) {
-    attempt == entry.attempt and any get_agreement(_, request, voters) returned _ {
-      request == Request { step: :prepare, attempt } and voters == entry.affected
+    attempt == entry.attempt and any get_agreement(_, request, voters, _) returned _ {
+      request == Request { step: :prepare, attempt } and voters == entry.voters()
     }
   }
 
-  claim before get_agreement(_, request, _) {
+  claim before get_agreement(_, request, _, _) {
     if request.step is :commit { store.activate returned _ }
   }
 
   claim before journal.save(_, _) {
-    any get_agreement(_, request, voters) returned _ {
-      request == Request { step: :commit, attempt: entry.attempt } and voters == entry.affected
+    any get_agreement(_, request, voters, _) returned _ {
+      request == Request { step: :commit, attempt: entry.attempt } and voters == entry.voters()
     }
   }
 
@@ -291,21 +310,22 @@ fn go_forward(state: Path, edit roster: Roster, entry: Entry, kind: Kind) {
     }
   }
 
-  get_agreement(edit roster, Request { step: :prepare, attempt: entry.attempt }, entry.affected)
-  store.activate(state, entry.attempt) catch e { fail Setback { cause: :disk("{e}") } }
-  get_agreement(edit roster, Request { step: :commit, attempt: entry.attempt }, entry.affected)
+  (attempt, voters) = (entry.attempt, entry.voters())
+  get_agreement(edit roster, Request { step: :prepare, attempt }, voters, entry.affected)
+  store.activate(state, attempt) catch e { fail Setback { cause: :disk("{e}") } }
+  get_agreement(edit roster, Request { step: :commit, attempt }, voters, entry.affected)
   if kind is :trial(seconds) { hold_trial(edit roster, entry, seconds) }
   journal.save(state, Entry { ..entry, outcome: :committed }) catch e {
     // A save that fails may still have replaced the entry. Then neither set is safe to promise.
-    if journal.load(state, entry.attempt).outcome is :committed {
-      fail error.other("attempt {entry.attempt} is in doubt, since the journal failed: {e}")
+    if journal.load(state, attempt).outcome is :committed {
+      fail error.other("attempt {attempt} is in doubt, since the journal failed: {e}")
     }
 
     fail Setback { cause: :disk("{e}") }
   }
 }
 
-fn get_agreement(edit roster: Roster, request: Request, voters: [Name]) {
+fn get_agreement(edit roster: Roster, request: Request, voters: [Name], held: [Name]) {
   // Every voter really did say yes to this very request.
   claim if succeeds {
     every name in voters {
@@ -320,7 +340,7 @@ fn get_agreement(edit roster: Roster, request: Request, voters: [Name]) {
     }
   }
 
-  answers = ask(edit roster, request, voters, owed: Map())
+  answers = ask(edit roster, request, voters, held, owed: Map())
   if answers.objections.first() is some(objection) {
     fail Setback { cause: :objection(request.step, objection), owed: answers.owed() }
   }
@@ -360,7 +380,7 @@ spec fn is_against(event: Event, request: Request, voters: [Name]) -> Bool {
   }
 }
 
-// Returns the daemons that it had to try to restart.
+// Returns the daemons that it had to try to restart, which include any that weren't asked.
 fn roll_back(edit roster: Roster, entry: Entry, owed: Deadlines) -> List<Name> {
   claim before Roster.restart(_, names) {
     every name in names { entry.affected.has(name) }
@@ -381,14 +401,20 @@ fn roll_back(edit roster: Roster, entry: Entry, owed: Deadlines) -> List<Name> {
   }
 
   request = Request { step: :rollback, attempt: entry.attempt }
-  answers = ask(edit roster, request, entry.affected, owed)
+  answers = ask(edit roster, request, entry.voters(), entry.affected, owed)
   holdouts = entry.affected.filter(name => not answers.has_agreed(name))
   roster.restart(holdouts)
   holdouts
 }
 
 // Sends the request to every voter, and collects answers until they decide it or time is up.
-fn ask(edit roster: Roster, request: Request, voters: [Name], owed: Deadlines) -> Ballot {
+fn ask(
+  edit roster: Roster,
+  request: Request,
+  voters: [Name],
+  held: [Name],
+  owed: Deadlines,
+) -> Ballot {
   claim before Daemons.send(name, sent) { voters.has(name) and sent == request }
 
   // Apart from a daemon that never became ready, only a voter is stopped, and only in a rollback.
@@ -397,8 +423,8 @@ fn ask(edit roster: Roster, request: Request, voters: [Name], owed: Deadlines) -
       or current.states.get(name) is some(:starting(_))
   }
 
-  // A voter that dies stays down, since the link may point at files that won't stay.
-  claim before Daemons.start(daemon) { not voters.has(daemon.name) }
+  // Those that are held stay down, since the link may point at files that won't stay.
+  claim before Daemons.start(daemon) { not held.has(daemon.name) }
 
   claim if succeeds and result.objections.is_empty() {
     every name in voters { result.said_yes.has(name) }
@@ -438,11 +464,11 @@ fn ask(edit roster: Roster, request: Request, voters: [Name], owed: Deadlines) -
       any Daemons.take_events() returned events { events.has(:replied(name, :yes(request))) }
     }
 
-    roster.wait(voters, answers.next_deadline())
+    roster.wait(held, answers.next_deadline())
 
     // The time is read first, so an answer that met the deadline counts even if this task is slow.
     now = Clock.monotonic()
-    tally(edit answers, roster.update(voters))
+    tally(edit answers, roster.update(held))
     overdue = answers.expire(now)
 
     // One that hasn't gone back in time mustn't run on the new settings while another has longer.

@@ -320,9 +320,16 @@ test "those tests reach every change that a switch makes" {
   expect Disk.changes_tried - before < max_changes
 }
 
+test "they reach every change that a revert makes too" {
+  var rig = Rig.with_chiller_down()
+  before = Disk.changes_tried
+  _ = rig.revert(1)
+  expect Disk.changes_tried - before < max_changes
+}
+
 test "a full disk ends the attempt, and the daemons carry on" {
   var rig = Rig.new()
-  Fs.free_bytes = 20 * each(0..30)
+  Fs.free_bytes = 20 * each(0..70)
   outcome = rig.switch_to("n".repeat(100))
   expect_all_on(if outcome == :committed { "n".repeat(100) } else { "old" })
   expect not Fs.is_folder("state/draft")
@@ -366,7 +373,7 @@ test "through any run of mishaps, the last committed set is in force and no numb
     offered = "new {at}"
     Daemons.requests_seen.clear()
     Daemons.conduct[("logger", :commit)] = if round.is_refused { :refuse } else { :agree }
-    verdict = rig.apply_despite(round.mishap, settings_with(offered))
+    verdict = despite(round.mishap, () => rig.apply(settings_with(offered)))
     if verdict is :attempted(Entry { outcome: :committed, .. }) { in_force = offered }
     if verdict is none or round.mishap is :power_cut(_, _) | :stop(_) { rig = Rig.recover() }
     if verdict is none and rig.position.files == settings_with(offered) { in_force = offered }
@@ -380,7 +387,7 @@ test "through any run of mishaps, the last committed set is in force and no numb
 }
 
 // Returns none if the switch failed, which ends a supervisor.
-fn Rig.apply_despite(edit self, mishap: Mishap, files: Files) -> Verdict? {
+fn despite<E>(mishap: Mishap, switch: fn() -> Verdict fails E) -> Verdict? {
   var limit = forever
   match mishap {
     :nothing => {}
@@ -389,7 +396,7 @@ fn Rig.apply_despite(edit self, mishap: Mishap, files: Files) -> Verdict? {
     :stop(delay) => limit = 10ms * delay
   }
 
-  verdict: Verdict? = tasks.limit_waits(limit, () => @apply(files)) catch _ { none }
+  verdict: Verdict? = tasks.limit_waits(limit, switch) catch _ { none }
   Fs.failing_changes = []
   if mishap is :power_cut(_, seed) { Disk.restart(seed) }
   verdict
@@ -753,4 +760,89 @@ test "any harm to an entry or its set keeps a revert from starting, which names 
   expect rig.revert(1).starts_with("not attempted: {file} is damaged: ")
   expect Daemons.calls_seen.is_empty() and rig.position.next_attempt == 3
   expect_all_on("bad")
+}
+
+// Attempt 2 is in force, and the chiller has crashed and can't start on it.
+fn Rig.with_chiller_down() -> Rig {
+  var rig = Rig.on_bad_settings()
+  Daemons.dies_on.add(("chiller", "settings/2"))
+  Daemons.kill("chiller")
+  rig.run_for(500ms)
+  Daemons.calls_seen.clear()
+  rig
+}
+
+test "a daemon that's down blocks apply but not revert, which starts it after the commit" {
+  var rig = Rig.with_chiller_down()
+  Daemons.time_to_agree = 3s  // This outlasts the pause before a restart.
+  expect rig.apply(settings_with("old"), each(Kind.plain, Kind.trial(3)))
+    == :refused("chiller isn't running")
+  expect rig.revert(1) == "attempt 3: revert to 1 committed; restarted chiller"
+  expect Daemons.calls_seen.join(", ")
+    == "prepare fermenter, prepare logger, commit fermenter, commit logger, start chiller"
+  expect_all_on("old")
+
+  expect Rig.recover().position.in_force == 3
+  expect report.history(journal.latest("state", 1))
+    .ends_with("  revert to 1 committed; restarted chiller\n")
+}
+
+test "a daemon that was down is never started on a revert that's rolled back" {
+  var rig = Rig.with_chiller_down()
+  Daemons.time_to_agree = 3s
+  Daemons.conduct[("fermenter", :commit)] = :refuse
+  expect rig.revert(1)
+    == "attempt 3: revert to 1 rolled back: fermenter refused to commit (too cold); "
+      + "couldn't restart chiller"
+  expect rig.position.in_force == 2 and not Daemons.started_on.has(("chiller", "settings/3"))
+}
+
+type Condition = up | comes_back | stays_down | never_ready
+
+test "a revert lists each daemon that was down by whether it came back, whatever its outcome" {
+  var rig = Rig.on_bad_settings(), came_back = List<Text>(), left_down = List<Text>()
+  var is_refused = false
+  wants_to_refuse = each(false, true)
+  for name in ["chiller", "fermenter", "logger"] {
+    condition = each(Condition.all)
+    if condition is :up {
+      if wants_to_refuse { Daemons.conduct[(name, :commit)] = :refuse }
+      is_refused = wants_to_refuse
+      continue
+    }
+
+    Daemons.kill(name)
+    if condition is :stays_down { Daemons.dies_at_start.add(name) }
+    if condition is :never_ready { Daemons.never_ready.add(name) }
+    if condition is :comes_back { came_back.push(name) } else { left_down.push(name) }
+  }
+
+  rig.run_for(500ms)
+  var expected = List<Text>()
+  if not came_back.is_empty() { expected.push("restarted {came_back.join(", ")}") }
+  if not left_down.is_empty() { expected.push("couldn't restart {left_down.join(", ")}") }
+  headline = rig.revert(1)
+  parts = headline.split_text("; ").map(part => Text(part))
+  expect (parts[0] == "attempt 3: revert to 1 committed") != is_refused and parts[1..] == expected
+  expect report.history(journal.latest("state", 1))
+    .ends_with("{headline.trim_prefix("attempt 3: ")}\n")
+}
+
+test "through any mishap, a daemon that was down is only started on a revert that stays" {
+  is_refused = each(false, true)
+  at: Change = each(0..max_changes)
+  mishap = each(Mishap.disk_error(at), Mishap.power_cut(at, 1), Mishap.stop(at))
+  var rig = Rig.with_chiller_down()
+  if is_refused { Daemons.conduct[("logger", :commit)] = :refuse }
+  verdict = despite(mishap, () => revert("state", edit rig.position, edit rig.roster, 1, 1000))
+  has_started = Daemons.started_on.has(("chiller", "settings/3"))
+  Daemons.dies_on.clear()
+  Disk.restart(0)
+  is_reverted = Rig.recover().position.in_force == 3
+  expect_all_on(if is_reverted { "old" } else { "bad" })
+  if has_started { expect is_reverted and not is_refused }
+  if verdict is some(:attempted(entry)) {
+    expect (entry.outcome is :committed) == is_reverted
+    expect entry.restarted() + entry.left_down == ["chiller"]
+  }
 }
