@@ -47,14 +47,14 @@ def process_table():
 
 
 class Brewery:
-    def __init__(self, commands=None, staff=(), stderr=None, **deadlines):
+    def __init__(self, commands=None, staff=(), stderr=None, depends_on=DEPENDS_ON, **deadlines):
         self.stderr = stderr
         daemons = [
             {
                 "name": name,
                 "command": (commands or {}).get(name, [PROGRAM, "pretend", f"{name}.conf"]),
                 "files": [f"{name}.conf"],
-                "depends_on": DEPENDS_ON.get(name, []),
+                "depends_on": depends_on.get(name, []),
             }
             for name in NAMES
         ]
@@ -116,9 +116,21 @@ class Brewery:
         assert self.loaded() == expected, self.loaded()
 
 
-def apply(folder, exit_code, headline):
-    result = run("apply", folder)
+def expect(command, exit_code, headline):
+    """Runs a command, checks its exit code and its first line, and returns all that it printed."""
+    result = run(*command.split())
     assert (result.returncode, result.stdout.split("\n")[0]) == (exit_code, headline), result
+    return result.stdout
+
+
+def apply(folder, exit_code, headline):
+    expect(f"apply {folder}", exit_code, headline)
+
+
+def last_request(name):
+    """Returns the last request that a daemon was sent, or None if it has had none."""
+    path = pathlib.Path(f"state/daemons/{name}/request")
+    return path.read_text().strip() if path.exists() else None
 
 
 def expect_serve_to_refuse(*words):
