@@ -15,6 +15,7 @@ pub type Ballot {
   pub readonly objections: List<Objection> = [],
   deadlines: Deadlines = Map(),  // those that haven't passed yet
 }
+  claim every name in @said_yes { @voters.has(name) }
 
 pub fn Ballot.new(request: Request, voters: [Name]) -> Ballot {
   Ballot { request, voters: copy voters }

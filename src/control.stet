@@ -84,6 +84,23 @@ fn answer(call: Call, state: Path, user: Int, on_trial: fn(Trial)) -> Answer {
     }
   }
 
+  claim before desk.end_trial(attempt, ruling) {
+    (call == :keep(attempt) and ruling == :keep)
+      or (call == :undo(attempt) and ruling == :undo(user))
+  }
+
+  // The answer to keep or undo is the trial's verdict, and a success just when that's what was
+  // asked.
+  claim if succeeds and call is :keep(_) | :undo(_) {
+    last desk.end_trial(_, _) returned ended and match ended {
+      none => not result.is_success
+      some(verdict) => result.text == report.in_full(verdict)
+        and if verdict is :attempted(entry) {
+          result.is_success == ((entry.outcome is :committed) == (call is :keep(_)))
+        }
+    }
+  }
+
   // The answer to a set is its verdict, and it's a success just when that set is in force.
   claim if succeeds and call is :apply(_) | :try_out(_, _) | :revert(_) {
     any desk.submit(_, _) returned verdict {

@@ -49,11 +49,26 @@ pub fn submit(job: Job, announce: fn(Trial)) -> Verdict {
 
 // Ends a trial and returns its verdict, or returns none if that attempt isn't on trial.
 pub fn end_trial(attempt: Int, ruling: Ruling) -> Verdict? {
+  claim before Desk.rule(named, given, at) {
+    named == attempt and given == ruling and last Clock.monotonic() returned at
+  }
+
+  claim before Desk.collect() { Desk.rule returned true }
+  claim if succeeds {
+    if result is some(verdict) {
+      Desk.collect returned some(verdict)
+    } else {
+      Desk.rule returned false
+    }
+  }
+
   if not Desk.rule(attempt, ruling, Clock.monotonic()) { return none }
   wait_for_verdict()
 }
 
 fn wait_for_verdict() -> Verdict {
+  claim if succeeds { Desk.collect returned some(result) }
+
   :ok(verdict) = changed.wait_for_item(() => Desk.collect()) else fail NoAnswer {}
   verdict
 }
@@ -68,7 +83,11 @@ pub fn Tray.new() -> Tray { Tray {} }
 
 fn Tray.hand_in(edit self, take job: Job) -> Bool {
   claim result == (old @stage is :free)
-  claim if result { identical(@stage, :waiting(job)) } else { identical(@stage, old @stage) }
+  claim if result {
+    identical(@stage, :waiting(job)) and @waiters == 1 and @trial is none
+  } else {
+    identical(self, old self)
+  }
 
   if @stage is not :free { return false }
   @stage = :waiting(job)
@@ -97,6 +116,13 @@ fn Tray.open_trial(edit self, trial: Trial) {
 }
 
 fn Tray.rule(edit self, attempt: Int, ruling: Ruling, now: MonotonicTime) -> Bool {
+  // A ruling that's accepted has one more caller wait, and one that isn't changes nothing.
+  claim if result {
+    @waiters == old @waiters + 1 and @trial?.attempt == attempt and @trial?.ruling == ruling
+  } else {
+    identical(self, old self)
+  }
+
   edit trial = @trial else return false
   if not trial.rule(attempt, ruling, now) { return false }
   @waiters += 1

@@ -54,7 +54,13 @@ pub fn Record.entry(self) -> Entry {
   }
 }
 
-pub fn Entry.voters(self) -> List<Name> { @affected.filter(name => not @unasked.has(name)) }
+pub fn Entry.voters(self) -> List<Name> {
+  claim every name: Name {
+    result.has(name) == (@affected.has(name) and not @unasked.has(name))
+  }
+
+  @affected.filter(name => not @unasked.has(name))
+}
 
 pub fn Entry.restarted(self) -> [Name] {
   if @outcome is :rolled_back(_, restarted) { restarted } else { @restarted_after_commit }

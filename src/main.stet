@@ -130,6 +130,16 @@ fn run(options: Options) -> u8 {
     }
   }
 
+  // Keep, undo and revert each make their own call, with the number that was given.
+  claim before client.call(_, call) {
+    match options.command {
+      :keep(attempt) => call == :keep(attempt)
+      :undo(attempt) => call == :undo(attempt)
+      :revert(attempt) => call == :revert(attempt)
+      else => true
+    }
+  }
+
   brewery_folder = options.brewery?.path() else "."
   match options.command {
     :serve => serve(brewery_folder)

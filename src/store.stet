@@ -64,7 +64,7 @@ pub fn read_staged(state: Path, attempt: Attempt, checksums: Checksums?) -> File
   files
 }
 
-spec fn matches(files: Files, checksums: Checksums) -> Bool {
+pub spec fn matches(files: Files, checksums: Checksums) -> Bool {
   (every name, _ in checksums { files.has(name) })
     and every name, contents in files { checksums.get(name) == damage.checksum(contents) }
 }

@@ -15,7 +15,7 @@ import ./protocol { Attempt, Request }
 import ./roster { Roster }
 import ./sets { Files, Name }
 import ./store { Position }
-import ./trial { Seconds, Trial }
+import ./trial { Ruling, Seconds, Trial }
 
 pub type Kind = plain | trial(Seconds) | revert(to: Attempt)
 pub type Verdict = attempted(Entry) | unchanged | refused(reason: Text)
@@ -39,6 +39,21 @@ pub fn apply(
   claim before carry_out(_, _, entry, previous, _, _) {
     entry.affected == (old roster).brewery.affected(sets.changed((old position).files, files))
       and (old position).in_force == previous
+  }
+
+  // The only ones that are left out are those that are down when a revert begins.
+  claim before carry_out(_, current, entry, _, _, given) {
+    given == kind and every name in entry.unasked {
+      kind is :revert(_) and entry.affected.has(name) and not current.is_running(name)
+    }
+  }
+
+  claim if succeeds and result is :attempted(entry) {
+    if kind is :revert(to) {
+      entry.revert_to == to
+    } else {
+      entry.revert_to is none and entry.unasked.is_empty()
+    }
   }
 
   claim if succeeds and result is :attempted(entry) {
@@ -75,10 +90,8 @@ pub fn apply(
     last carry_out(_, _, _, _, _, _) returned finished and identical(finished, entry)
   }
 
-  claim if succeeds
-      and result is :attempted(entry)
-      and entry.outcome is :rolled_back(_, restarted) {
-    every name in restarted { roster.is_running(name) }
+  claim if succeeds and result is :attempted(entry) {
+    every name in entry.restarted() { roster.is_running(name) }
   }
 
   claim if succeeds and result is :unchanged {
@@ -86,6 +99,12 @@ pub fn apply(
   }
 
   claim if succeeds and result is not :attempted(_) { Daemons.send never called }
+
+  // A commit that has been saved is never replaced by anything but a commit.
+  claim before journal.save(_, saved) {
+    saved.outcome is :committed
+      or every journal.save(_, earlier) returned _ { earlier.outcome is not :committed }
+  }
 
   // Every entry that's saved keeps the journal sound, as lineage.stet shows.
   claim before journal.save(_, saved) { follows(saved, old position) }
@@ -177,6 +196,21 @@ pub fn revert(
   to: Int,
   user: Int,
 ) -> Verdict {
+  // It only switches to the files that the journal lists for that attempt, if that was committed.
+  claim before apply(_, _, _, files, _, kind) {
+    kind is :revert(attempt) and attempt == to and any journal.load(from, _) returned entry {
+      from == state
+        and entry.attempt == to
+        and entry.outcome is :committed
+        and entry.checksums is some(expected)
+        and store.matches(files, expected)
+    }
+  }
+
+  claim if succeeds {
+    (last apply(_, _, _, _, _, _) returned result) or (apply never called and result is :refused(_))
+  }
+
   uncommitted = Verdict.refused("attempt {to} wasn't committed")
   if to < 1 or to >= position.next_attempt { return uncommitted }
 
@@ -192,10 +226,14 @@ pub fn revert(
 
 spec fn has_gone_through(entry: Entry) -> Bool {
   store.stage(_, entry.attempt, _) returned _
-    and all_said_yes(entry.affected, Request { step: :prepare, attempt: entry.attempt })
-    and all_said_yes(entry.affected, Request { step: :commit, attempt: entry.attempt })
+    and all_said_yes(entry.voters(), Request { step: :prepare, attempt: entry.attempt })
+    and all_said_yes(entry.voters(), Request { step: :commit, attempt: entry.attempt })
     and (last store.activate(_, attempt) returned _ and attempt == entry.attempt)
-    and (last journal.save(_, saved) returned _ and saved == entry)
+    and (any journal.save(_, saved) returned _ {
+      saved.attempt == entry.attempt and saved.outcome is :committed
+    })
+    and (not entry.unasked.is_empty()
+      or (last journal.save(_, saved) returned _ and saved == entry))
 }
 
 spec fn all_said_yes(names: [Name], request: Request) -> Bool {
@@ -242,6 +280,19 @@ fn carry_out(
     }
   }
 
+  // Whatever the outcome, so is each that wasn't asked, once it has been started.
+  claim if succeeds {
+    every name in entry.unasked {
+      if entry.affected.has(name) {
+        (any Roster.restart(_, names) returned _ { names.has(name) })
+          and result.restarted().has(name) == roster.is_running(name)
+          and result.left_down.has(name) != roster.is_running(name)
+      }
+    }
+  }
+
+  claim before Daemons.send(name, _) { not entry.unasked.has(name) }
+
   claim before roll_back(_, given, _) {
     given == entry and last store.activate(_, attempt) returned _ and attempt == previous
   }
@@ -250,13 +301,15 @@ fn carry_out(
   claim before store.activate(_, attempt) {
     attempt == previous
       or (store.stage(_, attempt, _) returned _
-        and all_said_yes(entry.affected, Request { step: :prepare, attempt }))
+        and all_said_yes(entry.voters(), Request { step: :prepare, attempt }))
   }
 
   // So no affected daemon is ever started on files that the attempt may yet give up.
   claim before Daemons.start(daemon) {
     if entry.affected.has(daemon.name) {
-      last store.activate(_, attempt) returned _ and attempt == previous
+      store.stage failed _
+        or go_forward returned _
+        or (last store.activate(_, attempt) returned _ and attempt == previous)
     }
   }
 
@@ -304,6 +357,17 @@ fn go_forward(state: Path, edit roster: Roster, entry: Entry, kind: Kind) {
     }
   }
 
+  // A trial comes after every yes, and the commit only after a trial that the set has passed.
+  claim before hold_trial(_, _, _) {
+    any get_agreement(_, request, _, _) returned _ { request.step is :commit }
+  }
+
+  claim before journal.save(_, _) {
+    if kind is :trial(seconds) {
+      any hold_trial(_, tried, length) returned _ { tried == entry and length == seconds }
+    }
+  }
+
   claim if succeeds {
     any journal.save(_, saved) returned _ {
       saved.attempt == entry.attempt and saved.outcome is :committed
@@ -348,13 +412,32 @@ fn get_agreement(edit roster: Roster, request: Request, voters: [Name], held: [N
 
 // Returns if the set is to stay, and otherwise fails with a Setback.
 fn hold_trial(edit roster: Roster, entry: Entry, seconds: Seconds) {
-  begun = Trial.new(entry.attempt, seconds, Clock.monotonic())
-  Desk.open_trial(begun)
+  // It stays only if it was kept, or its time ran out with no ruling.
+  claim if succeeds { last look_for_ruling(_) returned some(:keep) }
+  claim before look_for_ruling(watched) {
+    last open_trial(attempt, length) returned watched
+      and attempt == entry.attempt
+      and length == seconds
+  }
+
+  // And no affected daemon was heard to die or object, though they were listened to after that.
+  claim if succeeds {
+    after look_for_ruling(_) returned _ { Daemons.take_events returned _ }
+  }
+
+  claim if succeeds {
+    every Daemons.take_events() returned events {
+      every event in events {
+        not is_against(event, Request { step: :commit, attempt: entry.attempt }, entry.affected)
+      }
+    }
+  }
+
+  begun = open_trial(entry.attempt, seconds)
   var answers = Ballot.new(Request { step: :commit, attempt: entry.attempt }, entry.affected)
   loop {
     // The events are taken last, so the set can't stay over a death that hadn't been noticed yet.
-    ruling = Desk.trial()?.ruling
-    is_time_up = Clock.monotonic() >= begun.ends_at
+    ruling = look_for_ruling(begun)
     tally(edit answers, roster.update(entry.affected))
     if answers.objections.first() is some(objection) {
       Desk.close_trial()
@@ -365,11 +448,32 @@ fn hold_trial(edit roster: Roster, entry: Entry, seconds: Seconds) {
     match ruling {
       some(:keep) => return
       some(:undo(user)) => fail Setback { cause: :undone(user) }
-      none => if is_time_up { return }
+      none => {}
     }
 
     tasks.cancel_when(() => roster.wait(entry.affected, begun.ends_at), desk.wait_for_ruling)
   }
+}
+
+fn open_trial(attempt: Attempt, seconds: Seconds) -> Trial {
+  claim Desk.open_trial(result) called and result.attempt == attempt and result.ruling is none
+  claim last Clock.monotonic() returned now and result.ends_at == now + 1s * seconds
+
+  begun = Trial.new(attempt, seconds, Clock.monotonic())
+  Desk.open_trial(begun)
+  begun
+}
+
+// Running out of time counts as being kept.
+fn look_for_ruling(begun: Trial) -> Ruling? {
+  claim last Desk.trial() returned current and match current?.ruling {
+    some(ruling) => result == ruling
+    none => last Clock.monotonic() returned now
+      and result == if now >= begun.ends_at { some(Ruling.keep) } else { none }
+  }
+
+  if Desk.trial()?.ruling is some(ruling) { return ruling }
+  if Clock.monotonic() >= begun.ends_at { :keep } else { none }
 }
 
 spec fn is_against(event: Event, request: Request, voters: [Name]) -> Bool {
@@ -394,9 +498,10 @@ fn roll_back(edit roster: Roster, entry: Entry, owed: Deadlines) -> List<Name> {
   claim if succeeds {
     every name in entry.affected {
       result.has(name)
-        or any Daemons.take_events() returned events {
-          events.has(:replied(name, :yes(Request { step: :rollback, attempt: entry.attempt })))
-        }
+        or (not entry.unasked.has(name)
+          and any Daemons.take_events() returned events {
+            events.has(:replied(name, :yes(Request { step: :rollback, attempt: entry.attempt })))
+          })
     }
   }
 
@@ -426,6 +531,7 @@ fn ask(
   // Those that are held stay down, since the link may point at files that won't stay.
   claim before Daemons.start(daemon) { not held.has(daemon.name) }
 
+  claim if succeeds { result.voters == voters }
   claim if succeeds and result.objections.is_empty() {
     every name in voters { result.said_yes.has(name) }
   }

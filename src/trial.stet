@@ -23,6 +23,11 @@ pub fn Trial.is_on(self, now: MonotonicTime) -> Bool {
 
 // Returns false if that attempt isn't on trial.
 pub fn Trial.rule(edit self, attempt: Int, ruling: Ruling, now: MonotonicTime) -> Bool {
+  // Only the first ruling counts, and only if it names this attempt and comes in time.
+  claim result
+    == (attempt == @attempt and old @ruling is none and not @is_closed and now < @ends_at)
+  claim self == if result { Trial { ..old self, ruling } } else { old self }
+
   if attempt != @attempt or not @is_on(now) { return false }
   @ruling = ruling
   true
