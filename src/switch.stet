@@ -307,9 +307,8 @@ fn carry_out(
   // So no affected daemon is ever started on files that the attempt may yet give up.
   claim before Daemons.start(daemon) {
     if entry.affected.has(daemon.name) {
-      store.stage failed _
-        or go_forward returned _
-        or (last store.activate(_, attempt) returned _ and attempt == previous)
+      (last store.activate(_, attempt) returned _ and attempt == previous)
+        or (not entry.unasked.is_empty() and (store.stage failed _ or go_forward returned _))
     }
   }
 
