@@ -1,5 +1,5 @@
-// Passes one job at a time from a caller's task to the task that runs the daemons, and
-// passes the verdict back. During a trial, it does the same with a ruling.
+// Passes one job at a time from a caller's task to the task that runs the daemons, and passes the
+// verdict back. During a trial, it does the same with a ruling.
 import tasks
 import ./sets { Files }
 import ./switch { Verdict }
@@ -116,6 +116,8 @@ fn Tray.open_trial(edit self, trial: Trial) {
 }
 
 fn Tray.rule(edit self, attempt: Int, ruling: Ruling, now: MonotonicTime) -> Bool {
+  claim result == (old @trial is some(was) and was.attempt == attempt and was.is_on(now))
+
   // A ruling that's accepted has one more caller wait, and one that isn't changes nothing.
   claim if result {
     @waiters == old @waiters + 1 and @trial?.attempt == attempt and @trial?.ruling == ruling
