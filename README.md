@@ -23,6 +23,9 @@ takes a whole set of files, and exits with 0 if that set is now in force, 1 if i
 or declined, 2 if it couldn't be handed in, and 3 if no answer came, in which case see `history`.
 `install` puts a set in force while the supervisor is stopped, without asking any daemon.
 
+Keep state/ private, as the program makes it (mode 700). `serve` doesn't check the modes of what's
+inside it, so if others can get in, a loose umask lets them write the journal.
+
 ## brewery.json
 
 [rehearsal/brewery.json](rehearsal/brewery.json) is an example. It's read when the supervisor starts.
@@ -55,6 +58,39 @@ The supervisor logs to standard error, and never waits for that to be read. A li
 dropped, and once there's room `log lines dropped: N` says how many were. The daemons share its
 output, so one that writes to a full pipe does wait. A file on a disk that hangs isn't covered.
 
+## A trial
+
+    switchover apply --trial 60 lager   # prints "attempt 7: on trial for 60 s", and waits
+    switchover keep 7                   # or undo 7, from another terminal
+
+A trial lasts from 1 to 86400 seconds, and comes before the journal records the commit. The daemons
+run on the new set, but the old one is still in force, and other switches are declined. `status` shows
+the time that's left. The trial goes on if its caller leaves, until the first of these:
+
+| What happens | The attempt is |
+|-|-|
+| The time is up, or staff run `keep 7` | committed |
+| Staff run `undo 7` | rolled back |
+| An affected daemon dies, or takes back its yes | rolled back |
+| The supervisor stops or is killed | abandoned, and the next one starts on the old set |
+
+**A daemon that merely hangs during a trial isn't noticed,** and the set is committed unless staff
+undo it.
+
+`keep` and `undo` wait for the outcome and print the report. They exit with 0 if it's the outcome
+that they asked for, with 1 if it isn't or that attempt isn't on trial, and with 2 and 3 as `apply` does.
+
+## Going back
+
+`switchover revert 4` switches to the set that attempt 4 committed or installed. It's a new attempt
+with no trial, and exits as `apply` does. It's declined if attempt 4 wasn't committed, or if its entry
+or one of its files is damaged, gone or from before there were checksums.
+
+An affected daemon that's down doesn't block it. That one isn't asked, and is started once the outcome
+is settled, on whichever set is then in force, as in `attempt 8: revert to 4 committed; restarted
+chiller`. Every affected daemon that's running has to agree. So one that keeps becoming ready and then
+crashing can spoil a revert. Try again while it's down.
+
 ## Damage to state/
 
 The journal has a checksum of each entry and of each file in a set. If the latest entry or a file of
@@ -81,6 +117,7 @@ it reads the file `$SWITCHOVER_REQUEST`:
 
 It replies with a line such as `yes prepare 7` or `no prepare 7 too cold`, of up to 4,096 bytes. A
 slow daemon may see only the latest request, or see one twice. Its name is in `$SWITCHOVER_NAME`.
+It isn't told of a trial, but while one lasts it can take back its yes, with `no commit 7 too warm`.
 
 `switchover pretend FILE...` is a stand-in that agrees to everything, unless one of its staged files
 has a line such as `rehearse refuse commit`. The last word is a request, and the one before it is
@@ -100,7 +137,8 @@ every set would satisfy them, so that a switch does go through when all agree is
   indirectly, on one that does. No other daemon is sent a request, or restarted for not rolling back.
 - The link is turned to the new files only after every affected daemon has said yes to prepare. The
   switch is committed only after each has also said yes to commit, and only if none was heard to
-  refuse a request or to die while the answers to it were collected.
+  refuse a request or to die while the answers to it were collected. The only daemons that this
+  leaves out are those that aren't running when a revert begins.
 - A yes counts only if it names this attempt and this step.
 - Once the daemons are being asked, none of the affected ones is started until the switch has been
   committed or the link has been turned back.
@@ -111,6 +149,20 @@ every set would satisfy them, so that a switch does go through when all agree is
   tried to start it anew. The verdict lists it as restarted if it's running when the rollback ends,
   and otherwise as one that couldn't be restarted.
 - Neither the supervisor nor a switch goes ahead with a set that lacks a file that a daemon reads.
+
+**A trial**
+- A set on trial is committed only after it was kept, or its whole time passed with no `keep` or `undo`.
+  The daemons are listened to once more after that, and it's committed only if no affected one was heard
+  to die or to take back its yes at any time in the trial.
+- A `keep` or an `undo` is accepted just when it's the first, names the attempt on trial, comes before
+  the time is up, and the trial hasn't been closed. Closing it at a death or an objection is only tested.
+
+**A revert**
+- It only switches to files that are just those listed, with the same checksums, in the journal's entry
+  for that attempt, and only if that entry says committed.
+- A daemon that it leaves out is sent no request. When there's a verdict, the supervisor has tried to
+  start it, and it's listed as restarted if it's running, and otherwise as one that couldn't be.
+- Saving that list never replaces the commit with another outcome.
 
 These stop at the calls that reach the disk and the daemons. Reading and writing the files, turning
 the link, sending a signal, reading a reply from a pipe and noticing a death are only tested.
@@ -137,15 +189,22 @@ tested. It also needs any damage to be of a kind that's noticed.
   brewery.json, or as the supervisor's own user.
 - The supervisor switches to the set in the call, and answers with that switch's verdict. `apply`
   exits with 0 if the answer says that the set is in force and with 1 if it says otherwise, and with
-  3 if the set was sent and no answer came.
+  3 if the set was sent and no answer came. So does `revert`.
+- `keep` and `undo` pass on the number that was given, and answer with the verdict that they collect.
+  They exit with 0 only if they were accepted, and then just when the attempt's outcome is the one that
+  they asked for.
 
 Each step of that is proved by itself. That a message crosses the socket unchanged, that callers who
-overlap each get their own verdict, and the wording of a report are only tested.
+overlap each get their own verdict, that all who wait for a trial get the same one, and the wording
+of a report are only tested.
 
 ### Only tested
 - That the daemons really end up on one set, and that what staff were told survives. The tests cut
   the power and fail the disk at each write of a simulated switch, run such mishaps one after
   another, and kill a real supervisor during real switches.
+- That a trial does end when it should, that one which is cut off is abandoned, and how `status` and
+  `history` show it.
+- That a revert does go through when its set is intact and all that are running agree.
 - That the supervisor exits with 2, and says why, when a commit is in doubt.
 - That no daemon outlives its supervisor for long, and that a restart waits for the old process and
   its helpers.
@@ -163,3 +222,4 @@ overlap each get their own verdict, and the wording of a report are only tested.
   attempt's number.
 - Each time that the supervisor starts, the files of the set in force are compared with the latest
   entry's checksums. It's proved that recovery only succeeds if they're all there and match.
+- Each revert compares its set's files with that attempt's checksums in the same way.
