@@ -1,7 +1,12 @@
 # Notes
 
 ## Open questions
-None.
+- **Should `restart` of a daemon that a switch or a trial affects roll that attempt back?** It does
+  today. The ticket says that a restart is never declined or kept waiting for something else, and that
+  dependents aren't signalled. But stopping the daemon is a death, and by rules 2 and 13 a death sends
+  everyone back. So the restart goes ahead, and the rollback signals the attempt's other daemons,
+  dependents included, and restarts any that won't go back. The other choices are to decline such a
+  restart, or to relax rule 13 so that the trial goes on.
 
 ## Rules that must always hold
 1. The brewery is never left on mixed settings. When a switch is over, every running daemon has the
@@ -13,7 +18,7 @@ None.
 3. A late yes from an earlier attempt, or from an earlier step, never counts.
 4. A switch reaches every daemon whose files changed and every daemon that depends on one of those,
    however indirectly, and it disturbs no other.
-5. Only staff can change the settings or look at the supervisor through its socket.
+5. Only staff can change the settings, restart a daemon or look at the supervisor through its socket.
 6. Staff are told the truth: a switch that's reported as committed survives a kill or a power cut,
    and one that's reported as rolled back never comes into force.
 7. The supervisor never starts on settings other than those last committed or installed, even after
@@ -29,6 +34,8 @@ None.
 14. A trial has one outcome, and everyone who waits for it is told the same.
 15. A revert brings back only a set that was once committed, byte for byte, and every affected daemon
     that's running must agree.
+16. `restart` only prints `restarted` once a process that began after the call arrived is ready.
+17. A daemon never has two processes at once.
 
 ## Other rules
 - A set is a flat folder. Hidden names are left out, a subfolder is refused, and so is a set that
@@ -43,6 +50,7 @@ None.
   stays `unfinished`, as may a rollback that the journal couldn't record. Neither comes into force.
 - A switch waits for an affected daemon that's starting or stopping. If one is then down, `apply` is
   declined, and `revert` goes on without it. One that dies later spoils a revert like any switch.
+  If staff are restarting one, the switch waits for its new process.
 - A trial's time counts from the last yes to commit. A set that affects no daemon has its trial too.
 - A trial is over at the first thing that ends it. While its commit or rollback is carried out, the
   attempt shows as `unfinished`, and a further `keep` or `undo` is told that it isn't on trial.
@@ -54,12 +62,19 @@ None.
   disk fails just then, the commit stands, and `history` may not list them.
 - All affected daemons get each request at once. Dependencies set no order, and may form a circle.
 - A daemon that hasn't confirmed a rollback is stopped by its own deadline, even if another has longer.
-  It's started again once the wait for the others is over.
+  It's started again once the wait for the others is over, unless staff restart it sooner.
 - One that becomes ready after a rollback, but has died again when the report is made, is listed under
   `couldn't restart`. Entries from before that list existed say `restarted` of every one that was tried.
 - A daemon has died once its own process has. Any helpers that it started then get SIGTERM, and
   SIGKILL after `stop_ms`, and `status` shows it as `stopping` until they're gone.
 - A daemon that dies, or isn't ready in time, is started again a second after that, with no limit.
+- `restart` is declined only for an unknown name. It skips that pause of a second, and disturbs no
+  switch or trial that doesn't affect the daemon.
+- To a switch or a trial that affects it, a daemon has died as soon as `restart` begins to stop it, and
+  the report says `died`. Its new process starts on the old set, without waiting for the others to go back.
+- `restart` of a daemon that a revert has left out waits for the revert's outcome, by rule 2.
+- A `restart` that finds another's new process still starting stops it, and both get the answer of the
+  next one. A process that's seen to be ready and dead at the same time gets `couldn't restart`.
 - Root isn't staff unless it's listed or runs the supervisor. The daemons run as the supervisor's
   user, in the brewery's folder, and share its output, which it doesn't relay. One that blocks on a
   full log is treated like any that hangs.
