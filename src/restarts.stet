@@ -1,0 +1,72 @@
+// Passes staff's calls for a restart to the task that runs the daemons, and passes the outcomes
+// back. Unlike the desk, it takes any number at once, whatever else is under way.
+import tasks
+import ./sets { Name }
+
+pub type Outcome = restarted | failed | no_such_daemon
+
+type Stage = arrived | in_hand | answered(is_ready: Bool)
+data Slip { daemon: Name, stage: Stage }
+
+// There's a slip for each caller, from when its call arrives until it collects the answer.
+pub type Slips { daemons: List<Name>, by_number: Map<Int, Slip> = Map(), next_number: Int = 0 }
+
+pub shared port Restarts = Slips { hand_in, has_arrivals, take_arrivals, answer, collect }
+
+const changed = tasks.Notify.new()
+
+// The restart goes on even if the caller leaves.
+pub fn submit(name: Str) -> Outcome {
+  number = Restarts.hand_in(name) else return :no_such_daemon
+  :ok(is_ready) = changed.wait_for_item(() => Restarts.collect(number)) else fail NoAnswer {}
+  if is_ready { :restarted } else { :failed }
+}
+
+pub fn wait_for_arrival() {
+  _ = changed.wait_until(forever, () => Restarts.has_arrivals())
+}
+
+pub fn Slips.new(take daemons: List<Name>) -> Slips { Slips { daemons } }
+
+// Returns the slip's number, or none if there's no such daemon.
+fn Slips.hand_in(edit self, name: Str) -> Int? {
+  daemon = try @daemons.first_where(each => each == name)
+  number = @next_number
+  @next_number += 1
+  @by_number[number] = Slip { daemon, stage: :arrived }
+  changed.wake_all()
+  number
+}
+
+fn Slips.has_arrivals(self) -> Bool { @by_number.any((_, slip) => slip.stage is :arrived) }
+
+// Returns the daemons that have been called for since the last time. Each needs a new process
+// before it's next answered for.
+fn Slips.take_arrivals(edit self) -> List<Name> {
+  var names = List<Name>()
+  for number in @by_number.keys() {
+    if @by_number[number].stage is :arrived {
+      names.push(@by_number[number].daemon)
+      @by_number[number].stage = :in_hand
+    }
+  }
+
+  names
+}
+
+// A call that hasn't been taken yet gets no answer, since the process may be older than it.
+fn Slips.answer(edit self, daemon: Name, is_ready: Bool) {
+  for number in @by_number.keys() {
+    if @by_number[number] == Slip { daemon, stage: :in_hand } {
+      @by_number[number].stage = :answered(is_ready)
+    }
+  }
+
+  changed.wake_all()
+}
+
+fn Slips.collect(edit self, number: Int) -> Bool? {
+  :answered(is_ready) = copy @by_number[number].stage else return none
+  _ = @by_number.swap_remove(number)
+  is_ready
+}

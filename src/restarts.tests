@@ -1,0 +1,37 @@
+with Restarts = Slips.new(["chiller", "logger"])
+
+test "a name that no daemon has is declined, and nothing is handed in" {
+  expect submit(each("boiler", "", "Logger", "../logger")) == :no_such_daemon
+  expect not Restarts.has_arrivals()
+}
+
+test "an answer reaches just the calls for that daemon that had been taken" {
+  (first, second, other) =
+    (Restarts.hand_in("logger"), Restarts.hand_in("logger"), Restarts.hand_in("chiller"))
+  expect Restarts.take_arrivals() == ["logger", "logger", "chiller"]
+  late = Restarts.hand_in("logger")
+  Restarts.answer("logger", true)
+  expect [first, second, other, late].map(number => Restarts.collect(number else panic("known")))
+    == [some(true), some(true), none, none]
+  expect Restarts.take_arrivals() == ["logger"]
+}
+
+test "callers who overlap each get their own daemon's outcome" {
+  outcomes = simulate(
+    only: [],
+    () => tasks.cancel_when(
+      () => tasks.map_index(6, at => {
+        _ = tasks.sleep(400ms * at)
+        submit(if at % 2 == 0 { "logger" } else { "chiller" })
+      }),
+      () => while not tasks.is_canceled() {
+        wait_for_arrival()
+        names = Restarts.take_arrivals()
+        _ = tasks.sleep(1s)
+        for name in names { Restarts.answer(name, name == "logger") }
+      },
+    ),
+  )
+
+  expect outcomes == [:restarted, :failed, :restarted, :failed, :restarted, :failed]
+}
