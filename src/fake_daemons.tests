@@ -34,6 +34,7 @@ pub shared type FakeDaemons {
   pub time_for_helpers: Duration? = none,  // They outlast a daemon that dies by this long.
   pub calls_seen: List<Text> = [],
   pub requests_seen: List<Request> = [],
+  pub started_at: Map<Name, MonotonicTime> = Map(),
   pub stopped_at: Map<Name, MonotonicTime> = Map(),
   busy_until: Map<Name, MonotonicTime> = Map(),
   pending: List<(MonotonicTime, Event)> = [],
@@ -44,6 +45,7 @@ pub fn FakeDaemons.new() -> FakeDaemons { FakeDaemons {} }
 pub FakeDaemons is Daemons {
   fn start(edit self, daemon: Daemon) -> Daemons.start {
     expect not @alive.has(daemon.name)
+    @started_at[daemon.name] = Clock.monotonic()
     if @time_to_launch > 0s { Sim.delay(@time_to_launch.ms()) }
     @calls_seen.push("start {daemon.name}")
     @alive[daemon.name] = Process { settings: current_settings() }

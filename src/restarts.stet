@@ -1,6 +1,7 @@
 // Passes staff's calls for a restart to the task that runs the daemons, and passes the outcomes
 // back. Unlike the desk, it takes any number at once, whatever else is under way.
 import tasks
+import ./brewery { Brewery }
 import ./sets { Name }
 
 pub type Outcome = restarted | failed | no_such_daemon
@@ -26,7 +27,13 @@ pub fn wait_for_arrival() {
   _ = changed.wait_until(forever, () => Restarts.has_arrivals())
 }
 
-pub fn Slips.new(take daemons: List<Name>) -> Slips { Slips { daemons } }
+pub spec fn was_called_for(name: Name) -> Bool {
+  any Restarts.take_arrivals() returned names { names.has(name) }
+}
+
+pub fn Slips.new(brewery: Brewery) -> Slips {
+  Slips { daemons: brewery.daemons.map(daemon => daemon.name) }
+}
 
 // Returns the slip's number, or none if there's no such daemon.
 fn Slips.hand_in(edit self, name: Str) -> Int? {

@@ -1,4 +1,6 @@
-with Restarts = Slips.new(["chiller", "logger"])
+import ./helpers { brewery_json }
+
+with Restarts = Slips.new(brewery.parse(brewery_json))
 
 test "a name that no daemon has is declined, and nothing is handed in" {
   expect submit(each("boiler", "", "Logger", "../logger")) == :no_such_daemon

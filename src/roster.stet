@@ -1,4 +1,4 @@
-// Knows which daemons are running, and restarts those that aren't.
+// Knows which daemons are running, and restarts those that aren't or that staff call for.
 //
 // Several methods take `held`, the daemons that are in the middle of a switch. One of those that
 // dies stays down, since it isn't yet known which settings it should start on.
@@ -6,6 +6,7 @@ import system
 import tasks
 import ./brewery { Brewery }
 import ./daemons { Daemons, Event }
+import ./restarts { Restarts }
 import ./sets { Name }
 
 // This keeps a daemon that can't start from using up the machine.
@@ -17,7 +18,14 @@ pub type State =
   | running
   | stopping
 
-pub type Roster { pub readonly brewery: Brewery, pub readonly states: Map<Name, State> }
+// Whether the new process that staff have called for has been started.
+type Progress = due | begun
+
+pub type Roster {
+  pub readonly brewery: Brewery,
+  pub readonly states: Map<Name, State>,
+  called_for: Map<Name, Progress> = Map(),  // until staff have their answer
+}
 
 // A copy of the roster's states, for other tasks to read.
 pub shared port Board = Posted { post, read }
@@ -40,19 +48,27 @@ pub fn Roster.new(brewery: Brewery) -> Roster {
 
 pub fn Roster.is_running(self, name: Name) -> Bool { @states.get(name) is some(:running) }
 
+fn Roster.is_due(self, name: Name) -> Bool { @called_for.get(name) is some(:due) }
+
+// Returns those that staff aren't waiting to have started.
+pub fn Roster.not_due(self, names: [Name]) -> List<Name> { names.filter(name => not @is_due(name)) }
+
 // Waits until there's something for `update` to do, or until the deadline.
 pub fn Roster.wait(self, held: [Name], deadline: MonotonicTime = MonotonicTime.distant_future()) {
   Board.post(@states)
   var earliest = deadline
   for name, state in @states {
     match state {
-      :down(restart_at) => if not held.has(name) { earliest = min(earliest, restart_at) }
+      :down(_) if held.has(name) => {}
+      :down(_) if @is_due(name) => return
+      :down(restart_at) => earliest = min(earliest, restart_at)
       :starting(ready_by) => earliest = min(earliest, ready_by)
       :running | :stopping => {}
     }
   }
 
-  _ = Daemons.wait(max(earliest - Clock.monotonic(), 0s))
+  limit = max(earliest - Clock.monotonic(), 0s)
+  _ = tasks.cancel_when(() => Daemons.wait(limit), restarts.wait_for_arrival)
 }
 
 // Takes in what the daemons have done, starts or stops those that are due, and returns the events.
@@ -61,9 +77,11 @@ pub fn Roster.update(edit self, held: [Name]) -> List<Event> {
   now = Clock.monotonic()
   events = Daemons.take_events()
   for event in events { @note(event, now) }
+  @take_calls()
   for name in @states.keys() {
     match @states[name] {
-      :down(restart_at) if restart_at <= now and not held.has(name) => @start(name)
+      :down(_) if held.has(name) => {}
+      :down(restart_at) if restart_at <= now or @is_due(name) => @start(name)
       :starting(ready_by) if ready_by <= now => {
         log(name, "wasn't ready in time")
         @stop(name)
@@ -72,15 +90,35 @@ pub fn Roster.update(edit self, held: [Name]) -> List<Event> {
     }
   }
 
+  @answer_calls()
   events
 }
 
-// Returns once each of these is either running or down.
-pub fn Roster.settle(edit self, held: [Name]) {
+// Even a process that's still starting is stopped, since it began before the call arrived. Whoever
+// was waiting for that one then waits for the next.
+fn Roster.take_calls(edit self) {
+  for name in Restarts.take_arrivals() {
+    @stop(name)
+    @called_for[name] = :due
+  }
+}
+
+fn Roster.answer_calls(edit self) {
+  for name in @called_for.keys() {
+    if @is_due(name) or @states[name] is :starting(_) { continue }
+    _ = @called_for.swap_remove(name)
+    Board.post(@states)  // So `status` is never behind the answer.
+    Restarts.answer(name, @is_running(name))
+  }
+}
+
+// Returns once each of these is either running or down. They're held meanwhile, except from staff,
+// so the link has to be on settings that will stay.
+pub fn Roster.settle(edit self, names: [Name]) {
   loop {
-    _ = @update(held)
-    if held.all(name => @states[name] is :running | :down(_)) { return }
-    @wait(held)
+    _ = @update(@not_due(names))
+    if names.all(name => @states[name] is :running | :down(_) and not @is_due(name)) { return }
+    @wait(@not_due(names))
   }
 }
 
@@ -92,16 +130,22 @@ pub fn Roster.restart(edit self, names: [Name]) {
     }
   }
 
-  // Any other that's stopped meanwhile is one that never became ready.
+  // Any other that's stopped meanwhile is one that never became ready, or that staff called for.
   claim before Roster.stop(roster, name) {
-    names.has(name) or roster.states.get(name) is some(:starting(_))
+    names.has(name)
+      or roster.states.get(name) is some(:starting(_))
+      or restarts.was_called_for(name)
   }
 
   claim never uses Daemons.stop except [Roster.stop]
 
   for name in names { @stop(name) }
   @settle(names)
-  for name in names { @start(name) }
+  for name in names {
+    // Staff may have had it started meanwhile.
+    if @states[name] is :down(_) { @start(name) }
+  }
+
   @settle(names)
 }
 
@@ -124,6 +168,7 @@ fn Roster.start(edit self, name: Name) {
   daemon = @brewery.daemons.first_where(each => each.name == name) else panic("it's declared")
   _ = Daemons.start(daemon)
   @states[name] = :starting(Clock.monotonic() + @brewery.deadlines.start)
+  if @is_due(name) { @called_for[name] = :begun }
 }
 
 pub fn Roster.stop(edit self, name: Name) {

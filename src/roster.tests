@@ -1,9 +1,12 @@
+import sim
 import system { FakeDisk, FakeLog }
 import ./fake_daemons { FakeDaemons }
 import ./helpers { brewery_json }
+import ./restarts { Outcome, Slips }
 
 with Fs, Disk, FileInfo, FileControl = FakeDisk.new(),
   Daemons = FakeDaemons.new(),
+  Restarts = Slips.new(brewery.parse(brewery_json)),
   Log = FakeLog.new()
 
 fn Roster.run_for(edit self, time: Duration, held: [Name] = []) {
@@ -68,4 +71,80 @@ test "a process that says it's ready while it's being stopped isn't taken to be 
   Daemons.report(10ms, :replied("logger", :ready))
   roster.run_for(100ms)
   expect roster.states["logger"] == :stopping
+}
+
+// Calls for a restart after a delay, and returns the outcome and how long it took.
+fn call_after(delay: Duration, name: Str) -> (Outcome, Duration) {
+  _ = tasks.sleep(delay)
+  began = Clock.monotonic()
+  outcome = restarts.submit(name)
+  expect (Board.read()[Name(name)] is :running) == (outcome is :restarted)
+  (outcome, Clock.monotonic() - began)
+}
+
+fn Roster.serve(edit self, name: Str, delay: Duration = 0s) -> (Outcome, Duration) {
+  sim.set_max_delay(0ms)
+  tasks.all(() => @run_for(30s), () => call_after(delay, name)).1
+}
+
+// A fake daemon takes a second to stop, and a tenth to become ready.
+test "a call replaces just that daemon's process, with no pause" {
+  var roster = started_roster()
+  expect roster.serve("chiller", delay: 5s) == (:restarted, 1100ms)
+  expect Daemons.calls_seen == ["stop chiller", "start chiller"]
+}
+
+test "a daemon that's stopping, down or starting can be called for" {
+  (delay, time_taken, calls) = each(
+    (100ms, 530ms, "start logger"),
+    (600ms, 100ms, "start logger"),
+    (1580ms, 1100ms, "start logger, stop logger, start logger"),
+  )
+  var roster = started_roster()
+  Daemons.time_for_helpers = 500ms
+  Daemons.kill("logger")
+  expect roster.serve("logger", delay) == (:restarted, time_taken)
+  expect Daemons.calls_seen.join(", ") == calls
+}
+
+test "a call fails as soon as the new process dies or is late, and the roster goes on trying" {
+  var roster = started_roster()
+  is_late = each(false, true)
+  Daemons.time_for_helpers = each(none, some(20s))
+  if is_late { Daemons.never_ready.add("logger") } else { Daemons.dies_at_start.add("logger") }
+  expect roster.serve("logger") == (:failed, if is_late { 11s } else { 1030ms })
+
+  Daemons.never_ready.clear()
+  Daemons.dies_at_start.clear()
+  roster.run_for(30s)
+  expect roster.is_running("logger")
+}
+
+test "a daemon that's held isn't started for a call, and the roster sleeps meanwhile" {
+  var roster = started_roster()
+  _ = Restarts.hand_in("logger")
+  roster.run_for(1m, held: ["logger"])
+  expect Daemons.calls_seen == ["stop logger"] and Daemons.wait.calls.size < 20
+}
+
+type Fortieths = Int where 0 <= it <= 120
+type Calls = List<(Fortieths, Bool)> where it.size <= 6
+
+// The fake itself objects to a second process.
+test "however calls overlap, each is answered for a process that began after it" (calls: Calls) {
+  var roster = started_roster()
+  Daemons.time_to_launch = each(0s, 60ms)
+  _ = tasks.all(
+    () => roster.run_for(1m),
+    () => tasks.map(calls, ((fortieths, is_logger)) => {
+      name = if is_logger { "logger" } else { "fermenter" }
+      _ = tasks.sleep(25ms * fortieths)
+      arrived = Clock.monotonic()
+      expect restarts.submit(name) == :restarted
+      expect arrived <= Daemons.started_at[name] <= Clock.monotonic() - 100ms
+    }),
+  )
+
+  expect roster.states.all((_, state) => state is :running)
+  expect not Daemons.calls_seen.any(call => call.ends_with("chiller") or call.ends_with("taproom"))
 }

@@ -9,6 +9,7 @@ import ./desk { Desk, Job, Tray }
 import ./home { Home }
 import ./processes { Processes }
 import ./report
+import ./restarts { Restarts, Slips }
 import ./roster { Roster }
 import ./store { Position }
 import ./switch { Verdict }
@@ -37,7 +38,7 @@ pub fn run(home: Home) {
   Log.line("starting on the settings of attempt {in_force}")
 
   var processes = Processes.new(home)
-  with Desk = Tray.new() {
+  with Desk = Tray.new(), Restarts = Slips.new(home.brewery) {
     tasks.cancel_when(
       () => keep_running(home, position, edit processes),
       () => control.serve(listener, home.state, home.brewery.staff),

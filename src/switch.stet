@@ -12,6 +12,7 @@ import ./desk { Desk }
 import ./journal { Cause, Entry, Record }
 import ./lineage { follows, is_up_to_date }
 import ./protocol { Attempt, Request }
+import ./restarts
 import ./roster { Roster }
 import ./sets { Files, Name }
 import ./store { Position }
@@ -521,10 +522,12 @@ fn ask(
 ) -> Ballot {
   claim before Daemons.send(name, sent) { voters.has(name) and sent == request }
 
-  // Apart from a daemon that never became ready, only a voter is stopped, and only in a rollback.
+  // Apart from a daemon that never became ready or that staff called for, only a voter is stopped,
+  // and only in a rollback.
   claim before Roster.stop(current, name) {
     (request.step is :rollback and voters.has(name))
       or current.states.get(name) is some(:starting(_))
+      or restarts.was_called_for(name)
   }
 
   // Those that are held stay down, since the link may point at files that won't stay.

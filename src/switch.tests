@@ -9,11 +9,13 @@ import ./journal { Outcome }
 import ./protocol { Step }
 import ./brewery
 import ./report
+import ./restarts { Restarts, Slips }
 import ./trial { Ruling }
 
 with Fs, Disk, FileInfo, FileControl = FakeDisk.new(),
   Daemons = FakeDaemons.new(),
   Desk = Tray.new(),
+  Restarts = Slips.new(brewery.parse(brewery_json)),
   Log = FakeLog.new()
 
 const everyone: List<Name> = ["chiller", "fermenter", "logger", "taproom"]
