@@ -439,6 +439,7 @@ fn hold_trial(edit roster: Roster, entry: Entry, seconds: Seconds) {
     // The events are taken last, so the set can't stay over a death that hadn't been noticed yet.
     ruling = look_for_ruling(begun)
     tally(edit answers, roster.update(entry.affected))
+    count_stopped_as_dead(edit answers, roster)
     if answers.objections.first() is some(objection) {
       Desk.close_trial()
       if objection.trouble is :died { fail Setback { cause: :died_on_trial(objection.daemon) } }
@@ -577,6 +578,7 @@ fn ask(
     // The time is read first, so an answer that met the deadline counts even if this task is slow.
     now = Clock.monotonic()
     tally(edit answers, roster.update(held))
+    count_stopped_as_dead(edit answers, roster)
     overdue = answers.expire(now)
 
     // One that hasn't gone back in time mustn't run on the new settings while another has longer.
@@ -599,5 +601,13 @@ fn tally(edit answers: Ballot, events: [Event]) {
       :replied(name, reply) => answers.hear(name, reply)
       :died(name) | :ended(name, _) => answers.object(name, :died)
     }
+  }
+}
+
+// A voter that staff have called for may take a while to end, and no set may be committed
+// meanwhile.
+fn count_stopped_as_dead(edit answers: Ballot, roster: Roster) {
+  for name in copy answers.voters {
+    if not roster.is_running(name) { answers.object(name, :died) }
   }
 }

@@ -848,3 +848,81 @@ test "through any mishap, a daemon that was down is only started on a revert tha
     expect entry.restarted() + entry.left_down == ["chiller"]
   }
 }
+
+data Overlap { headline: Text, outcome: restarts.Outcome, took: Duration }
+
+// Staff call for a daemon this long after a switch begins.
+fn Rig.overlap<E>(
+  edit self,
+  name: Str,
+  delay: Duration,
+  switch: fn(edit Rig) -> Text fails E,
+) -> Overlap {
+  sim.set_max_delay(0ms)
+  (headline, (outcome, took)) = tasks.all(
+    () => {
+      text = switch(edit self) catch _ { panic("the switch failed") }
+      @run_for(1m)
+      text
+    },
+    () => {
+      _ = tasks.sleep(delay)
+      began = Clock.monotonic()
+      (restarts.submit(name) catch _ { panic("there was no answer") }, Clock.monotonic() - began)
+    },
+  )
+
+  Overlap { headline, outcome, took }
+}
+
+fn Rig.restart_during(edit self, kind: Kind, name: Str, delay: Duration) -> Overlap {
+  @overlap(name, delay, (edit rig) => report.headline(rig.apply(settings_with("new"), kind)))
+}
+
+// A fake daemon takes a second to stop, and a tenth to become ready.
+fn promptly_restarted(headline: Text) -> Overlap {
+  Overlap { headline, outcome: :restarted, took: 1100ms }
+}
+
+test "restarting an unaffected daemon neither waits for a switch or a trial nor spoils it" {
+  var rig = Rig.new()
+  Daemons.time_to_agree = 4s
+  expect rig.restart_during(:trial(60), "taproom", each(1s, 5s, 30s, 67500ms))
+    == promptly_restarted("attempt 2: committed")
+  expect_all_on("new")
+}
+
+test "restarting an affected daemon is its death, even if the set would stay before it has ended" {
+  (delay, when) =
+    each((300ms, "prepare"), (900ms, "commit"), (2s, "the trial"), (3900ms, "the trial"))
+  var rig = Rig.new()
+  Daemons.time_to_work[("logger", :prepare)] = 500ms
+  Daemons.time_to_work[("logger", :commit)] = 500ms
+  expect rig.restart_during(:trial(3), "chiller", delay)
+    == promptly_restarted("attempt 2: rolled back: chiller died during {when}; restarted chiller")
+  expect Daemons.started_on[4..] == [("chiller", "settings/1")]
+  expect_all_on("old")
+}
+
+test "a switch or a revert that finds a restart under way waits for the new process, and asks it" {
+  var rig = Rig.on_bad_settings()
+  _ = Restarts.hand_in("chiller")
+  if each(false, true) {
+    expect rig.revert(1) == "attempt 3: revert to 1 committed"
+  } else {
+    expect rig.switch_to("old") == :committed
+  }
+
+  expect Daemons.calls_seen[..3] == ["stop chiller", "start chiller", "prepare chiller"]
+  expect_all_on("old")
+}
+
+test "a restart of a daemon that a revert has left out waits for the outcome, and doesn't spoil it" {
+  var rig = Rig.with_chiller_down()
+  Daemons.time_to_agree = 3s
+  found = rig.overlap("chiller", 1s, (edit it) => it.revert(1))
+  expect found.headline == "attempt 3: revert to 1 committed; restarted chiller"
+  expect found.outcome == :restarted and found.took == 5100ms
+  expect Daemons.calls_seen.count(call => call == "start chiller") == 1
+  expect_all_on("old")
+}
