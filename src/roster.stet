@@ -24,7 +24,8 @@ type Progress = due | begun
 pub type Roster {
   pub readonly brewery: Brewery,
   pub readonly states: Map<Name, State>,
-  called_for: Map<Name, Progress> = Map(),  // until staff have their answer
+  pub readonly starts: Map<Name, Int> = Map(),  // how many times each has been started
+  called_for: Map<Name, Progress> = Map(),      // until staff have their answer
 }
 
 // A copy of the roster's states, for other tasks to read.
@@ -48,7 +49,11 @@ pub fn Roster.new(brewery: Brewery) -> Roster {
 
 pub fn Roster.is_running(self, name: Name) -> Bool { @states.get(name) is some(:running) }
 
-fn Roster.is_due(self, name: Name) -> Bool { @called_for.get(name) is some(:due) }
+pub fn Roster.has_started_since(self, name: Name, earlier: Map<Name, Int>) -> Bool {
+  @starts.get(name) != earlier.get(name)
+}
+
+pub fn Roster.is_due(self, name: Name) -> Bool { @called_for.get(name) is some(:due) }
 
 // Returns those that staff aren't waiting to have started.
 pub fn Roster.not_due(self, names: [Name]) -> List<Name> { names.filter(name => not @is_due(name)) }
@@ -168,6 +173,7 @@ fn Roster.start(edit self, name: Name) {
   daemon = @brewery.daemons.first_where(each => each.name == name) else panic("it's declared")
   _ = Daemons.start(daemon)
   @states[name] = :starting(Clock.monotonic() + @brewery.deadlines.start)
+  @starts.increment(name)
   if @is_due(name) { @called_for[name] = :begun }
 }
 

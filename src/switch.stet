@@ -243,6 +243,10 @@ spec fn all_said_yes(names: [Name], request: Request) -> Bool {
   }
 }
 
+spec fn was_started(name: Name) -> Bool {
+  any Daemons.start(daemon) returned _ { daemon.name == name }
+}
+
 // No commit was saved. If one was tried, the journal was then seen not to have it.
 spec fn is_uncommitted() -> Bool {
   (every journal.save(_, saved) returned _ { saved.outcome is not :committed })
@@ -285,7 +289,7 @@ fn carry_out(
   claim if succeeds {
     every name in entry.unasked {
       if entry.affected.has(name) {
-        (any Roster.restart(_, names) returned _ { names.has(name) })
+        was_started(name)
           and result.restarted().has(name) == roster.is_running(name)
           and result.left_down.has(name) != roster.is_running(name)
       }
@@ -493,7 +497,7 @@ fn roll_back(edit roster: Roster, entry: Entry, owed: Deadlines) -> List<Name> {
 
   // Each daemon either confirms that it has gone back, or is restarted.
   claim if succeeds {
-    any Roster.restart(_, names) returned _ { names == result }
+    every name in result { was_started(name) }
   }
 
   claim if succeeds {
@@ -507,9 +511,13 @@ fn roll_back(edit roster: Roster, entry: Entry, owed: Deadlines) -> List<Name> {
   }
 
   request = Request { step: :rollback, attempt: entry.attempt }
+  starts = roster.starts
   answers = ask(edit roster, request, entry.voters(), entry.affected, owed)
   holdouts = entry.affected.filter(name => not answers.has_agreed(name))
-  roster.restart(holdouts)
+
+  // One that staff have had started meanwhile has the old settings already.
+  roster.restart(holdouts.filter(name => not roster.has_started_since(name, starts)))
+  roster.settle(holdouts)
   holdouts
 }
 
@@ -531,8 +539,13 @@ fn ask(
       or restarts.was_called_for(name)
   }
 
-  // Those that are held stay down, since the link may point at files that won't stay.
-  claim before Daemons.start(daemon) { not held.has(daemon.name) }
+  // Those that are held stay down, since the link may point at files that won't stay. By the
+  // rollback it has been turned back, so staff needn't wait.
+  claim before Daemons.start(daemon) {
+    not held.has(daemon.name)
+      or (request.step is :rollback
+        and ((old roster).is_due(daemon.name) or restarts.was_called_for(daemon.name)))
+  }
 
   claim if succeeds { result.voters == voters }
   claim if succeeds and result.objections.is_empty() {
@@ -551,6 +564,7 @@ fn ask(
     }
   }
 
+  starts = roster.starts
   var answers = Ballot.new(request, voters)
   for name in voters {
     if not roster.is_running(name) {
@@ -573,17 +587,20 @@ fn ask(
       any Daemons.take_events() returned events { events.has(:replied(name, :yes(request))) }
     }
 
-    roster.wait(held, answers.next_deadline())
+    still_held = if request.step is :rollback { roster.not_due(held) } else { copy held }
+    roster.wait(still_held, answers.next_deadline())
 
     // The time is read first, so an answer that met the deadline counts even if this task is slow.
     now = Clock.monotonic()
-    tally(edit answers, roster.update(held))
+    tally(edit answers, roster.update(still_held))
     count_stopped_as_dead(edit answers, roster)
     overdue = answers.expire(now)
 
     // One that hasn't gone back in time mustn't run on the new settings while another has longer.
     if request.step is :rollback {
-      for name in overdue { roster.stop(name) }
+      for name in overdue {
+        if not roster.has_started_since(name, starts) { roster.stop(name) }
+      }
     }
   }
 

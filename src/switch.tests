@@ -926,3 +926,69 @@ test "a restart of a daemon that a revert has left out waits for the outcome, an
   expect Daemons.calls_seen.count(call => call == "start chiller") == 1
   expect_all_on("old")
 }
+
+// The logger hangs at prepare. So the rollback is sent by 5 s, and it's stopped at 10 s and started
+// at 11 s.
+test "a restart doesn't wait for a rollback that another daemon holds up, and isn't done twice" {
+  var rig = Rig.new()
+  Daemons.conduct[("logger", :prepare)] = :hang
+  Daemons.conduct[("chiller", :rollback)] = each(Conduct.agree, Conduct.refuse, Conduct.ignore)
+  (delay, cause) = each(
+    (1s, "chiller died during prepare"),
+    (6s, "logger didn't answer prepare in time"),
+    (8950ms, "logger didn't answer prepare in time"),
+  )
+  expect rig.restart_during(:plain, "chiller", delay)
+    == promptly_restarted("attempt 2: rolled back: {cause}; restarted chiller, logger")
+  expect Daemons.calls_seen.filter(call => call.ends_with("chiller") and call.starts_with("st"))
+    == ["stop chiller", "start chiller"]
+  expect_all_on("old")
+}
+
+test "a rollback doesn't start a second process for a daemon that staff have had started" {
+  var rig = Rig.new()
+  Daemons.conduct[("logger", :prepare)] = :hang
+  Daemons.conduct[("chiller", :rollback)] = :die
+  found = rig.restart_during(:plain, "chiller", 10500ms)
+  expect found.outcome == :restarted and found.took == 100ms
+  expect found.headline.ends_with("; restarted chiller, logger")
+  expect Daemons.calls_seen.count(call => call == "start chiller") == 1
+  expect_all_on("old")
+}
+
+type Twentieths = Int where 0 <= it <= 280
+type RestartCalls = List<(Twentieths, Who?)> where it.size <= 5
+
+// A call with no daemon is for the taproom, which isn't affected.
+test "whenever staff restart daemons, each call is soon answered and the settings aren't mixed" (
+  plan: Plan,
+  calls: RestartCalls,
+  has_trial: Bool,
+) {
+  var rig = Rig.new()
+  Daemons.time_to_agree = 1s
+  for (who, step, conduct) in plan { Daemons.conduct[(Name(who.name), step)] = conduct }
+  (outcome, _) = tasks.all(
+    () => {
+      found = rig.switch_to("new", if has_trial { :trial(5) } else { :plain })
+      rig.run_for(1m)
+      found
+    },
+    () => tasks.map(calls, ((twentieths, who)) => {
+      name = Name(who?.name else "taproom")
+      _ = tasks.sleep(50ms * twentieths)
+      arrived = Clock.monotonic()
+      expect restarts.submit(name) == :restarted and Daemons.started_at[name] >= arrived
+
+      // Only another call for the same daemon can hold it up.
+      expect Clock.monotonic() - arrived <= 1200ms * calls.count(((_, other)) => other == who)
+    }),
+  )
+
+  expect_all_on(if outcome == :committed { "new" } else { "old" })
+  if outcome != :committed {
+    expect Daemons.started_on.all(((name, on)) => name == "taproom" or on == "settings/1")
+  }
+
+  if plan.is_empty() and calls.all(((_, who)) => who is none) { expect outcome == :committed }
+}
