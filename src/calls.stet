@@ -15,6 +15,7 @@ pub type Call =
   | keep(attempt: Int)
   | undo(attempt: Int)
   | revert(to: Int)
+  | restart(daemon: Text)
   | status
   | history(count: Size)
 

@@ -2,12 +2,14 @@
 import error
 import net
 import sockets
+import system
 import tasks
 import unix
 import ./calls { Answer, Call, Greeting, Line, Notice }
 import ./desk { Desk, Job }
 import ./journal { Entry }
 import ./report
+import ./restarts
 import ./roster { Board }
 import ./switch { Verdict }
 import ./trial { Countdown, Ruling, Trial }
@@ -114,6 +116,7 @@ fn answer(call: Call, state: Path, user: Int, on_trial: fn(Trial)) -> Answer {
     :revert(to) => submit(Job { order: :revert(to), user }, on_trial)
     :keep(attempt) => end_trial(attempt, :keep)
     :undo(attempt) => end_trial(attempt, :undo(user))
+    :restart(name) => restart(name, user)
     :status => from_journal(() => {
       latest = journal.latest(state, 1)[0].entry()
       report.status(latest, Board.read(), countdown())
@@ -133,6 +136,13 @@ fn end_trial(attempt: Int, ruling: Ruling) -> Answer {
     else return Answer { text: "attempt {attempt} isn't on trial\n", is_success: false }
   is_kept = verdict is :attempted(Entry { outcome: :committed, .. })
   Answer { text: report.in_full(verdict), is_success: is_kept == (ruling is :keep) }
+}
+
+fn restart(name: Str, user: Int) -> Answer {
+  outcome = restarts.submit(name)
+  line = report.restart(name, outcome)
+  Log.line(system.unquoted_line("user {user}: {line}"))
+  Answer { text: report.printable([line]), is_success: outcome is :restarted }
 }
 
 fn countdown() -> Countdown? { (try Desk.trial()).countdown(Clock.monotonic()) }

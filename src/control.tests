@@ -1,15 +1,20 @@
 import fake_net
 import sockets { Credentials }
 import system { FakeDisk, FakeLog }
+import ./brewery
 import ./client
 import ./desk { Desk, Tray }
-import ./helpers { max_changes, settings_with }
+import ./helpers { brewery_json, max_changes, settings_with }
+import ./restarts { Restarts, Slips }
 import ./sets { Name }
 import ./store
 
 with fake_net
 
-with Fs, Disk, FileInfo, FileControl = FakeDisk.new(), Log = FakeLog.new(), Desk = Tray.new()
+with Fs, Disk, FileInfo, FileControl = FakeDisk.new(),
+  Log = FakeLog.new(),
+  Desk = Tray.new(),
+  Restarts = Slips.new(brewery.parse(brewery_json))
 
 const owner = 500
 const brewer = 1000
@@ -41,9 +46,9 @@ test "a stranger who ignores the greeting still hands nothing in" {
   peer: Credentials? = each(none, some(Credentials { process: 9, user: 1001, group: 9 }))
   call_as(peer, () => {
     line = Line.new(net.connect_at("./control.sock"))
-    line.send(Call.apply(settings_with("new"))) catch _ {}
+    line.send(each(Call.apply(settings_with("new")), Call.restart("logger"))) catch _ {}
     _ = tasks.sleep(1m)
-    expect not Desk.has_job()
+    expect not Desk.has_job() and not Restarts.has_arrivals()
   })
 }
 
@@ -151,4 +156,40 @@ test "a caller waits out a trial of a whole day" {
 
     expect reply.is_success
   })
+}
+
+// Does the daemons' side of a restart of the logger.
+fn restart_logger(is_ready: Bool) {
+  restarts.wait_for_arrival()
+  expect Restarts.take_arrivals() == ["logger"]
+  _ = tasks.sleep(1m)
+  Restarts.answer("logger", is_ready)
+}
+
+test "a restart's line goes to its caller, and to the log with the caller's user ID" {
+  (is_ready, line) = each((true, "restarted logger"), (false, "couldn't restart logger"))
+  call_as(Credentials { process: 9, user: brewer, group: 9 }, () => {
+    (reply, _) =
+      tasks.all(() => client.call(".", :restart("logger")), () => restart_logger(is_ready))
+    expect reply == Answer { text: "{line}\n", is_success: is_ready }
+    expect Log.lines == ["user 1000: {line}"]
+  })
+}
+
+test "a restart goes on, and is logged, if its caller leaves" {
+  call_as(Credentials { process: 9, user: brewer, group: 9 }, () => {
+    var line = Line.new(net.connect_at("./control.sock"))
+    expect line.receive<Greeting>() == :welcome
+    line.send(Call.restart("logger"))
+    _ = take line
+    restart_logger(true)
+    _ = tasks.sleep(1s)
+    expect Log.lines[0] == "user 1000: restarted logger"
+  })
+}
+
+test "an unknown name can't add a line to the answer or the log" {
+  reply = answer(:restart("x\nrestarted logger"), "state", brewer, _ => {})
+  expect reply.text == "not restarted: there's no daemon called x\u{fffd}restarted logger\n"
+  expect Log.lines == [`user 1000: not restarted: there's no daemon called x\x0arestarted logger`]
 }

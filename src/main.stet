@@ -13,6 +13,7 @@ import ./home
 import ./journal
 import ./logbook { Backlog, Logbook }
 import ./pretend
+import ./restarts
 import ./roster
 import ./sets { Name }
 import ./store
@@ -29,15 +30,16 @@ data Options {
 Options is cli.Cli { brewery as "-b --brewery FOLDER", command as "COMMAND" }
 
 type Command =
-  | serve                           // run the supervisor and its daemons
+  | serve  // run the supervisor and its daemons
   | apply(folder: cli.File, Apply)  // switch to the settings in a folder
-  | keep(attempt: Int)              // commit the attempt that's on trial
-  | undo(attempt: Int)              // roll back the attempt that's on trial
-  | revert(attempt: Int)            // switch to the settings that an earlier attempt committed
-  | status                          // show the settings in force, and each daemon's state
-  | history(History)                // list the latest attempts
-  | install(folder: cli.File)       // put settings in force while the supervisor is stopped
-  | pretend(files: List<Name>)      // be a stand-in daemon that reads these settings files
+  | keep(attempt: Int)  // commit the attempt that's on trial
+  | undo(attempt: Int)  // roll back the attempt that's on trial
+  | revert(attempt: Int)  // switch to the settings that an earlier attempt committed
+  | restart(name: Text)  // restart a daemon; a switch or trial that affects it rolls back
+  | status  // show the settings in force, and each daemon's state
+  | history(History)  // list the latest attempts
+  | install(folder: cli.File)  // put settings in force while the supervisor is stopped
+  | pretend(files: List<Name>)  // be a stand-in daemon that reads these settings files
 
 data Apply {
   trial: Seconds?,  // run on them for this long before they're committed
@@ -51,10 +53,11 @@ data History {
 
 History is cli.Cli { last as "-n --last" }
 
-// There's no way to hand in settings, end a trial or see the daemons' states that doesn't check the
-// caller.
+// There's no way to hand in settings, end a trial, restart a daemon or see the daemons' states that
+// doesn't check the caller.
 claim never uses desk.submit except [control.answer]
 claim never uses desk.Desk.rule except [control.answer]
+claim never uses restarts.Restarts.hand_in except [control.answer]
 claim never uses roster.Board.read except [control.answer]
 claim never uses control.answer except [control.serve_caller]
 
@@ -130,12 +133,14 @@ fn run(options: Options) -> u8 {
     }
   }
 
-  // Keep, undo and revert each make their own call, with the number that was given.
+  // Keep, undo, revert and restart each make their own call, with the number or name that was
+  // given.
   claim before client.call(_, call) {
     match options.command {
       :keep(attempt) => call == :keep(attempt)
       :undo(attempt) => call == :undo(attempt)
       :revert(attempt) => call == :revert(attempt)
+      :restart(name) => call == :restart(name)
       else => true
     }
   }
@@ -151,6 +156,7 @@ fn run(options: Options) -> u8 {
     :keep(attempt) => ask(brewery_folder, :keep(attempt))
     :undo(attempt) => ask(brewery_folder, :undo(attempt))
     :revert(attempt) => ask(brewery_folder, :revert(attempt))
+    :restart(name) => ask(brewery_folder, :restart(name))
     :status => ask(brewery_folder, :status)
     :history(history) => ask(brewery_folder, :history(history.last))
     :install(folder) => install(brewery_folder, folder.path())

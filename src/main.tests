@@ -403,3 +403,10 @@ test "revert declines an entry from before there were checksums" with scenarios 
     expect run_command("revert 1") == CommandResult { exit_code: 1, stdout }
   })
 }
+
+test "restart declines an unknown name" with scenarios {
+  with_supervisor(() => {
+    stdout = "not restarted: there's no daemon called boiler\n"
+    expect run_command("restart boiler") == CommandResult { exit_code: 1, stdout }
+  })
+}

@@ -6,6 +6,7 @@ import unicode
 import ./ballot { Objection }
 import ./journal { Cause, Entry, Record }
 import ./protocol { Step }
+import ./restarts
 import ./roster { State }
 import ./sets { Name }
 import ./switch { Verdict }
@@ -31,6 +32,14 @@ pub fn in_full(verdict: Verdict) -> Text {
 
 pub fn trial_begun(trial: Trial) -> Text {
   "attempt {trial.attempt}: on trial for {trial.seconds} s\n"
+}
+
+pub fn restart(name: Str, ending: restarts.Outcome) -> Text {
+  match ending {
+    :restarted => "restarted {name}"
+    :failed => "couldn't restart {name}"
+    :no_such_daemon => "not restarted: there's no daemon called {name}"
+  }
 }
 
 pub fn history(records: [Record], on_trial: Countdown? = none) -> Text {

@@ -52,13 +52,13 @@ test "a user who isn't in brewery.json changes nothing" {
   expect journal.latest("state", 9).size == 1
 }
 
-test "a stranger can't revert or end a trial, and the report says which of the staff undid it" {
+test "a stranger can't revert, restart or end a trial, and the report says who undid it" {
   with_supervisor(() => {
     (applied, undone) = tasks.all(
       () => call_as(1000, :try_out(settings_with("new"), 60)),
       () => {
         _ = tasks.sleep(1s)
-        for call in [Call.keep(2), Call.undo(2), Call.revert(1)] {
+        for call in [Call.keep(2), Call.undo(2), Call.revert(1), Call.restart("logger")] {
           expect call_as(1001, call).text == "user 1001 isn't on the staff list"
         }
 
