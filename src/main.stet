@@ -104,9 +104,10 @@ fn install(brewery_folder: Path, folder: Path) -> u8 {
 
 fn ask(brewery_folder: Path, call: Call) -> u8 {
   answer = client.call(brewery_folder, call) catch client.Unanswered {} {
+    record = if call is :restart(_) { "log" } else { "history" }
     return io.report(
       unanswered,
-      "switchover: the supervisor didn't answer, so see its history for what happened",
+      "switchover: the supervisor didn't answer, so see its {record} for what happened",
     )
   }
 

@@ -31,8 +31,8 @@ def new_brewery(name, **deadlines):
     return Brewery(commands, depends_on={"fermenter": ["chiller"]}, **deadlines)
 
 
-def start(*arguments):
-    return subprocess.Popen([PROGRAM, *arguments], stdout=subprocess.PIPE, text=True)
+def start(*arguments, **options):
+    return subprocess.Popen([PROGRAM, *arguments], stdout=subprocess.PIPE, text=True, **options)
 
 
 def expect_line(caller, exit_code, line):
@@ -113,10 +113,11 @@ for how in [signal.SIGKILL, signal.SIGTERM]:
         expect_replaced(brewery, before)
 
         pathlib.Path("mute").touch()
-        caller = start("restart", "logger")
+        caller = start("restart", "logger", stderr=subprocess.PIPE)
         wait_until(lambda: "logger: starting" in run("status").stdout, "the restart begins")
         brewery.stop(how)
-        assert caller.wait(30) == 3 and run("restart", "logger").returncode == 2
+        assert caller.wait(30) == 3 and "so see its log for what happened" in caller.stderr.read()
+        assert run("restart", "logger").returncode == 2
 
 with new_brewery("beside-a-trial") as brewery:
     trial = start_trial()
