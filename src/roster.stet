@@ -76,8 +76,31 @@ pub fn Roster.wait(self, held: [Name], deadline: MonotonicTime = MonotonicTime.d
   _ = tasks.cancel_when(() => Daemons.wait(limit), restarts.wait_for_arrival)
 }
 
+pub spec fn was_started(name: Name) -> Bool {
+  any Daemons.start(daemon) returned _ { daemon.name == name }
+}
+
+spec fn Roster.is_up(self, name: Name) -> Bool {
+  @states.get(name) is some(:starting(_) | :running)
+}
+
+// Whatever the roster has since counted as a start or a call really was one.
+pub spec fn is_accounted_for(earlier: Roster, later: Roster) -> Bool {
+  (every name: Name {
+    if later.has_started_since(name, earlier.starts) { was_started(name) }
+  })
+    and (every name: Name {
+      if later.is_up(name) { earlier.is_up(name) or was_started(name) }
+    })
+    and every name: Name {
+      if later.is_due(name) { earlier.is_due(name) or restarts.was_called_for(name) }
+    }
+}
+
 // Takes in what the daemons have done, starts or stops those that are due, and returns the events.
 pub fn Roster.update(edit self, held: [Name]) -> List<Event> {
+  claim if succeeds { is_accounted_for(old self, self) }
+
   if tasks.is_canceled() { fail Interrupted {} }
   now = Clock.monotonic()
   events = Daemons.take_events()
@@ -120,6 +143,12 @@ fn Roster.answer_calls(edit self) {
 // Returns once each of these is either running or down. They're held meanwhile, except from staff,
 // so the link has to be on settings that will stay.
 pub fn Roster.settle(edit self, names: [Name]) {
+  claim if succeeds {
+    every name in names { @states.get(name) is some(:running | :down(_)) }
+  }
+
+  claim if succeeds { is_accounted_for(old self, self) }
+
   loop {
     _ = @update(@not_due(names))
     if names.all(name => @states[name] is :running | :down(_) and not @is_due(name)) { return }
@@ -130,9 +159,7 @@ pub fn Roster.settle(edit self, names: [Name]) {
 // Replaces each one's process with one that has the current settings.
 pub fn Roster.restart(edit self, names: [Name]) {
   claim if succeeds {
-    every name in names {
-      any Daemons.start(daemon) returned _ { daemon.name == name }
-    }
+    every name in names { was_started(name) }
   }
 
   // Any other that's stopped meanwhile is one that never became ready, or that staff called for.
@@ -144,9 +171,17 @@ pub fn Roster.restart(edit self, names: [Name]) {
 
   claim never uses Daemons.stop except [Roster.stop]
 
-  for name in names { @stop(name) }
+  for at, name in names {
+    invariant every done in names[..at] { not @is_up(done) }
+
+    @stop(name)
+  }
+
   @settle(names)
-  for name in names {
+  for at, name in names {
+    invariant every done in names[..at] { was_started(done) }
+    invariant every each in names { was_started(each) or @states.get(each) is some(:down(_)) }
+
     // Staff may have had it started meanwhile.
     if @states[name] is :down(_) { @start(name) }
   }

@@ -13,7 +13,7 @@ import ./journal { Cause, Entry, Record }
 import ./lineage { follows, is_up_to_date }
 import ./protocol { Attempt, Request }
 import ./restarts
-import ./roster { Roster }
+import ./roster { Roster, is_accounted_for, was_started }
 import ./sets { Files, Name }
 import ./store { Position }
 import ./trial { Ruling, Seconds, Trial }
@@ -241,10 +241,6 @@ spec fn all_said_yes(names: [Name], request: Request) -> Bool {
   every name in names {
     any Daemons.take_events() returned events { events.has(:replied(name, :yes(request))) }
   }
-}
-
-spec fn was_started(name: Name) -> Bool {
-  any Daemons.start(daemon) returned _ { daemon.name == name }
 }
 
 // No commit was saved. If one was tried, the journal was then seen not to have it.
@@ -547,6 +543,7 @@ fn ask(
         and ((old roster).is_due(daemon.name) or restarts.was_called_for(daemon.name)))
   }
 
+  claim if succeeds { is_accounted_for(old roster, roster) }
   claim if succeeds { result.voters == voters }
   claim if succeeds and result.objections.is_empty() {
     every name in voters { result.said_yes.has(name) }
@@ -586,6 +583,8 @@ fn ask(
     invariant answers.request == request and every name in answers.said_yes {
       any Daemons.take_events() returned events { events.has(:replied(name, :yes(request))) }
     }
+
+    invariant is_accounted_for(old roster, roster)
 
     still_held = if request.step is :rollback { roster.not_due(held) } else { copy held }
     roster.wait(still_held, answers.next_deadline())
