@@ -110,6 +110,16 @@ fn answer(call: Call, state: Path, user: Int, on_trial: fn(Trial)) -> Answer {
     }
   }
 
+  // The answer to restart is the outcome for the daemon that was named, and a success just when
+  // that's ready.
+  claim before restarts.submit(name) { call is :restart(named) and named == name }
+  claim if succeeds and call is :restart(name) {
+    any restarts.submit(_) returned outcome {
+      result.text == report.printable([report.restart(name, outcome)])
+        and result.is_success == (outcome is :restarted)
+    }
+  }
+
   match call {
     :apply(files) => submit(Job { order: :apply(files), user }, on_trial)
     :try_out(files, seconds) => submit(Job { order: :try_out(files, seconds), user }, on_trial)

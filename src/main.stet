@@ -69,6 +69,11 @@ claim never uses store.activate except [store.recover, store.install, switch.app
 claim never uses daemons.Daemons.send except [switch.apply]
 claim never uses journal.load except [journal.latest, switch.apply, switch.revert]
 
+// Nothing starts a daemon, or takes or answers a call for a restart, but by the roster's rules.
+claim never uses daemons.Daemons.start except [roster.Roster.update, roster.Roster.restart]
+claim never uses restarts.Restarts.take_arrivals except [roster.Roster.update]
+claim never uses restarts.Restarts.answer except [roster.Roster.update]
+
 // Exit codes
 const declined: u8 = 1
 const failed: u8 = 2

@@ -11,6 +11,7 @@ data Slip { daemon: Name, stage: Stage }
 
 // There's a slip for each caller, from when its call arrives until it collects the answer.
 pub type Slips { daemons: List<Name>, by_number: Map<Int, Slip> = Map(), next_number: Int = 0 }
+  claim every number, _ in @by_number { number < @next_number }
 
 pub shared port Restarts = Slips { hand_in, has_arrivals, take_arrivals, answer, collect }
 
@@ -18,9 +19,17 @@ const changed = tasks.Notify.new()
 
 // The restart goes on even if the caller leaves.
 pub fn submit(name: Str) -> Outcome {
+  // The outcome is what's on this caller's own slip.
+  claim before Restarts.hand_in(given) { given == name }
+  claim before Restarts.collect(number) { Restarts.hand_in returned some(number) }
+  claim if succeeds {
+    (Restarts.hand_in returned none and result is :no_such_daemon)
+      or Restarts.collect returned some(result)
+  }
+
   number = Restarts.hand_in(name) else return :no_such_daemon
-  :ok(is_ready) = changed.wait_for_item(() => Restarts.collect(number)) else fail NoAnswer {}
-  if is_ready { :restarted } else { :failed }
+  :ok(outcome) = changed.wait_for_item(() => Restarts.collect(number)) else fail NoAnswer {}
+  outcome
 }
 
 pub fn wait_for_arrival() {
@@ -37,6 +46,15 @@ pub fn Slips.new(brewery: Brewery) -> Slips {
 
 // Returns the slip's number, or none if there's no such daemon.
 fn Slips.hand_in(edit self, name: Str) -> Int? {
+  claim (result is none) == every daemon in @daemons { daemon != name }
+  claim match result {
+    some(number) => not (old @by_number).has(number)
+      and @by_number.get(number) is some(slip)
+      and slip.daemon == name
+      and slip.stage is :arrived
+    none => identical(self, old self)
+  }
+
   daemon = try @daemons.first_where(each => each == name)
   number = @next_number
   @next_number += 1
@@ -50,6 +68,11 @@ fn Slips.has_arrivals(self) -> Bool { @by_number.any((_, slip) => slip.stage is 
 // Returns the daemons that have been called for since the last time. Each needs a new process
 // before it's next answered for.
 fn Slips.take_arrivals(edit self) -> List<Name> {
+  claim every number, was in old @by_number {
+    @by_number.get(number) == was
+      or (result.has(was.daemon) and @by_number.get(number) == Slip { ..was, stage: :in_hand })
+  }
+
   var names = List<Name>()
   for number in @by_number.keys() {
     if @by_number[number].stage is :arrived {
@@ -63,6 +86,12 @@ fn Slips.take_arrivals(edit self) -> List<Name> {
 
 // A call that hasn't been taken yet gets no answer, since the process may be older than it.
 fn Slips.answer(edit self, daemon: Name, is_ready: Bool) {
+  claim every number, was in old @by_number {
+    @by_number.get(number) == was
+      or (was == Slip { daemon, stage: :in_hand }
+        and @by_number.get(number) == Slip { daemon, stage: :answered(is_ready) })
+  }
+
   for number in @by_number.keys() {
     if @by_number[number] == Slip { daemon, stage: :in_hand } {
       @by_number[number].stage = :answered(is_ready)
@@ -72,8 +101,10 @@ fn Slips.answer(edit self, daemon: Name, is_ready: Bool) {
   changed.wake_all()
 }
 
-fn Slips.collect(edit self, number: Int) -> Bool? {
+fn Slips.collect(edit self, number: Int) -> Outcome? {
+  claim (result == :restarted) == ((old @by_number)[number].stage == :answered(true))
+
   :answered(is_ready) = copy @by_number[number].stage else return none
   _ = @by_number.swap_remove(number)
-  is_ready
+  if is_ready { :restarted } else { :failed }
 }

@@ -14,7 +14,7 @@ test "an answer reaches just the calls for that daemon that had been taken" {
   late = Restarts.hand_in("logger")
   Restarts.answer("logger", true)
   expect [first, second, other, late].map(number => Restarts.collect(number else panic("known")))
-    == [some(true), some(true), none, none]
+    == [some(:restarted), some(:restarted), none, none]
   expect Restarts.take_arrivals() == ["logger"]
 }
 

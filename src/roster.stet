@@ -27,6 +27,10 @@ pub type Roster {
   pub readonly starts: Map<Name, Int> = Map(),  // how many times each has been started
   called_for: Map<Name, Progress> = Map(),      // until staff have their answer
 }
+  // Whatever process a daemon had when staff called for it has been told to stop.
+  claim every name: Name {
+    if @called_for.get(name) is some(:due) { @states.get(name) is some(:down(_) | :stopping) }
+  }
 
 // A copy of the roster's states, for other tasks to read.
 pub shared port Board = Posted { post, read }
@@ -80,6 +84,20 @@ pub spec fn was_started(name: Name) -> Bool {
   any Daemons.start(daemon) returned _ { daemon.name == name }
 }
 
+spec fn was_heard_ready(name: Name) -> Bool {
+  any Daemons.take_events() returned events { events.has(:replied(name, :ready)) }
+}
+
+spec fn has_ended(name: Name) -> Bool {
+  any Daemons.take_events() returned events { has_end_of(name, events) }
+}
+
+spec fn has_end_of(name: Name, events: [Event]) -> Bool {
+  any event in events { event is :ended(ended, _) and ended == name }
+}
+
+spec fn Roster.is_down(self, name: Name) -> Bool { @states.get(name) is some(:down(_)) }
+
 spec fn Roster.is_up(self, name: Name) -> Bool {
   @states.get(name) is some(:starting(_) | :running)
 }
@@ -101,12 +119,135 @@ pub spec fn is_accounted_for(earlier: Roster, later: Roster) -> Bool {
 pub fn Roster.update(edit self, held: [Name]) -> List<Event> {
   claim if succeeds { is_accounted_for(old self, self) }
 
+  // A daemon that staff have called for stays due until it's started, and isn't running meanwhile.
+  claim if succeeds {
+    after Restarts.take_arrivals() returned names {
+      every name in names { @is_due(name) or was_started(name) }
+    }
+  }
+
+  claim if succeeds {
+    every name: Name {
+      if (old self).is_due(name) { @is_due(name) or was_started(name) }
+    }
+  }
+
+  claim if succeeds {
+    every name: Name {
+      if restarts.was_called_for(name) { not @is_running(name) }
+    }
+  }
+
+  // Staff hear that it's ready only if it was started after the last call for it, and is running.
+  claim before Restarts.answer(name, is_ready) {
+    if is_ready {
+      not (old self).is_due(name)
+        and not restarts.was_called_for(name)
+        and ((old self).is_running(name) or was_heard_ready(name))
+    }
+  }
+
+  // A daemon only comes to be running by saying that it's ready.
+  claim every name: Name {
+    if @is_running(name) {
+      not was_started(name) and ((old self).is_running(name) or was_heard_ready(name))
+    }
+  }
+
+  // And it only comes to be down, from where it may be started, when nothing is left of it.
+  claim before Daemons.start(daemon) { (old self).is_down(daemon.name) or has_ended(daemon.name) }
+  claim if succeeds {
+    every name: Name {
+      if @is_down(name) {
+        not was_started(name) and ((old self).is_down(name) or has_ended(name))
+      }
+    }
+  }
+
   if tasks.is_canceled() { fail Interrupted {} }
   now = Clock.monotonic()
   events = Daemons.take_events()
-  for event in events { @note(event, now) }
+  @note_all(events, now)
   @take_calls()
+  @start_and_stop(held, now)
+  @answer_calls()
+  events
+}
+
+fn Roster.note_all(edit self, events: [Event], now: MonotonicTime) {
+  claim identical(self, Roster { ..old self, states: @states })
+  claim every name: Name {
+    if @is_up(name) { (old self).is_up(name) }
+  }
+
+  claim every name: Name {
+    if @is_running(name) {
+      (old self).is_running(name) or events.has(:replied(name, :ready))
+    }
+  }
+
+  claim every name: Name {
+    if @is_down(name) { (old self).is_down(name) or has_end_of(name, events) }
+  }
+
+  for event in events { @note(event, now) }
+}
+
+// Even a process that's still starting is stopped, since it began before the call arrived. Whoever
+// was waiting for that one then waits for the next.
+fn Roster.take_calls(edit self) {
+  claim identical(@starts, old @starts)
+  claim every name: Name {
+    @is_due(name) == ((old self).is_due(name) or restarts.was_called_for(name))
+  }
+
+  claim every name: Name {
+    @states.get(name) == (old @states).get(name) or @states.get(name) is some(:stopping)
+  }
+
+  names = Restarts.take_arrivals()
+  for at, name in names {
+    invariant every each: Name {
+      @is_due(each) == ((old self).is_due(each) or names[..at].has(each))
+    }
+
+    @stop(name)
+    @called_for[name] = :due
+  }
+}
+
+fn Roster.start_and_stop(edit self, held: [Name], now: MonotonicTime) {
+  claim before Daemons.start(daemon) {
+    (old self).is_down(daemon.name) and not held.has(daemon.name)
+  }
+
+  claim every name: Name {
+    @is_due(name) == ((old self).is_due(name) and not was_started(name))
+  }
+
+  claim every name: Name {
+    if @has_started_since(name, old @starts) { was_started(name) }
+  }
+
+  claim every name: Name {
+    if was_started(name) { @states.get(name) is some(:starting(_) | :stopping) }
+  }
+
+  claim every name: Name {
+    @states.get(name) == (old @states).get(name)
+      or @states.get(name) is some(:stopping)
+      or was_started(name)
+  }
+
   for name in @states.keys() {
+    invariant every each: Name {
+      if was_started(each) { @states.get(each) is some(:starting(_) | :stopping) }
+    }
+
+    invariant every each: Name {
+      if @is_down(each) { (old self).is_down(each) }
+    }
+
     match @states[name] {
       :down(_) if held.has(name) => {}
       :down(restart_at) if restart_at <= now or @is_due(name) => @start(name)
@@ -117,22 +258,18 @@ pub fn Roster.update(edit self, held: [Name]) -> List<Event> {
       else => {}
     }
   }
-
-  @answer_calls()
-  events
-}
-
-// Even a process that's still starting is stopped, since it began before the call arrived. Whoever
-// was waiting for that one then waits for the next.
-fn Roster.take_calls(edit self) {
-  for name in Restarts.take_arrivals() {
-    @stop(name)
-    @called_for[name] = :due
-  }
 }
 
 fn Roster.answer_calls(edit self) {
+  claim identical(@states, old @states) and identical(@starts, old @starts)
+  claim every name: Name { @is_due(name) == (old self).is_due(name) }
+  claim before Restarts.answer(name, is_ready) {
+    not (old self).is_due(name) and is_ready == (old self).is_running(name)
+  }
+
   for name in @called_for.keys() {
+    invariant every each: Name { @is_due(each) == (old self).is_due(each) }
+
     if @is_due(name) or @states[name] is :starting(_) { continue }
     _ = @called_for.swap_remove(name)
     Board.post(@states)  // So `status` is never behind the answer.
@@ -180,7 +317,7 @@ pub fn Roster.restart(edit self, names: [Name]) {
   @settle(names)
   for at, name in names {
     invariant every done in names[..at] { was_started(done) }
-    invariant every each in names { was_started(each) or @states.get(each) is some(:down(_)) }
+    invariant every each in names { was_started(each) or @is_down(each) }
 
     // Staff may have had it started meanwhile.
     if @states[name] is :down(_) { @start(name) }
@@ -205,11 +342,13 @@ fn Roster.note(edit self, event: Event, now: MonotonicTime) {
 }
 
 fn Roster.start(edit self, name: Name) {
+  proved require @is_down(name)
+
   daemon = @brewery.daemons.first_where(each => each.name == name) else panic("it's declared")
   _ = Daemons.start(daemon)
+  if @is_due(name) { @called_for[name] = :begun }
   @states[name] = :starting(Clock.monotonic() + @brewery.deadlines.start)
   @starts.increment(name)
-  if @is_due(name) { @called_for[name] = :begun }
 }
 
 pub fn Roster.stop(edit self, name: Name) {

@@ -404,6 +404,11 @@ fn get_agreement(edit roster: Roster, request: Request, voters: [Name], held: [N
     }
   }
 
+  // Nor has staff's restart stopped one.
+  claim if succeeds {
+    every name in voters { not restarts.was_called_for(name) }
+  }
+
   answers = ask(edit roster, request, voters, held, owed: Map())
   if answers.objections.first() is some(objection) {
     fail Setback { cause: :objection(request.step, objection), owed: answers.owed() }
@@ -431,6 +436,11 @@ fn hold_trial(edit roster: Roster, entry: Entry, seconds: Seconds) {
         not is_against(event, Request { step: :commit, attempt: entry.attempt }, entry.affected)
       }
     }
+  }
+
+  // Nor has staff's restart stopped one.
+  claim if succeeds {
+    every name in entry.affected { not restarts.was_called_for(name) }
   }
 
   begun = open_trial(entry.attempt, seconds)
@@ -546,7 +556,9 @@ fn ask(
   claim if succeeds { is_accounted_for(old roster, roster) }
   claim if succeeds { result.voters == voters }
   claim if succeeds and result.objections.is_empty() {
-    every name in voters { result.said_yes.has(name) }
+    every name in voters {
+      result.said_yes.has(name) and not restarts.was_called_for(name)
+    }
   }
 
   claim if succeeds {
@@ -623,6 +635,10 @@ fn tally(edit answers: Ballot, events: [Event]) {
 // A voter that staff have called for may take a while to end, and no set may be committed
 // meanwhile.
 fn count_stopped_as_dead(edit answers: Ballot, roster: Roster) {
+  claim if answers.objections.is_empty() {
+    (old answers).objections.is_empty() and every name in answers.voters { roster.is_running(name) }
+  }
+
   for name in copy answers.voters {
     if not roster.is_running(name) { answers.object(name, :died) }
   }
