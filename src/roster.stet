@@ -45,7 +45,7 @@ fn Posted.read(self) -> Map<Name, State> { @states }
 // The supervisor has been told to stop.
 pub data Interrupted {}
 
-// Every daemon is due to start at the first update.
+// Every daemon starts at the first update.
 pub fn Roster.new(brewery: Brewery) -> Roster {
   now = Clock.monotonic()
   Roster { brewery, states: Map.of(brewery.daemons, daemon => (daemon.name, State.down(now))) }
@@ -57,6 +57,7 @@ pub fn Roster.has_started_since(self, name: Name, earlier: Map<Name, Int>) -> Bo
   @starts.get(name) != earlier.get(name)
 }
 
+// Whether staff have called for a new process that hasn't been started yet.
 pub fn Roster.is_due(self, name: Name) -> Bool { @called_for.get(name) is some(:due) }
 
 // Returns those that staff aren't waiting to have started.

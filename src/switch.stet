@@ -610,6 +610,9 @@ fn ask(
     // One that hasn't gone back in time mustn't run on the new settings while another has longer.
     if request.step is :rollback {
       for name in overdue {
+        // Without this, the one above takes a long search that doesn't always succeed.
+        invariant is_accounted_for(old roster, roster)
+
         if not roster.has_started_since(name, starts) { roster.stop(name) }
       }
     }
