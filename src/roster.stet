@@ -99,7 +99,7 @@ spec fn has_end_of(name: Name, events: [Event]) -> Bool {
 
 spec fn Roster.is_down(self, name: Name) -> Bool { @states.get(name) is some(:down(_)) }
 
-spec fn Roster.is_up(self, name: Name) -> Bool {
+pub spec fn Roster.is_up(self, name: Name) -> Bool {
   @states.get(name) is some(:starting(_) | :running)
 }
 
@@ -354,6 +354,7 @@ fn Roster.start(edit self, name: Name) {
 
 pub fn Roster.stop(edit self, name: Name) {
   claim before Daemons.stop(stopped) { stopped == name }
+  claim every each: Name { @is_up(each) == ((old self).is_up(each) and each != name) }
 
   if @states[name] is :down(_) | :stopping { return }
   Daemons.stop(name)

@@ -609,9 +609,12 @@ fn ask(
 
     // One that hasn't gone back in time mustn't run on the new settings while another has longer.
     if request.step is :rollback {
+      spec heard = roster
       for name in overdue {
-        // Without this, the one above takes a long search that doesn't always succeed.
-        invariant is_accounted_for(old roster, roster)
+        // Without this, the last invariant above takes a long search that doesn't always succeed.
+        invariant every each: Name {
+          if roster.is_up(each) { heard.is_up(each) }
+        }
 
         if not roster.has_started_since(name, starts) { roster.stop(name) }
       }
