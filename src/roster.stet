@@ -355,6 +355,7 @@ fn Roster.start(edit self, name: Name) {
 pub fn Roster.stop(edit self, name: Name) {
   claim before Daemons.stop(stopped) { stopped == name }
   claim every each: Name { @is_up(each) == ((old self).is_up(each) and each != name) }
+  claim @states.has(name)
 
   if @states[name] is :down(_) | :stopping { return }
   Daemons.stop(name)
