@@ -14,6 +14,7 @@ one refuses, dies or goes quiet, they all go back to the old ones.
     switchover apply lager       # committed, and the logger is left alone
     switchover apply refused     # the chiller says no
     switchover apply hung        # the fermenter hangs, and is restarted
+    switchover restart logger    # it gets a new process
     switchover status
     switchover history -n 10
     kill $!
@@ -71,11 +72,11 @@ the time that's left. The trial goes on if its caller leaves, until the first of
 |-|-|
 | The time is up, or staff run `keep 7` | committed |
 | Staff run `undo 7` | rolled back |
-| An affected daemon dies, or takes back its yes | rolled back |
+| An affected daemon dies, is restarted by staff, or takes back its yes | rolled back |
 | The supervisor stops or is killed | abandoned, and the next one starts on the old set |
 
 **A daemon that merely hangs during a trial isn't noticed,** and the set is committed unless staff
-undo it.
+undo it or restart that daemon.
 
 `keep` and `undo` wait for the outcome and print the report. They exit with 0 if it's the outcome
 that they asked for, with 1 if it isn't or that attempt isn't on trial, and with 2 and 3 as `apply` does.
@@ -90,6 +91,28 @@ An affected daemon that's down doesn't block it. That one isn't asked, and is st
 is settled, on whichever set is then in force, as in `attempt 8: revert to 4 committed; restarted
 chiller`. Every affected daemon that's running has to agree. So one that keeps becoming ready and then
 crashing can spoil a revert. Try again while it's down.
+
+## Restarting a daemon
+
+`switchover restart logger` is for a daemon that has frozen, which `status` goes on calling running.
+The supervisor stops it and its helpers, with SIGTERM and then SIGKILL after `stop_ms`, and starts it
+again. It may also be down, starting or stopping. The command waits, and prints one line, which the log
+gets too, as in `user 1001: restarted logger`.
+
+| Line | Exit | Meaning |
+|-|-|-|
+| `restarted logger` | 0 | A process that began after the call arrived is ready |
+| `couldn't restart logger` | 1 | It died first, or wasn't ready within `start_ms`. The supervisor goes on trying |
+| `not restarted: there's no daemon called boiler` | 1 | Nothing was changed |
+
+It exits with 2 and 3 as `apply` does, and the restart goes on if its caller leaves. Calls that overlap
+may share one new process. A restart takes no number and has no row in `history`. It doesn't restart or
+signal the daemons that depend on that one, and works during a switch or a trial.
+
+**Restarting a daemon that's affected by a switch or a trial under way rolls that attempt back,** as any
+death of that daemon would. So the attempt's other daemons are sent `rollback`, and the new process starts
+on the old set. To have the set on trial stay, `keep` it first. A daemon that a revert has left out for
+being down doesn't spoil it, but isn't started until the revert's outcome is settled.
 
 ## Damage to state/
 
@@ -164,6 +187,14 @@ every set would satisfy them, so that a switch does go through when all agree is
   start it, and it's listed as restarted if it's running, and otherwise as one that couldn't be.
 - Saving that list never replaces the commit with another outcome.
 
+**A restart**
+- The answer is only `restarted` if the daemon has been started since the supervisor took up the call,
+  has said since then that it's ready, and hasn't been heard to die. Each step of that is proved by itself.
+- A daemon is only started while it's down, which it only becomes again once it's reported that nothing
+  is left of its last process.
+- An attempt isn't committed if a restart stopped a daemon while its answers were collected or its set
+  was on trial, unless that daemon is unaffected or was left out of a revert.
+
 These stop at the calls that reach the disk and the daemons. Reading and writing the files, turning
 the link, sending a signal, reading a reply from a pipe and noticing a death are only tested.
 
@@ -193,6 +224,7 @@ tested. It also needs any damage to be of a kind that's noticed.
 - `keep` and `undo` pass on the number that was given, and answer with the verdict that they collect.
   They exit with 0 only if they were accepted, and then just when the attempt's outcome is the one that
   they asked for.
+- `restart` passes on the name that was given, and exits with 0 just when the answer is `restarted`.
 
 Each step of that is proved by itself. That a message crosses the socket unchanged, that callers who
 overlap each get their own verdict, that all who wait for a trial get the same one, and the wording
@@ -205,6 +237,8 @@ of a report are only tested.
 - That a trial does end when it should, that one which is cut off is abandoned, and how `status` and
   `history` show it.
 - That a revert does go through when its set is intact and all that are running agree.
+- That a restart does happen, without waiting for other work or disturbing other daemons, when it's
+  answered with `couldn't restart`, and what it logs.
 - That the supervisor exits with 2, and says why, when a commit is in doubt.
 - That no daemon outlives its supervisor for long, and that a restart waits for the old process and
   its helpers.
