@@ -73,6 +73,7 @@
 - To a switch or a trial that affects it, a daemon has died as soon as `restart` begins to stop it, and
   the report says `died`. Its new process starts on the old set, without waiting for the others to go back.
 - `restart` of a daemon that a revert has left out waits for the revert's outcome, by rule 2.
+  Any `restart` waits while the supervisor is writing a set or a journal entry to the disk.
 - A `restart` that finds another's new process still starting stops it, and both get the answer of the
   next one. A process that's seen to be ready and dead at the same time gets `couldn't restart`.
 - Root isn't staff unless it's listed or runs the supervisor. The daemons run as the supervisor's
