@@ -1,0 +1,60 @@
+# Reviews
+
+## 2027-01-06, at 0a51b54
+
+**No bug found.** The gaps below are all named in README.md or NOTES.md, but could hurt a user.
+
+### What was tried
+All of it ran against the built program, with real processes.
+- 923 random rounds of overlapping `apply`, trials, `keep`, `undo`, `revert` and `restart`, with daemons
+  that refused, died, stalled or ignored SIGTERM, and 132 kills or stops of the supervisor. Each round
+  ended with every daemon on the set in force, and `history` agreeing with what callers were told. No
+  daemon had two processes, and every `restarted` had a ready process that began after its call.
+- Restarts of daemons with slow or stubborn helpers, a flooded pipe, an ended main thread or a missing
+  program. 1,500 restarts in a row leaked no memory or descriptors. Killing the supervisor's whole group.
+- Odd daemon names, file names and numbers, sets of 47 and 49 MiB, a set made of links, a brewery and a
+  state/ reached through links, a second `serve`, a program deleted while it ran, and a trial of 320 s.
+
+Not tried: a real second user, a power cut or a failing disk.
+
+### For the owner to decide, worst first
+1. **Damage while the supervisor runs reaches a daemon, and `apply` doesn't mend it.** Cut
+   state/current/chiller.conf short. `restart chiller` prints `restarted chiller`, and it runs on the cut
+   file. `apply` of the good set says `nothing to do: these settings are already in force`. A later set
+   that changes only another daemon's file is committed, and leaves the chiller on the cut text, with no
+   warning. That's mixed settings.
+2. **A deleted journal entry silently undoes a commit.** Commit attempt 2, stop the supervisor, and delete
+   state/journal/2.json. `serve` starts on attempt 1. The next `apply` is numbered 2 again, and is rolled
+   back with `the disk failed: "./state/settings/2": the folder isn't empty`. README.md says that this isn't
+   noticed, but rules 7 and 8 in NOTES.md make no exception.
+3. **Callers who have left can keep an `undo` out until the set is committed.** With a logger that takes
+   8 s to start, begin `apply --trial 5` of a chiller change. Run 31 `restart logger` commands, and kill
+   them. They still hold their places among the 32 callers. `undo 2`, run with over 3 s left, waits and then
+   says `attempt 2 isn't on trial`, and the set is committed.
+4. **An objection that's too long is ignored, and on trial that means yes.** The chiller writes
+   `no commit 3 ` and a reason, 4,096 bytes in all before the newline. The trial ends in `committed`. With
+   one byte less it's rolled back.
+5. **A daemon that freezes on trial doesn't stop the commit.** Send the chiller SIGSTOP during a trial of
+   its own settings, and the trial ends in `committed`.
+6. **If one daemon's `stet-exec` watcher is killed, its helpers can survive `restart`.** With the logger's
+   watcher killed, `restart logger` prints `restarted logger`, while its old helper, which has a session
+   of its own, runs on beside the new process.
+7. **`restart` can wait for other work, though the ticket says that it doesn't.** With `answer_ms` at 8000,
+   the chiller down and the fermenter frozen, run `revert 1`. `restart chiller` then takes 7.7 s. Repeated
+   calls also keep a daemon down: with one every 1.5 s for a logger that takes 2 s to start, each stopped
+   the process before it, and the first got no answer until the calls ceased.
+8. **Restarting a daemon whose set is on trial rolls the trial back,** and signals its dependents. The
+   report says `chiller died during the trial`, so `history` blames the daemon for what staff did. This is
+   the open question in NOTES.md.
+
+Two refusals aren't documented, though each says why: `serve` exits with 2 if brewery.json is a link that
+leads out of its folder, or if `-b` names a folder whose path is too long for a socket (120 bytes was).
+
+### What's called proved
+In a scratch copy, each of these edits left all 181 claims proved. None is a fault in the program, but
+each shows where the claims stop.
+- A daemon that's heard to die is still counted as running, so it could be reported as restarted.
+- A rollback counts a daemon as down as soon as it's told to stop, and starts a second process.
+- `keep`, `undo`, `revert` and `restart` exit with 0 without calling the supervisor.
+- An `undo` is accepted but never reaches the trial, which is then committed.
+- A switch first stops every daemon, affected or not, so a revert asks none.
