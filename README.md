@@ -149,8 +149,15 @@ request), `slow` (by a second) or `late` (says yes during the next attempt).
 
 ## What's proved, and what's tested
 
-The proofs say what the program never does, and what its answers mean. A supervisor that declined
-every set would satisfy them, so that a switch does go through when all agree is only tested.
+The proofs say what the program never does, and what its answers mean. Three gaps apply throughout,
+and what falls in them is only tested:
+- **That work gets done.** A supervisor that declined every set would satisfy the proofs.
+- **The disk and the daemons.** The proofs don't cover reading and writing files, turning the link
+  state/current, sending a signal, reading a reply or noticing a death. "Running" below means that the
+  supervisor counts a daemon as running. That it stops counting one that has died is only tested.
+- **Passing messages on.** The command, the socket's server and the switch are each proved separately.
+  It's only tested that a call and its answer pass between them unchanged, that callers who overlap each
+  get their own answer, and that a report has the right words.
 
 ### Proved
 
@@ -160,43 +167,41 @@ every set would satisfy them, so that a switch does go through when all agree is
   indirectly, on one that does. No other daemon is sent a request, or restarted for not rolling back.
 - The link is turned to the new files only after every affected daemon has said yes to prepare. The
   switch is committed only after each has also said yes to commit, and only if none was heard to
-  refuse a request or to die while the answers to it were collected. The only daemons that this
-  leaves out are those that aren't running when a revert begins.
+  refuse a request or to die while the answers to it were collected. Only a revert may leave a daemon
+  out, and only one that isn't running just before the set is staged.
 - A yes counts only if it names this attempt and this step.
 - Once the daemons are being asked, none of the affected ones is started until the switch has been
   committed or the link has been turned back.
-- A verdict of committed means that the set handed in was staged, the link was turned to it and the
-  journal saved that. With any other verdict no commit was saved, and the link was left alone or
+- A report of committed means that the set handed in was staged, the link was turned to it and the
+  journal saved that. With any other report no commit was saved, and the link was left alone or
   turned back.
-- After a rollback that asked the daemons, each affected one has confirmed it, or the supervisor has
-  tried to start it anew. The verdict lists it as restarted if it's running when the rollback ends,
-  and otherwise as one that couldn't be restarted.
+- When the daemons are sent back, the supervisor tries to restart each affected one that doesn't
+  confirm it. The report lists that one under `restarted` if it's running at the end, and otherwise
+  under `couldn't restart`.
 - Neither the supervisor nor a switch goes ahead with a set that lacks a file that a daemon reads.
 
 **A trial**
-- A set on trial is committed only after it was kept, or its whole time passed with no `keep` or `undo`.
-  The daemons are listened to once more after that, and it's committed only if no affected one was heard
-  to die or to take back its yes at any time in the trial.
-- A `keep` or an `undo` is accepted just when it's the first, names the attempt on trial, comes before
-  the time is up, and the trial hasn't been closed. Closing it at a death or an objection is only tested.
+- A set on trial is committed only after a `keep` has reached it, or its whole time has passed and no
+  `undo` has. That an accepted `keep` or `undo` does reach it is only tested.
+- It's committed only if no affected daemon was heard to die or to take back its yes during the trial.
+  The daemons are listened to once more after the `keep` or the end of the time.
+- A `keep` or an `undo` is accepted just when it's the first, names the attempt on trial, and comes
+  before the trial has ended. That it's too late after a death or an objection is only tested.
 
 **A revert**
-- It only switches to files that are just those listed, with the same checksums, in the journal's entry
-  for that attempt, and only if that entry says committed.
-- A daemon that it leaves out is sent no request. When there's a verdict, the supervisor has tried to
-  start it, and it's listed as restarted if it's running, and otherwise as one that couldn't be.
-- Saving that list never replaces the commit with another outcome.
+- It only goes back to an attempt that the journal has as committed, and only with exactly the file
+  names and checksums that the journal has for it.
+- A daemon that it leaves out is sent no request. The supervisor tries to start it before reporting,
+  and lists it under `restarted` if it's running, and otherwise under `couldn't restart`.
+- Once its commit is saved, nothing that happens to those daemons changes that outcome in the journal.
 
 **A restart**
 - The answer is only `restarted` if the daemon has been started since the supervisor took up the call,
-  has said since then that it's ready, and hasn't been heard to die. Each step of that is proved by itself.
-- A daemon is only started while it's down, which it only becomes again once it's reported that nothing
-  is left of its last process.
-- An attempt isn't committed if a restart stopped a daemon while its answers were collected or its set
-  was on trial, unless that daemon is unaffected or was left out of a revert.
-
-These stop at the calls that reach the disk and the daemons. Reading and writing the files, turning
-the link, sending a signal, reading a reply from a pipe and noticing a death are only tested.
+  and has said since then that it's ready. Each step of that is proved separately.
+- Outside a switch, a daemon is started again only once its old process and helpers are reported to be
+  gone. For those that a rollback or a revert restarts, that's only tested.
+- An attempt isn't committed if `restart` stopped a daemon that had to agree to it, whether while the
+  answers were collected or during the trial.
 
 **Recovery** (src/lineage.stet has the argument)
 - Every entry that's saved names the last set that was committed before it. From such a journal,
@@ -218,30 +223,28 @@ tested. It also needs any damage to be of a kind that's noticed.
 **Callers**
 - A call on the socket is carried out only if the system identifies its caller as one of the staff in
   brewery.json, or as the supervisor's own user.
-- The supervisor switches to the set in the call, and answers with that switch's verdict. `apply`
-  exits with 0 if the answer says that the set is in force and with 1 if it says otherwise, and with
-  3 if the set was sent and no answer came. So does `revert`.
-- `keep` and `undo` pass on the number that was given, and answer with the verdict that they collect.
-  They exit with 0 only if they were accepted, and then just when the attempt's outcome is the one that
-  they asked for.
-- `restart` passes on the name that was given, and exits with 0 just when the answer is `restarted`.
-
-Each step of that is proved by itself. That a message crosses the socket unchanged, that callers who
-overlap each get their own verdict, that all who wait for a trial get the same one, and the wording
-of a report are only tested.
+- The supervisor switches to the set in the call, and answers with that switch's outcome. `apply` and
+  `revert` exit with 0 if the answer says that the set is in force, and otherwise with 1.
+- `keep` and `undo` exit with 0 if the answer says that they were accepted and had the outcome that they
+  asked for. `restart` exits with 0 if the answer is `restarted`. Any other answer gives 1.
+- A command exits with 3 if its call was sent and no answer came.
+- A call holds the set, number or name that staff gave.
+- `apply` never reports success without calling the supervisor. For the other commands that's only tested.
 
 ### Only tested
 - That the daemons really end up on one set, and that what staff were told survives. The tests cut
   the power and fail the disk at each write of a simulated switch, run such mishaps one after
   another, and kill a real supervisor during real switches.
-- That a trial does end when it should, that one which is cut off is abandoned, and how `status` and
-  `history` show it.
-- That a revert does go through when its set is intact and all that are running agree.
+- That a switch goes through when all agree, and that the daemons it doesn't affect keep their processes.
+- That a trial does end when it should, that all who wait for it get the same report, that one which is
+  cut off is abandoned, and how `status` and `history` show it.
+- That a revert does go through when its set is intact and all that are running agree, and that it
+  stops no healthy daemon before asking it.
 - That a restart does happen, without waiting for other work or disturbing other daemons, when it's
   answered with `couldn't restart`, and what it logs.
 - That the supervisor exits with 2, and says why, when a commit is in doubt.
-- That no daemon outlives its supervisor for long, and that a restart waits for the old process and
-  its helpers.
+- That no daemon outlives its supervisor for long, and that a process and its helpers really are gone
+  when they're reported to be.
 - That recovery finds just the set in force, whatever the daemons have left beside it, that the
   checksums catch damage, and that a state folder from before them opens.
 - That `install` succeeds after damage, also when earlier repairs were cut off.
