@@ -58,3 +58,63 @@ each shows where the claims stop.
 - `keep`, `undo`, `revert` and `restart` exit with 0 without calling the supervisor.
 - An `undo` is accepted but never reaches the trial, which is then committed.
 - A switch first stops every daemon, affected or not, so a revert asks none.
+
+## 2027-01-06, at 0d5cf9c
+
+**Three small bugs found.** Each needs a failing disk, or a folder that's moved or emptied while in use.
+This review looked where the one above didn't, and doesn't repeat its gaps.
+
+### Bugs, worst first
+Each begins in a copy of rehearsal/, after `switchover install ale`.
+
+1. **An `install` that fails for a full disk still puts its set in force.**
+   - Input: fail the making of a link, with
+     `strace -f -o /dev/null -e inject=symlinkat:error=ENOSPC switchover install lager`. Then run `serve`.
+   - Right answer: the daemons start on ale, since NOTES.md says "If the disk fails, the attempt is rolled
+     back". Or else `install` says that lager is, or may be, in force.
+   - What it did: `install` exits with 2, and says only `"./state/next": the disk is full`. state/current
+     still leads to ale. But `serve` starts the daemons on lager, and `history` has attempt 2 as
+     `committed`. Of 81 installs that a disk fault made fail, 5 came into force and 76 didn't.
+2. **After the brewery's folder is renamed, a switch that's reported as committed is lost.**
+   - Input: with the copy named old, run `switchover -b "$PWD/old" serve`, and then `mv old new`. In new,
+     `apply` ale with an added notes.txt. Stop the supervisor, and run `serve` in new.
+   - Right answer: the switch is declined or rolled back, or else it survives (rule 6), and its number
+     isn't used again (rule 8).
+   - What it did: `apply` prints `attempt 2: committed` and exits with 0, having made a second old/state.
+     The next supervisor starts on attempt 1, without notes.txt, and the next `apply` is attempt 2 again.
+     This was only seen with a set that affects no daemon. One that changed chiller.conf was rolled back,
+     with `couldn't restart chiller, fermenter`.
+3. **`status` panics if the journal is gone or empty.**
+   - Input: run `status` straight after the `mv` above. Or run `serve`, `rm state/journal/*` and `status`,
+     though NOTES.md forbids that edit.
+   - Right answer: exit 1 and the reason, as NOTES.md gives for a journal that can't be synced, or whose
+     latest entry is damaged.
+   - What it did: the log has `task stopped: Index at src/control.stet:131`. `status` exits with 3 and says
+     to see the history, and `history` prints just its heading and exits with 0. The supervisor and its
+     daemons carry on.
+
+### For the owner to decide
+- **`install` can't repair a state/ that was copied with its links followed,** as by `cp -rL`. Both `serve`
+  and `install` exit with 2 and `"./state/current": the path or the operation is invalid`. Deleting that
+  folder lets `install` work, but nothing says so, and NOTES.md forbids it.
+- **The supervisor needs four descriptors for each daemon, which isn't documented.** With 300 daemons and
+  a limit of 1,024, `apply` and `restart` each wait a minute and exit with 2. The log says why.
+- **The daemons inherit how `serve` was started.** If SIGUSR1 was ignored, a shell daemon never hears a
+  request, so a switch that affects it is rolled back. On a terminal with `stty tostop`, no pretend daemon
+  can start.
+
+### What was tried
+All of it ran against the built program, with real processes. Nothing else went wrong.
+- A failing disk, by `strace`: 631 runs of a commit, a refusal, or a revert with a daemon down. In each, an
+  open, write, sync, rename or the like failed, either once or from then on. The daemons always ended on one
+  set, the one that the caller was told if there was an answer, and again after a kill and a new `serve`.
+  Also 95 such installs, and an `undo` among 25 `status` calls with every sync slowed by 300 ms.
+- Running without root's capabilities, and calling with no access to state/, brewery.json or the working folder.
+- Ctrl-C, Ctrl-Z, Ctrl-\ and a hangup during a trial. A log that's a full pipe, socket, terminal or device.
+- 600 daemons in a chain, a set of 50,000 files, and 16 sets of 47 MiB handed in at once during a trial,
+  which took the supervisor to about 900 MiB. None of the timed commands took 3 s.
+- Deadlines from 0.5 ms to the largest integer, file names and brewery paths that aren't UTF-8, replies
+  that are split, overlong or binary, an empty set, and `apply` of the folders in state/.
+- A supervisor as another's daemon, a daemon that signals its own group, and deleting old sets between switches.
+
+Not tried: a real second user or a power cut.
