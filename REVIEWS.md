@@ -61,13 +61,26 @@ each shows where the claims stop.
 
 ## 2027-01-06, at 0d5cf9c
 
-**Three small bugs found.** Each needs a failing disk, or a folder that's moved or emptied while in use.
+**Four bugs found.** Each needs a failing disk, or a folder that's replaced, moved or emptied while in use.
 This review looked where the one above didn't, and doesn't repeat its gaps.
 
 ### Bugs, worst first
 Each begins in a copy of rehearsal/, after `switchover install ale`.
 
-1. **An `install` that fails for a full disk still puts its set in force.**
+1. **If a set's folder is replaced while `apply` reads it, a mixture of the two sets is committed.**
+   - Input: with `serve` running, turn a link from one whole set to another, while a read is slow.
+
+         ln -s lager next
+         strace -f -o /dev/null -P lager/chiller.conf -e inject=preadv2:delay_exit=1s switchover apply next &
+         sleep 0.5; ln -sfn ale next
+
+   - Right answer: all of lager, all of ale, or a refusal. The link led to a whole set at every moment, and
+     SPEC.md says "The brewery is never left on mixed settings".
+   - What it did: `apply` prints `attempt 2: committed` and exits with 0, with no warning. The chiller runs
+     on lager's `glycol 2C`, and the fermenter on ale's `target 19C`. `install` does the same.
+     It needs no `strace`, but the window is short. It happened with sets of 20,000 files and one turn after
+     0.1 s, and in 1 of 300 applies of three files with a turn every 5 ms.
+2. **An `install` that fails for a full disk still puts its set in force.**
    - Input: fail the making of a link, with
      `strace -f -o /dev/null -e inject=symlinkat:error=ENOSPC switchover install lager`. Then run `serve`.
    - Right answer: the daemons start on ale, since NOTES.md says "If the disk fails, the attempt is rolled
@@ -75,7 +88,7 @@ Each begins in a copy of rehearsal/, after `switchover install ale`.
    - What it did: `install` exits with 2, and says only `"./state/next": the disk is full`. state/current
      still leads to ale. But `serve` starts the daemons on lager, and `history` has attempt 2 as
      `committed`. Of 81 installs that a disk fault made fail, 5 came into force and 76 didn't.
-2. **After the brewery's folder is renamed, a switch that's reported as committed is lost.**
+3. **After the brewery's folder is renamed, a switch that's reported as committed is lost.**
    - Input: with the copy named old, run `switchover -b "$PWD/old" serve`, and then `mv old new`. In new,
      `apply` ale with an added notes.txt. Stop the supervisor, and run `serve` in new.
    - Right answer: the switch is declined or rolled back, or else it survives (rule 6), and its number
@@ -84,7 +97,7 @@ Each begins in a copy of rehearsal/, after `switchover install ale`.
      The next supervisor starts on attempt 1, without notes.txt, and the next `apply` is attempt 2 again.
      This was only seen with a set that affects no daemon. One that changed chiller.conf was rolled back,
      with `couldn't restart chiller, fermenter`.
-3. **`status` panics if the journal is gone or empty.**
+4. **`status` panics if the journal is gone or empty.**
    - Input: run `status` straight after the `mv` above. Or run `serve`, `rm state/journal/*` and `status`,
      though NOTES.md forbids that edit.
    - Right answer: exit 1 and the reason, as NOTES.md gives for a journal that can't be synced, or whose
@@ -101,7 +114,13 @@ Each begins in a copy of rehearsal/, after `switchover install ale`.
   a limit of 1,024, `apply` and `restart` each wait a minute and exit with 2. The log says why.
 - **The daemons inherit how `serve` was started.** If SIGUSR1 was ignored, a shell daemon never hears a
   request, so a switch that affects it is rolled back. On a terminal with `stty tostop`, no pretend daemon
-  can start.
+  can start, and the same goes if `serve`'s standard streams are closed.
+- **A slightly misspelled objection doesn't stop a trial.** This widens gap 4 above. `no commit 4: too warm`
+  ends in `committed`, as does a tab before the reason. The log says only that a line was ignored. An
+  objection that lacks its newline ends the same way, with nothing in the log about it.
+- **One attempt that changed many files swamps `history`,** since every row is padded to the widest. After
+  a switch that adds 20,000 files, 20 rows take 8 MB. After 200 more switches, `history -n 300` exits with 3
+  and says to see the history. The log has `the message is over 64 MiB`.
 
 ### What was tried
 All of it ran against the built program, with real processes. Nothing else went wrong.
@@ -116,5 +135,9 @@ All of it ran against the built program, with real processes. Nothing else went 
 - Deadlines from 0.5 ms to the largest integer, file names and brewery paths that aren't UTF-8, replies
   that are split, overlong or binary, an empty set, and `apply` of the folders in state/.
 - A supervisor as another's daemon, a daemon that signals its own group, and deleting old sets between switches.
+- Calls written straight to the socket: file names such as `../x`, a name given twice, a call cut short, two
+  on one connection, and two million open brackets. Terminal escapes in a file's name, and a file of 3 GiB.
+- `serve` with SIGCHLD ignored, signals blocked or a limit on file size. A program named `a) Z 1 (b`.
+  Adding a daemon to brewery.json, and then reverting to a set from before it.
 
 Not tried: a real second user or a power cut.
