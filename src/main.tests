@@ -410,3 +410,52 @@ test "restart declines an unknown name" with scenarios {
     expect run_command("restart boiler") == CommandResult { exit_code: 1, stdout }
   })
 }
+
+// Changes the machine's files as another program would.
+fn meanwhile<E: Shown>(change: fn() fails E) {
+  main_host().run_function(() => change() catch e { panic("{e}") })
+}
+
+fn write_beer(folder: Str, beer: Str) {
+  for name in ["chiller.conf", "fermenter.conf"] { write_file("{folder}/{name}", beer) }
+}
+
+// Ale is attempt 1, and lager differs from it in both files.
+fn with_ale_installed(scene: fn()) {
+  in_brewery(() => {
+    write_file("brewery.json", `{"daemons": []}`)
+    for beer in ["ale", "lager"] { write_beer(beer, beer) }
+    expect run_command("install ale").exit_code == 0
+    scene()
+  })
+}
+
+// Returns the beer that both of the daemons' files are for.
+fn linked_beer() -> Text {
+  [chiller, fermenter] = ["chiller.conf", "fermenter.conf"].map(name => {
+    main_host().run_function(() => io.read_text("state/current/{name}") catch e { "{e}" })
+  }) else panic("there are two")
+
+  expect chiller == fermenter
+  chiller
+}
+
+fn link(at: Str, to: Str) {
+  top = io.Folder.open_to_edit(".")
+  top.remove(at, durable: false)
+  file_details.make_symlink_below(top, at, to)
+}
+
+test "a link that's turned while apply reads its first file doesn't give a mixture" with scenarios {
+  with_ale_installed(() => {
+    _supervisor = start_supervisor()
+    meanwhile(() => link("next", "lager"))
+    expect main_host().edit_disk(disk => disk.stall("lager/chiller.conf"))
+    caller = start_command("apply next")
+    expect caller.wait_for_exit(1s) is none
+    meanwhile(() => link("next", "ale"))
+    _ = main_host().edit_disk(disk => disk.stall(none))
+    expect caller.wait_for_exit(5s) == 0
+    expect linked_beer() == "lager"
+  })
+}
