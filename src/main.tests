@@ -1,6 +1,7 @@
 // These tests run the real main on a simulated machine.
 import file_details
 import io
+import sim
 import server/scenarios {
   CommandResult, HostProcess, becomes_true, main_host, read_file, run_command, start_command,
   write_file,
@@ -457,5 +458,55 @@ test "a link that's turned while apply reads its first file doesn't give a mixtu
     _ = main_host().edit_disk(disk => disk.stall(none))
     expect caller.wait_for_exit(5s) == 0
     expect linked_beer() == "lager"
+  })
+}
+
+// The files may be links, as they are where a tool has laid out the set.
+fn write_linked_beer(beer: Str) {
+  write_beer("{beer}/.{beer}", beer)
+  meanwhile(
+    () => for name in ["chiller.conf", "fermenter.conf"] { link("{beer}/{name}", ".{beer}/{name}") }
+  )
+}
+
+type Replacement = turn_link | swap_folders | move_away
+
+fn replace_next(how: Replacement) {
+  match how {
+    :turn_link => link("next", "ale")
+    :swap_folders => _ = io.swap("next", "ale", durable: false)
+    :move_away => io.rename("next", "away", durable: false)
+  }
+}
+
+test "whenever its folder is replaced, a set is taken whole or not at all" with scenarios {
+  with_ale_installed(() => {
+    (command, how, operation) = (each("apply", "install"), each(Replacement.all), each(1..=40))
+    if each(false, true) {
+      for beer in ["ale", "lager"] { write_linked_beer(beer) }
+    }
+
+    meanwhile(() => if how is :turn_link {
+      link("next", "lager")
+    } else {
+      io.rename("lager", "next")
+    })
+
+    _supervisor: HostProcess? = if command == "apply" { start_supervisor() } else { none }
+    (result, _) = sim.pause_at_file_operation(
+      operation,
+      1m,
+      () => run_command("{command} next"),
+      _ => meanwhile(() => replace_next(how)),
+    )
+
+    beer = linked_beer()
+    if result.exit_code != 0 {
+      expect result.exit_code == 2 and result.stderr.starts_with("switchover: ")
+      expect beer == "ale" and read_file("state/journal/2.json") is none
+    }
+
+    // By now the set has been read, so no operation was left out.
+    if operation == 40 { expect beer == "lager" }
   })
 }
