@@ -36,11 +36,14 @@
     that's running must agree.
 16. `restart` only prints `restarted` once a process that began after the call arrived is ready.
 17. A daemon never has two processes at once.
+18. A set that's handed in never mixes the files of two folders.
 
 ## Other rules
 - A set is a flat folder. Hidden names are left out, a subfolder is refused, and so is a set that
   lacks a file that some daemon reads, or has a link that leads out of its folder. A file that no
   daemon reads is switched along with the rest. Only names and contents are kept, and not modes.
+- If a set's folder is replaced while it's read, the one that was there at first is taken. But a set
+  that has links in it may then be refused.
 - One call on the socket may be 64 MiB, which is about 48 MiB of files, and has 30 s to arrive. Its
   caller has 30 s to read the answer. 32 callers are served at once, and the rest wait.
 - Only one switch runs at a time, and a second is declined, not queued. A switch goes on if its

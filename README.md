@@ -24,6 +24,9 @@ takes a whole set of files, and exits with 0 if that set is now in force, 1 if i
 or declined, 2 if it couldn't be handed in, and 3 if no answer came, in which case see `history`.
 `install` puts a set in force while the supervisor is stopped, without asking any daemon.
 
+Both take every file from one folder, even if it's renamed or a link to it is turned meanwhile, or else
+exit with 2. Edits inside that folder while it's read aren't noticed, so finish a set before handing it in.
+
 Keep state/ private, as the program makes it (mode 700). `serve` doesn't check the modes of what's
 inside it, so if others can get in, a loose umask lets them write the journal.
 
@@ -235,6 +238,7 @@ tested. It also needs any damage to be of a kind that's noticed.
 - That the daemons really end up on one set, and that what staff were told survives. The tests cut
   the power and fail the disk at each write of a simulated switch, run such mishaps one after
   another, and kill a real supervisor during real switches.
+- That a set which is handed in comes from one folder. The tests replace it before each file operation.
 - That a switch goes through when all agree, and that the daemons it doesn't affect keep their processes.
 - That a trial does end when it should, that all who wait for it get the same report, that one which is
   cut off is abandoned, and how `status` and `history` show it.

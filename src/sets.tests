@@ -25,3 +25,23 @@ test "a subfolder is refused, and not silently left out" {
   io.make_folders("new/tanks")
   expect read_folder("new") fails _
 }
+
+fn read_with_link_to(target: Str) -> Files {
+  for path in ["new/.versions/2", "outside"] { Fs.write_file(path, "2") }
+  file_details.make_symlink_below(io.Folder.open_to_edit("."), "new/.latest", ".versions")
+  file_details.make_symlink_below(io.Folder.open_to_edit("."), "new/a.conf", target)
+  read_folder("new")
+}
+
+test "a link is followed to a file in its folder, and to nothing else" {
+  (target, is_followed) = each(
+    (".versions/2", true),
+    (".latest/2", true),
+    ("../outside", false),
+    (".latest", false),
+    ("nothing", false),
+    ("a.conf", false),
+  )
+  found: Files? = read_with_link_to(target) catch _ { none }
+  expect found == if is_followed { some(files_of([("a.conf", "2")])) } else { none }
+}
