@@ -3,6 +3,9 @@ test parse_reply {
   "yes prepare 7"            => :yes(Request { step: :prepare, attempt: 7 })
   "no commit 12 far too hot" => :no(Request { step: :commit, attempt: 12 }, "far too hot")
   "no rollback 1"            => :no(Request { step: :rollback, attempt: 1 }, "")
+  "no commit 2: too warm"    => :no(Request { step: :commit, attempt: 2 }, "too warm")
+  "no commit 2\ttoo warm"    => :no(Request { step: :commit, attempt: 2 }, "too warm")
+  "no  commit  2  too warm"  => :no(Request { step: :commit, attempt: 2 }, "too warm")
 }
 
 test "a yes that doesn't say exactly what it agrees to isn't a reply" {
