@@ -6,13 +6,12 @@ import exec
 import file_details
 import io
 import net
-import streams
 import tasks
 import unix { Machine }
 import ./brewery { Daemon }
 import ./daemons { Daemons, Event }
 import ./home { Home }
-import ./protocol { Request, max_reply_bytes }
+import ./protocol { Listener, Request }
 import ./sets { Name }
 
 // The capacity of a pipe on Linux.
@@ -33,7 +32,7 @@ pub type Processes {
   failed_starts: List<Event> = [],
 }
 
-type Pipe { connection: net.Conn, lines: streams.LineReader }
+type Pipe { connection: net.Conn, listener: Listener }
 
 pub fn Processes.new(home: Home) -> Processes {
   :ok(lock) = take Exec.from_file(home.daemons_lock.file, 0)
@@ -123,7 +122,7 @@ fn Processes.new_pipe(self, name: Name) -> Pipe {
 
   // It's open for writing too, so that it doesn't end when a daemon closes it between replies.
   match take Exec.open_stream(path, :both) {
-    :ok(connection) => Pipe { connection, lines: streams.LineReader.new(max_reply_bytes) }
+    :ok(connection) => Pipe { connection, listener: Listener.new() }
     :failed(reason) => fail io.error(path, reason)
   }
 }
@@ -169,14 +168,8 @@ fn Pipe.read_replies(edit self, name: Name, edit events: List<Event>) {
   _ = Net.read_some(@connection, edit bytes, max_read_bytes)
 
   var unreadable = 0
-  loop {
-    has_line = @lines.next_from_buffer(edit bytes, ended: false) catch _ {
-      unreadable += 1
-      continue
-    }
-
-    if not has_line { break }
-    match protocol.parse_reply(@lines.line().utf8_lossy().trim()) {
+  for heard in @listener.hear(bytes) {
+    match heard {
       some(reply) => events.push(:replied(name, reply))
       none => unreadable += 1
     }

@@ -18,3 +18,72 @@ test "requests and replies read back as they were written" (request: Request, re
   expect parse_request(request.line()) == request
   expect parse_reply(reply.line()) == reply
 }
+
+// A run of one character is short, or ends near the limit of a line, or far past it.
+type Run = short(Few) | near_limit(Few) | long
+type Few = Int where 0 <= it <= 24
+type Blank = space | tab
+
+fn Run.of(self, character: Str) -> Text {
+  character.repeat(match self {
+    :short(count) => count
+    :near_limit(count) => 4076 + count
+    :long => 10_000
+  })
+}
+
+data Gap { first: Blank, others: Blank, run: Run }
+
+fn Blank.text(self) -> Str {
+  if self is :space { " " } else { "\t" }
+}
+
+fn Gap.text(self) -> Text { "{@first.text()}{@run.of(@others.text())}" }
+
+// Returns the replies in a line, which comes in pieces between two others.
+fn heard_in(line: Str, piece_size: Int) -> List<Reply> {
+  var listener = Listener.new(), heard = List<Reply?>()
+  for piece in "{"?".repeat(5000)}\n{line}\nready\n".bytes.chunks(piece_size) {
+    heard.append(listener.hear(piece))
+  }
+
+  expect heard.first() is some(none) and heard.last() is some(some(:ready))
+  heard[..heard.size - 1].filter_map(reply => reply)
+}
+
+type PieceSize = Int where 1 <= it <= 20_000
+
+test "a refusal is heard however it's spaced, whatever follows it and however it arrives" (
+  request: Request,
+  gaps: [Gap; 2],
+  zeros: Run,
+  before_reason: Run,
+  words: Text,
+  letters: Run,
+  piece_size: PieceSize,
+) {
+  tail = "{before_reason.of(each(" ", "\t", ":"))}{words.replace("\n", "")}{letters.of("é")}"
+  if tail.get(0) is some('0'..='9') { return }  // That would be another number.
+  line =
+    "no{gaps[0].text()}{request.step.name}{gaps[1].text()}{zeros.of("0")}{request.attempt}{tail}"
+  [:no(refused, reason)] = heard_in(line, piece_size) else panic("the refusal wasn't heard")
+  whole = tail[tail.skip(0, ascii_set(" \t:"))..].trim_end()
+  expect refused == request
+  expect reason == whole or (line.size >= 4096 and whole.starts_with(reason))
+}
+
+test "a yes is heard only if it's exact and its line fits" (padding: Run, piece_size: PieceSize) {
+  (before, after) = each(("", padding.of(" ")), (padding.of(" "), ""))
+  line = "{before}yes commit 2{after}"
+  yes = Reply.yes(Request { step: :commit, attempt: 2 })
+  expect heard_in(line, piece_size) == if line.size < 4096 { [yes] } else { [] }
+
+  inexact = each("yes  commit 2", "yes\tcommit 2", "yes commit 2:", "?{before}yes commit 2")
+  expect heard_in("{inexact}{after}", piece_size).is_empty()
+}
+
+test "a reply needs its newline" {
+  var listener = Listener.new()
+  expect listener.hear("no commit 2").is_empty()
+  expect listener.hear("0\n") == [:no(Request { step: :commit, attempt: 20 }, "")]
+}
