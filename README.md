@@ -141,9 +141,15 @@ it reads the file `$SWITCHOVER_REQUEST`:
 | `commit 7` | Loads `$SWITCHOVER_CURRENT`, which has the new files |
 | `rollback 7` | Loads `$SWITCHOVER_CURRENT`, which has the old files |
 
-It replies with a line such as `yes prepare 7` or `no prepare 7 too cold`, of up to 4,096 bytes. A
-slow daemon may see only the latest request, or see one twice. Its name is in `$SWITCHOVER_NAME`.
-It isn't told of a trial, but while one lasts it can take back its yes, with `no commit 7 too warm`.
+It replies with a line such as `yes prepare 7` or `no prepare 7 too cold`. A slow daemon may see only
+the latest request, or see one twice. Its name is in `$SWITCHOVER_NAME`. It isn't told of a trial, but
+while one lasts it can take back its yes, with `no commit 7 too warm`.
+
+- A yes has just those three words, with one space between them, in a line of up to 4,096 bytes.
+- A line that begins with `no`, a step and a number, separated by spaces or tabs, refuses that request,
+  whatever follows the digits and however long it is. The reason is the rest, without leading blanks or
+  colons. It may be cut if the line is over 4,096 bytes.
+- Any other line is ignored, and **a reply doesn't count until its newline has been written.**
 
 `switchover pretend FILE...` is a stand-in that agrees to everything, unless one of its staged files
 has a line such as `rehearse refuse commit`. The last word is a request, and the one before it is
@@ -252,6 +258,7 @@ tested. It also needs any damage to be of a kind that's noticed.
 - That recovery finds just the set in force, whatever the daemons have left beside it, that the
   checksums catch damage, and that a state folder from before them opens.
 - That `install` succeeds after damage, also when earlier repairs were cut off.
+- That a refusal is heard however it's spaced and however long it is, and that an inexact yes isn't.
 - That an earlier process's pipe can't answer for a daemon.
 - That a log which stalls or fails holds nothing up, and that dropped lines are counted.
 - Deadlines, signals, and reading brewery.json.

@@ -16,8 +16,13 @@ test "a yes that doesn't say exactly what it agrees to isn't a reply" {
 
 test "requests and replies read back as they were written" (request: Request, reply: Reply) {
   expect parse_request(request.line()) == request
-  expect parse_reply(reply.line()) == reply
+  expect parse_reply(reply.line()) == match reply {
+    :no(refused, reason) => :no(refused, without_lead(reason))
+    else => reply
+  }
 }
+
+fn without_lead(reason: Str) -> Str { reason[reason.skip(0, ascii_set(" \t:"))..] }
 
 // A run of one character is short, or ends near the limit of a line, or far past it.
 type Run = short(Few) | near_limit(Few) | long
@@ -67,7 +72,7 @@ test "a refusal is heard however it's spaced, whatever follows it and however it
   line =
     "no{gaps[0].text()}{request.step.name}{gaps[1].text()}{zeros.of("0")}{request.attempt}{tail}"
   [:no(refused, reason)] = heard_in(line, piece_size) else panic("the refusal wasn't heard")
-  whole = tail[tail.skip(0, ascii_set(" \t:"))..].trim_end()
+  whole = without_lead(tail).trim_end()
   expect refused == request
   expect reason == whole or (line.size >= 4096 and whole.starts_with(reason))
 }
