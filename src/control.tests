@@ -193,3 +193,51 @@ test "an unknown name can't add a line to the answer or the log" {
   expect reply.text == "not restarted: there's no daemon called x\u{fffd}restarted logger\n"
   expect Log.lines == [`user 1000: not restarted: there's no daemon called x\x0arestarted logger`]
 }
+
+fn connect_as_brewer() -> Line {
+  Process.user.answer_next(owner)
+  Sockets.peer_credentials.answer_next(:known(Credentials { process: 9, user: brewer, group: 9 }))
+  var line = Line.new(net.connect_at("./control.sock"))
+  expect tasks.limit_waits(1s, () => line.receive<Greeting>()) == :welcome
+  line
+}
+
+fn prompt_answer(edit line: Line) -> Answer { tasks.limit_waits(1s, () => line.receive<Answer>()) }
+
+type Crowd = Int where 0 <= it <= 140
+type Idlers = Int where 0 <= it < 32
+
+// No daemon ever becomes ready here. Idlers take up places too, but always leave one.
+test "however many restarts are called for, 100 wait and every other call is answered at once" (
+  crowd: Crowd,
+  idlers: Idlers,
+  callers_leave: Bool,
+) {
+  _ = store.install("state", settings_with("old"), owner)
+  listener = listen(".")
+  tasks.cancel_when(
+    () => {
+      var connected = List<Line>()
+      for _ in 0..idlers { connected.push(connect_as_brewer()) }
+      for at in 0..crowd {
+        var line = connect_as_brewer()
+        line.send(Call.restart(if at % 2 == 0 { "logger" } else { "chiller" }))
+        if at >= 100 {
+          text = "not restarted: too many restarts are waiting\n"
+          expect prompt_answer(edit line) == Answer { text, is_success: false }
+        }
+
+        if not callers_leave { connected.push(line) }
+      }
+
+      for call in [Call.status, Call.history(1), Call.keep(2), Call.undo(2)] {
+        var line = connect_as_brewer()
+        line.send(call)
+        expect prompt_answer(edit line).is_success == (call is :status | :history(_))
+      }
+
+      expect Restarts.take_arrivals().size == min(crowd, 100)
+    },
+    () => serve(listener, "state", [brewer]),
+  )
+}
