@@ -37,6 +37,8 @@
 16. `restart` only prints `restarted` once a process that began after the call arrived is ready.
 17. A daemon never has two processes at once.
 18. A set that's handed in never mixes the files of two folders.
+19. A trial is never committed over an affected daemon's refusal, or an `undo` that was sent in time,
+    however many restarts are waiting.
 
 ## Other rules
 - A set is a flat folder. Hidden names are left out, a subfolder is refused, and so is a set that
@@ -45,7 +47,8 @@
 - If a set's folder is replaced while it's read, the one that was there at first is taken. But a set
   that has links in it may then be refused.
 - One call on the socket may be 64 MiB, which is about 48 MiB of files, and has 30 s to arrive. Its
-  caller has 30 s to read the answer. 32 callers are served at once, and the rest wait.
+  caller has 30 s to read the answer. 32 callers are served at once, and the rest wait. A restart
+  isn't one of the 32 once its call has arrived.
 - Only one switch runs at a time, and a second is declined, not queued. A switch goes on if its
   caller leaves.
 - A set that's already in force, or that's declined, gets no number and no row in the history. But
@@ -71,8 +74,8 @@
 - A daemon has died once its own process has. Any helpers that it started then get SIGTERM, and
   SIGKILL after `stop_ms`, and `status` shows it as `stopping` until they're gone.
 - A daemon that dies, or isn't ready in time, is started again a second after that, with no limit.
-- `restart` is declined only for an unknown name. It skips that pause of a second, and disturbs no
-  switch or trial that doesn't affect the daemon.
+- `restart` skips that pause of a second, and disturbs no switch or trial that doesn't affect the daemon.
+  An unknown name is declined as such, even when 100 restarts are waiting.
 - To a switch or a trial that affects it, a daemon has died as soon as `restart` begins to stop it, and
   the report says `died`. Its new process starts on the old set, without waiting for the others to go back.
 - `restart` of a daemon that a revert has left out waits for the revert's outcome, by rule 2.

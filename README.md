@@ -107,10 +107,12 @@ gets too, as in `user 1001: restarted logger`.
 | `restarted logger` | 0 | A process that began after the call arrived is ready |
 | `couldn't restart logger` | 1 | It died first, or wasn't ready within `start_ms`. The supervisor goes on trying |
 | `not restarted: there's no daemon called boiler` | 1 | Nothing was changed |
+| `not restarted: too many restarts are waiting` | 1 | 100 are, counting those whose callers have left. Nothing was changed |
 
 It exits with 2 and 3 as `apply` does, and the restart goes on if its caller leaves. Calls that overlap
 may share one new process. A restart takes no number and has no row in `history`. It doesn't restart or
-signal the daemons that depend on that one, and works during a switch or a trial.
+signal the daemons that depend on that one, and works during a switch or a trial. Calls that are waiting
+hold up no other command, though a switch that affects the daemon does wait for it to start.
 
 **Restarting a daemon that's affected by a switch or a trial under way rolls that attempt back,** as any
 death of that daemon would. So the attempt's other daemons are sent `rollback`, and the new process starts
@@ -211,6 +213,7 @@ and what falls in them is only tested:
   gone. For those that a rollback or a revert restarts, that's only tested.
 - An attempt isn't committed if `restart` stopped a daemon that had to agree to it, whether while the
   answers were collected or during the trial.
+- At most 100 wait. One is only declined as too many when 100 do, and then it isn't passed on.
 
 **Recovery** (src/lineage.stet has the argument)
 - Every entry that's saved names the last set that was committed before it. From such a journal,
@@ -252,6 +255,7 @@ tested. It also needs any damage to be of a kind that's noticed.
   stops no healthy daemon before asking it.
 - That a restart does happen, without waiting for other work or disturbing other daemons, when it's
   answered with `couldn't restart`, and what it logs.
+- That waiting restarts hold up no other command.
 - That the supervisor exits with 2, and says why, when a commit is in doubt.
 - That no daemon outlives its supervisor for long, and that a process and its helpers really are gone
   when they're reported to be.

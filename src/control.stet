@@ -1,6 +1,7 @@
 // Serves the control socket.
 import error
 import net
+import semaphore
 import sockets
 import system
 import tasks
@@ -14,7 +15,10 @@ import ./roster { Board }
 import ./switch { Verdict }
 import ./trial { Countdown, Ruling, Trial }
 
+// A restart that's waiting isn't one of these.
 const max_callers = 32
+
+shared port Places = semaphore.Semaphore
 
 // How long a caller has to send its call, and to read its answer.
 const caller_time_limit = 30s
@@ -31,13 +35,15 @@ pub fn listen(brewery_folder: Path) -> net.Conn {
 }
 
 pub fn serve(listener: net.Conn, state: Path, staff: [u32]) {
-  tasks.workers(
-    max_tasks: max_callers,
-    () => listener.next_client(),
-    connection => {
-      serve_caller(Line.new(connection), state, staff) catch e { Log.line("a call failed: {e}") }
-    },
-  )
+  with Places = semaphore.Semaphore.new(max_callers) {
+    tasks.workers(
+      max_tasks: max_callers + restarts.max_waiting,
+      () => listener.next_client(),
+      connection => {
+        serve_caller(Line.new(connection), state, staff) catch e { Log.line("a call failed: {e}") }
+      },
+    )
+  }
 }
 
 fn serve_caller(take line: Line, state: Path, staff: [u32]) {
@@ -54,16 +60,34 @@ fn serve_caller(take line: Line, state: Path, staff: [u32]) {
 
   claim before Line.send<Answer>(_, sent) { last answer(_, _, _, _) returned sent }
 
+  waiter = semaphore.with_permit(Places, () => {
+    user = try greet(line, staff)
+    call = tasks.limit_waits(caller_time_limit, () => line.receive<Call>())
+    if call is :restart(_) { return some((call, user)) }
+    respond(line, call, state, user)
+    none
+  })
+
+  // A restart can take as long as its daemon does, so it gives up its place first.
+  if waiter is some((call, user)) { respond(line, call, state, user) }
+}
+
+// Returns the caller's user ID, or none if they've been turned away.
+fn greet(line: Line, staff: [u32]) -> Int? {
   :known(caller) = Sockets.peer_credentials(line.connection)
     else fail error.other("the caller can't be identified")
   if caller.user != Process.user() and not staff.any(member => member == caller.user) {
     Log.line("turned away user {caller.user}, who isn't staff")
-    return line.send(Greeting.not_staff(caller.user))
+    line.send(Greeting.not_staff(caller.user))
+    return none
   }
 
   line.send(Greeting.welcome)
-  call = tasks.limit_waits(caller_time_limit, () => line.receive<Call>())
-  reply = answer(call, state, caller.user, begun => announce(line, begun))
+  caller.user
+}
+
+fn respond(line: Line, call: Call, state: Path, user: Int) {
+  reply = answer(call, state, user, begun => announce(line, begun))
   tasks.limit_waits(caller_time_limit, () => {
     if call is :try_out(_, _) { line.send(Notice.no_more) }
     line.send(reply)

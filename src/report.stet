@@ -39,6 +39,7 @@ pub fn restart(name: Str, ending: restarts.Outcome) -> Text {
     :restarted => "restarted {name}"
     :failed => "couldn't restart {name}"
     :no_such_daemon => "not restarted: there's no daemon called {name}"
+    :too_many => "not restarted: too many restarts are waiting"
   }
 }
 

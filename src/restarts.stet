@@ -1,10 +1,14 @@
 // Passes staff's calls for a restart to the task that runs the daemons, and passes the outcomes
-// back. Unlike the desk, it takes any number at once, whatever else is under way.
+// back. Unlike the desk, it takes many at once, whatever else is under way.
 import tasks
 import ./brewery { Brewery }
 import ./sets { Name }
 
-pub type Outcome = restarted | failed | no_such_daemon
+pub const max_waiting = 100
+
+pub type Outcome = restarted | failed | no_such_daemon | too_many
+
+type Receipt = slip(number: Int) | no_such_daemon | too_many
 
 type Stage = arrived | in_hand | answered(is_ready: Bool)
 data Slip { daemon: Name, stage: Stage }
@@ -12,6 +16,7 @@ data Slip { daemon: Name, stage: Stage }
 // There's a slip for each caller, from when its call arrives until it collects the answer.
 pub type Slips { daemons: List<Name>, by_number: Map<Int, Slip> = Map(), next_number: Int = 0 }
   claim every number, _ in @by_number { number < @next_number }
+  claim @by_number.size <= max_waiting
 
 pub shared port Restarts = Slips { hand_in, has_arrivals, take_arrivals, answer, collect }
 
@@ -21,13 +26,19 @@ const changed = tasks.Notify.new()
 pub fn submit(name: Str) -> Outcome {
   // The outcome is what's on this caller's own slip.
   claim before Restarts.hand_in(given) { given == name }
-  claim before Restarts.collect(number) { Restarts.hand_in returned some(number) }
+  claim before Restarts.collect(number) { Restarts.hand_in returned :slip(number) }
   claim if succeeds {
-    (Restarts.hand_in returned none and result is :no_such_daemon)
+    (Restarts.hand_in returned :no_such_daemon and result is :no_such_daemon)
+      or (Restarts.hand_in returned :too_many and result is :too_many)
       or Restarts.collect returned some(result)
   }
 
-  number = Restarts.hand_in(name) else return :no_such_daemon
+  number = match Restarts.hand_in(name) {
+    :slip(number) => number
+    :no_such_daemon => return :no_such_daemon
+    :too_many => return :too_many
+  }
+
   :ok(outcome) = changed.wait_for_item(() => Restarts.collect(number)) else fail NoAnswer {}
   outcome
 }
@@ -44,23 +55,24 @@ pub fn Slips.new(brewery: Brewery) -> Slips {
   Slips { daemons: brewery.daemons.map(daemon => daemon.name) }
 }
 
-// Returns the slip's number, or none if there's no such daemon.
-fn Slips.hand_in(edit self, name: Str) -> Int? {
-  claim (result is none) == every daemon in @daemons { daemon != name }
+fn Slips.hand_in(edit self, name: Str) -> Receipt {
+  claim (result is :no_such_daemon) == every daemon in @daemons { daemon != name }
+  claim if result is :too_many { @by_number.size == 100 }
   claim match result {
-    some(number) => not (old @by_number).has(number)
+    :slip(number) => not (old @by_number).has(number)
       and @by_number.get(number) is some(slip)
       and slip.daemon == name
       and slip.stage is :arrived
-    none => identical(self, old self)
+    :no_such_daemon | :too_many => identical(self, old self)
   }
 
-  daemon = try @daemons.first_where(each => each == name)
+  daemon = @daemons.first_where(each => each == name) else return :no_such_daemon
+  if @by_number.size == max_waiting { return :too_many }
   number = @next_number
   @next_number += 1
   @by_number[number] = Slip { daemon, stage: :arrived }
   changed.wake_all()
-  number
+  :slip(number)
 }
 
 fn Slips.has_arrivals(self) -> Bool { @by_number.any((_, slip) => slip.stage is :arrived) }

@@ -7,13 +7,17 @@ test "a name that no daemon has is declined, and nothing is handed in" {
   expect not Restarts.has_arrivals()
 }
 
+fn slip_for(name: Str) -> Int {
+  :slip(number) = Restarts.hand_in(name) else panic("it was declined")
+  number
+}
+
 test "an answer reaches just the calls for that daemon that had been taken" {
-  (first, second, other) =
-    (Restarts.hand_in("logger"), Restarts.hand_in("logger"), Restarts.hand_in("chiller"))
+  (first, second, other) = (slip_for("logger"), slip_for("logger"), slip_for("chiller"))
   expect Restarts.take_arrivals() == ["logger", "logger", "chiller"]
-  late = Restarts.hand_in("logger")
+  late = slip_for("logger")
   Restarts.answer("logger", true)
-  expect [first, second, other, late].map(number => Restarts.collect(number else panic("known")))
+  expect [first, second, other, late].map(number => Restarts.collect(number))
     == [some(:restarted), some(:restarted), none, none]
   expect Restarts.take_arrivals() == ["logger"]
 }
