@@ -73,12 +73,15 @@ class Brewery:
         if failure:
             print(self.log()[-3000:])
 
-    def start(self):
+    def start(self, *options):
         """Starts a supervisor with a new log, and waits for its daemons."""
+        self.folder = os.getcwd()
         pathlib.Path("log").unlink(missing_ok=True)
         with open("log", "a") as log:
             stderr = self.stderr or log
-            self.supervisor = subprocess.Popen([PROGRAM, "serve"], stdout=log, stderr=stderr)
+            self.supervisor = subprocess.Popen(
+                [PROGRAM, "serve", *options], stdout=log, stderr=stderr
+            )
         try:
             wait_until(self.is_ready, "all are ready")
         except (AssertionError, subprocess.TimeoutExpired):
@@ -99,7 +102,7 @@ class Brewery:
 
     def pids(self, name):
         """Returns this daemon's processes, with the one that the supervisor started first."""
-        marker = f"SWITCHOVER_REQUEST={os.getcwd()}/state/daemons/{name}/request".encode()
+        marker = f"SWITCHOVER_REQUEST={self.folder}/state/daemons/{name}/request".encode()
         found = {pid: parent for pid, (parent, env) in process_table().items() if marker in env}
         return sorted(found, key=lambda pid: found[pid] in found)
 
