@@ -510,3 +510,73 @@ test "whenever its folder is replaced, a set is taken whole or not at all" with 
     if operation == 40 { expect beer == "lager" }
   })
 }
+
+type Upheaval =
+  | move_brewery
+  | move_state
+  | replace_state
+  | move_journal
+  | empty_journal
+  | empty_state
+
+// Returns what has been moved, and where to.
+fn cause(upheaval: Upheaval) -> (Path, Path)? {
+  (from, to): (Path, Path) = match upheaval {
+    :move_brewery => ("old", "away")
+    :move_state | :replace_state => ("old/state", "old/away")
+    :move_journal => ("old/state/journal", "old/away")
+    :empty_journal | :empty_state => {
+      folder: Path = if upheaval is :empty_state { "old/state" } else { "old/state/journal" }
+      for name in io.list_names(folder) { io.remove_tree("{folder}/{name}", durable: false) }
+      return none
+    }
+  }
+
+  io.rename(from, to, durable: false)
+  if upheaval is :replace_state { io.make_folders(from) }
+  (from, to)
+}
+
+fn serve_old() -> HostProcess {
+  supervisor = start_command("-b /here/old serve")
+  expect becomes_true(5s, () => run_command("-b /here/old status").exit_code == 0)
+  supervisor
+}
+
+test "whenever state/ is moved or emptied, nothing is made in its place and the report is true"
+    with scenarios {
+  in_brewery(() => {
+    write_file("old/brewery.json", `{"daemons": []}`)
+    for beer in ["ale", "lager"] { write_beer(beer, beer) }
+    expect run_command("-b old install ale").exit_code == 0
+    supervisor = serve_old()
+    (upheaval, operation) = (each(Upheaval.all), each(1..=120))
+    (result, moved) = sim.pause_at_file_operation(
+      operation,
+      1m,
+      () => run_command("-b /here/old apply lager"),
+      _ => main_host().run_function(() => cause(upheaval) catch e { panic("{e}") }),
+    )
+
+    if operation == 120 { expect moved is none }  // So no operation was left out.
+    supervisor.signal(:term)
+    expect supervisor.wait_for_exit(1m) is not none
+    if moved is some(some((from, to))) {
+      meanwhile(() => {
+        if upheaval is :replace_state { io.remove(from) }
+        expect not io.exists(from)
+        io.rename(to, from)
+      })
+    }
+
+    // What has been deleted can't survive, but nothing else may come into force.
+    next = start_command("-b /here/old serve")
+    if next.wait_for_exit(5s) is not none {
+      expect upheaval is :empty_journal | :empty_state
+      return
+    }
+
+    expect run_command("-b /here/old status").stdout
+      == "in force: attempt {if result.exit_code == 0 { 2 } else { 1 }}\n"
+  })
+}
