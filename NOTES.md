@@ -91,6 +91,10 @@
 - SIGTERM, SIGINT or SIGHUP stops the daemons, and abandons a switch that's under way.
 - If the disk fails, the attempt is rolled back. But if the link can't be turned back, or it's unclear
   whether the journal saved the commit, the supervisor stops every daemon and exits with 2.
+- An attempt that's under way goes on in state/ wherever that's moved, so a trial can still be kept. If
+  its journal is gone or empty when it would be committed, it's rolled back as for a failed disk.
+- state/ also counts as moved if the path that `serve` was given no longer leads to it, or if only a new
+  link does. That reason comes before any other for declining a call.
 - `status` and `history` sync the journal before they answer, and exit with 1 if they can't.
 - A damaged entry that isn't the latest keeps nothing from starting. Its row in `history` has `-` for
   what's unknown. `status` exits with 1 if the latest is damaged while the supervisor runs.

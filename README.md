@@ -108,6 +108,7 @@ gets too, as in `user 1001: restarted logger`.
 | `couldn't restart logger` | 1 | It died first, or wasn't ready within `start_ms`. The supervisor goes on trying |
 | `not restarted: there's no daemon called boiler` | 1 | Nothing was changed |
 | `not restarted: too many restarts are waiting` | 1 | 100 are, counting those whose callers have left. Nothing was changed |
+| `not restarted: state/ has been moved or emptied` | 1 | It has been moved. Nothing was changed |
 
 It exits with 2 and 3 as `apply` does, and the restart goes on if its caller leaves. Calls that overlap
 may share one new process. A restart takes no number and has no row in `history`. It doesn't restart or
@@ -129,6 +130,17 @@ listed as changed. `history` shows a damaged entry with the outcome `damaged`.
 It doesn't notice deliberate forgery, an entry that has been deleted, or damage that's done while the
 supervisor runs. A state folder from before there were checksums still opens, and is unchecked until
 its next committed switch or install. The earlier program can't read the entries that this one saves.
+
+## Moving the brewery
+
+Stop the supervisor before you move the brewery's folder or state/. While state/ isn't at the full path
+where `serve` found it, or its journal is gone or empty, `apply` and `revert` are declined, and `status`
+and `history` exit with 1. After a move, `restart` is declined too. Each gives the reason
+`state/ has been moved or emptied`. A copy at that path doesn't count. Nothing is made there, and
+everything works again once the folder is back.
+
+An attempt that's under way may end either way, and is reported truthfully. But the daemons look for
+their files at the old path. So one that dies or has to be restarted stays down until the folder is back.
 
 ## Writing a daemon
 
@@ -239,6 +251,8 @@ tested. It also needs any damage to be of a kind that's noticed.
   `revert` exit with 0 if the answer says that the set is in force, and otherwise with 1.
 - `keep` and `undo` exit with 0 if the answer says that they were accepted and had the outcome that they
   asked for. `restart` exits with 0 if the answer is `restarted`. Any other answer gives 1.
+- No set, revert or restart is passed on unless the check that state/ is in its place has passed, nor a
+  set or a revert unless the check for an emptied journal has. What those checks notice is only tested.
 - A command exits with 3 if its call was sent and no answer came.
 - A call holds the set, number or name that staff gave.
 - `apply` never reports success without calling the supervisor. For the other commands that's only tested.
@@ -261,6 +275,7 @@ tested. It also needs any damage to be of a kind that's noticed.
   when they're reported to be.
 - That recovery finds just the set in force, whatever the daemons have left beside it, that the
   checksums catch damage, and that a state folder from before them opens.
+- That a commit goes into state/ wherever that has been moved, and that nothing is made in its place.
 - That `install` succeeds after damage, also when earlier repairs were cut off.
 - That a refusal is heard however it's spaced and however long it is, and that an inexact yes isn't.
 - That an earlier process's pipe can't answer for a daemon.

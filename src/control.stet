@@ -1,5 +1,6 @@
 // Serves the control socket.
 import error
+import io
 import net
 import semaphore
 import sockets
@@ -7,11 +8,13 @@ import system
 import tasks
 import unix
 import ./calls { Answer, Call, Greeting, Line, Notice }
+import ./damage { Damage }
 import ./desk { Desk, Job }
-import ./journal { Entry }
+import ./journal { Entry, Record }
 import ./report
 import ./restarts
 import ./roster { Board }
+import ./state_folder { MovedOrEmptied, StateFolder }
 import ./switch { Verdict }
 import ./trial { Countdown, Ruling, Trial }
 
@@ -34,7 +37,7 @@ pub fn listen(brewery_folder: Path) -> net.Conn {
   }
 }
 
-pub fn serve(listener: net.Conn, state: Path, staff: [u32]) {
+pub fn serve(listener: net.Conn, state: StateFolder, staff: [u32]) {
   with Places = semaphore.Semaphore.new(max_callers) {
     tasks.workers(
       max_tasks: max_callers + restarts.max_waiting,
@@ -46,7 +49,7 @@ pub fn serve(listener: net.Conn, state: Path, staff: [u32]) {
   }
 }
 
-fn serve_caller(take line: Line, state: Path, staff: [u32]) {
+fn serve_caller(take line: Line, state: StateFolder, staff: [u32]) {
   // Nothing is done for anyone but the staff and the supervisor's own user.
   claim before answer(_, _, user, _) {
     (last Sockets.peer_credentials(_) returned :known(peer) and peer.user == user)
@@ -86,7 +89,7 @@ fn greet(line: Line, staff: [u32]) -> Int? {
   caller.user
 }
 
-fn respond(line: Line, call: Call, state: Path, user: Int) {
+fn respond(line: Line, call: Call, state: StateFolder, user: Int) {
   reply = answer(call, state, user, begun => announce(line, begun))
   tasks.limit_waits(caller_time_limit, () => {
     if call is :try_out(_, _) { line.send(Notice.no_more) }
@@ -100,7 +103,7 @@ fn announce(line: Line, begun: Trial) {
   tasks.limit_waits(caller_time_limit, () => line.send(notice)) catch _ {}
 }
 
-fn answer(call: Call, state: Path, user: Int, on_trial: fn(Trial)) -> Answer {
+fn answer(call: Call, state: StateFolder, user: Int, on_trial: fn(Trial)) -> Answer {
   claim before desk.submit(job, _) {
     match call {
       :apply(files) => identical(job, Job { order: :apply(files), user })
@@ -129,7 +132,7 @@ fn answer(call: Call, state: Path, user: Int, on_trial: fn(Trial)) -> Answer {
 
   // The answer to a set is its verdict, and it's a success just when that set is in force.
   claim if succeeds and call is :apply(_) | :try_out(_, _) | :revert(_) {
-    any desk.submit(_, _) returned verdict {
+    is_declined(result) or any desk.submit(_, _) returned verdict {
       result.text == report.in_full(verdict) and result.is_success == leaves_in_force(verdict)
     }
   }
@@ -138,28 +141,49 @@ fn answer(call: Call, state: Path, user: Int, on_trial: fn(Trial)) -> Answer {
   // that's ready.
   claim before restarts.submit(name) { call is :restart(named) and named == name }
   claim if succeeds and call is :restart(name) {
-    any restarts.submit(_) returned outcome {
+    is_declined(result) or any restarts.submit(_) returned outcome {
       result.text == report.printable([report.restart(name, outcome)])
         and result.is_success == (outcome is :restarted)
     }
   }
 
+  // No work is handed in before state/ has been found in its place, nor a set without a journal.
+  claim before desk.submit(_, _) {
+    StateFolder.check_place returned _ and journal.check_not_emptied returned _
+  }
+
+  claim before restarts.submit(_) { StateFolder.check_place returned _ }
+
   match call {
-    :apply(files) => submit(Job { order: :apply(files), user }, on_trial)
-    :try_out(files, seconds) => submit(Job { order: :try_out(files, seconds), user }, on_trial)
-    :revert(to) => submit(Job { order: :revert(to), user }, on_trial)
+    :apply(files) => submit(state, Job { order: :apply(files), user }, on_trial)
+    :try_out(files, seconds) =>
+      submit(state, Job { order: :try_out(files, seconds), user }, on_trial)
+    :revert(to) => submit(state, Job { order: :revert(to), user }, on_trial)
     :keep(attempt) => end_trial(attempt, :keep)
     :undo(attempt) => end_trial(attempt, :undo(user))
-    :restart(name) => restart(name, user)
+    :restart(name) => restart(state, name, user)
     :status => from_journal(() => {
-      latest = journal.latest(state, 1)[0].entry()
-      report.status(latest, Board.read(), countdown())
+      report.status(latest(state, 1)[0].entry(), Board.read(), countdown())
     })
-    :history(count) => from_journal(() => report.history(journal.latest(state, count), countdown()))
+    :history(count) => from_journal(() => report.history(latest(state, count), countdown()))
   }
 }
 
-fn submit(job: Job, on_trial: fn(Trial)) -> Answer {
+spec fn is_declined(reply: Answer) -> Bool {
+  (StateFolder.check_place failed _ or journal.check_not_emptied failed _)
+    and desk.submit never called
+    and restarts.submit never called
+    and not reply.is_success
+}
+
+fn submit(state: StateFolder, job: Job, on_trial: fn(Trial)) -> Answer {
+  {
+    state.check_place()
+    journal.check_not_emptied(state)
+  } catch e {
+    return Answer { text: report.in_full(:refused("{e}")), is_success: false }
+  }
+
   verdict = desk.submit(job, on_trial)
   is_in_force = verdict is :unchanged | :attempted(Entry { outcome: :committed, .. })
   Answer { text: report.in_full(verdict), is_success: is_in_force }
@@ -172,11 +196,22 @@ fn end_trial(attempt: Int, ruling: Ruling) -> Answer {
   Answer { text: report.in_full(verdict), is_success: is_kept == (ruling is :keep) }
 }
 
-fn restart(name: Str, user: Int) -> Answer {
+fn restart(state: StateFolder, name: Str, user: Int) -> Answer {
+  state.check_place() catch e { return logged(user, report.not_restarted("{e}"), false) }
   outcome = restarts.submit(name)
-  line = report.restart(name, outcome)
+  logged(user, report.restart(name, outcome), outcome is :restarted)
+}
+
+fn logged(user: Int, line: Text, is_success: Bool) -> Answer {
   Log.line(system.unquoted_line("user {user}: {line}"))
-  Answer { text: report.printable([line]), is_success: outcome is :restarted }
+  Answer { text: report.printable([line]), is_success }
+}
+
+fn latest(state: StateFolder, count: Size) -> List<Record> {
+  state.check_place()
+  records = journal.latest(state, max(count, 1))
+  if records.is_empty() { fail MovedOrEmptied {} }
+  copy records.last_items(count)
 }
 
 fn countdown() -> Countdown? { (try Desk.trial()).countdown(Clock.monotonic()) }
@@ -189,9 +224,10 @@ spec fn leaves_in_force(verdict: Verdict) -> Bool {
   }
 }
 
-fn from_journal<E: Shown>(show: fn() -> Text fails E) -> Answer {
+fn from_journal(show: fn() -> Text fails MovedOrEmptied | Damage | io.Error) -> Answer {
   text = show() catch e {
-    return Answer { text: report.printable(["the journal can't be read: {e}"]), is_success: false }
+    reason = if e is MovedOrEmptied(_) { "{e}" } else { "the journal can't be read: {e}" }
+    return Answer { text: report.printable([reason]), is_success: false }
   }
 
   Answer { text }

@@ -4,7 +4,7 @@ import system { FakeDisk, FakeLog }
 import ./brewery
 import ./client
 import ./desk { Desk, Tray }
-import ./helpers { brewery_json, max_changes, settings_with }
+import ./helpers { brewery_json, max_changes, settings_with, state_here }
 import ./restarts { Restarts, Slips }
 import ./sets { Name }
 import ./store
@@ -21,11 +21,11 @@ const brewer = 1000
 
 // Runs `caller` against a control socket, on which the system identifies it as `peer`.
 fn call_as(peer: Credentials?, caller: fn()) {
-  _ = store.install("state", settings_with("old"), owner)
+  _ = store.install(state_here(), settings_with("old"), owner)
   Process.user.answer_next(owner)
   Sockets.peer_credentials.answer_next(if peer is some(known) { :known(known) } else { :unknown })
   listener = listen(".")
-  tasks.cancel_when(caller, () => serve(listener, "state", [brewer]))
+  tasks.cancel_when(caller, () => serve(listener, state_here(), [brewer]))
 }
 
 test "the staff and the supervisor's own user are served" {
@@ -57,7 +57,7 @@ test "a caller who doesn't send a call, or doesn't read the answer, is dropped a
   call_as(Credentials { process: 9, user: brewer, group: 9 }, () => {
     // This makes the history too long for the socket's buffer.
     changed = List.filled(1000, Name("n".repeat(200)))
-    journal.save("state", Entry { ..journal.load("state", 1), changed })
+    journal.save(state_here(), Entry { ..journal.load(state_here(), 1), changed })
 
     line = Line.new(net.connect_at("./control.sock"))
     if sends_call { line.send(Call.history(1)) }
@@ -85,9 +85,9 @@ fn dawdle(bytes_at_a_time: Int) {
 // callers who read a little that show the supervisor's own limit at work.
 test "32 callers who read their answers slowly or never hold up the next for just 30 s" {
   bytes_at_a_time = each(0, 32_768)
-  _ = store.install("state", settings_with("old"), owner)
+  _ = store.install(state_here(), settings_with("old"), owner)
   changed = List.filled(2000, Name("n".repeat(200)))
-  journal.save("state", Entry { ..journal.load("state", 1), changed })
+  journal.save(state_here(), Entry { ..journal.load(state_here(), 1), changed })
   for _ in 0..33 {
     Process.user.answer_next(owner)
     Sockets.peer_credentials.answer_next(:known(Credentials { process: 9, user: brewer, group: 9 }))
@@ -103,7 +103,7 @@ test "32 callers who read their answers slowly or never hold up the next for jus
     },
     () => {
       _ = tasks.all(
-        () => serve(listener, "state", [brewer]),
+        () => serve(listener, state_here(), [brewer]),
         () => tasks.map_index(32, _ => dawdle(bytes_at_a_time) catch e { panic("{e}") }),
       )
     },
@@ -112,16 +112,16 @@ test "32 callers who read their answers slowly or never hold up the next for jus
 
 // Callers are served while a commit waits for the disk. A snapshot is the disk as they'd find it.
 test "a commit that status or history has shown outlasts a power cut" {
-  _ = store.install("state", settings_with("old"), owner)
+  _ = store.install(state_here(), settings_with("old"), owner)
   Disk.snapshot_at = each(0..max_changes)
-  _ = store.install("state", settings_with("new"), owner)
+  _ = store.install(state_here(), settings_with("new"), owner)
   call = each(Call.status, Call.history(9))
   midway = Disk.at_snapshot()
   with Fs, Disk, FileInfo, FileControl = take midway {
-    shown = answer(call, "state", brewer, _ => {}).text
+    shown = answer(call, state_here(), brewer, _ => {}).text
     Disk.restart(0)
     is_shown = shown.contains("in force: attempt 2") or shown.count("committed") == 2
-    expect store.recover("state").in_force == if is_shown { 2 } else { 1 }
+    expect store.recover(state_here()).in_force == if is_shown { 2 } else { 1 }
   }
 }
 
@@ -189,7 +189,7 @@ test "a restart goes on, and is logged, if its caller leaves" {
 }
 
 test "an unknown name can't add a line to the answer or the log" {
-  reply = answer(:restart("x\nrestarted logger"), "state", brewer, _ => {})
+  reply = answer(:restart("x\nrestarted logger"), state_here(), brewer, _ => {})
   expect reply.text == "not restarted: there's no daemon called x\u{fffd}restarted logger\n"
   expect Log.lines == [`user 1000: not restarted: there's no daemon called x\x0arestarted logger`]
 }
@@ -213,7 +213,7 @@ test "however many restarts are called for, 100 wait and every other call is ans
   idlers: Idlers,
   callers_leave: Bool,
 ) {
-  _ = store.install("state", settings_with("old"), owner)
+  _ = store.install(state_here(), settings_with("old"), owner)
   listener = listen(".")
   tasks.cancel_when(
     () => {
@@ -238,6 +238,6 @@ test "however many restarts are called for, 100 wait and every other call is ans
 
       expect Restarts.take_arrivals().size == min(crowd, 100)
     },
-    () => serve(listener, "state", [brewer]),
+    () => serve(listener, state_here(), [brewer]),
   )
 }

@@ -1,5 +1,7 @@
 // Values that several modules' tests share.
+import io
 import ./sets { Files, Name }
+import ./state_folder { StateFolder }
 
 pub fn files_of(texts: [(Name, Str)]) -> Files {
   var files = Files()
@@ -27,3 +29,9 @@ pub fn settings_with(chiller: Str) -> Files {
 
 // A switch makes fewer changes to the disk than this, as a test in switch.tests checks.
 pub const max_changes = 50
+
+// This opens it anew each time, since a handle doesn't outlast a power cut.
+pub fn state_here() -> StateFolder {
+  if not io.exists("state") { io.make_folders("state") }
+  StateFolder.open("state")
+}

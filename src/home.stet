@@ -4,11 +4,12 @@ import file_details
 import io
 import ./brewery { Brewery }
 import ./sets { Files }
+import ./state_folder { StateFolder }
 
 // The right to change the state folder, which lasts until this is dropped.
 pub type Home {
   pub readonly folder: Path,
-  pub readonly state: Path,
+  pub readonly state: StateFolder,
   pub readonly brewery: Brewery,
   supervisor_lock: io.Lock,
   // Every daemon inherits this lock, so it's held for as long as any of them lives, even after its
@@ -19,15 +20,16 @@ pub type Home {
 // Returns once no other supervisor is running, and no daemon that an earlier one started.
 pub fn open(folder: Path) -> Home {
   declared = brewery.parse(io.read("{folder}/brewery.json"))
-  state: Path = "{folder}/state"
-  io.make_private_folders(state)
-  supervisor_lock = io.lock("{state}/supervisor.lock", 0s) catch io.Error { reason: :busy, .. } {
+  path: Path = "{folder}/state"
+  io.make_private_folders(path)
+  state = StateFolder.open(path)
+  supervisor_lock = io.lock("{path}/supervisor.lock", 0s) catch io.Error { reason: :busy, .. } {
     fail error.other("another supervisor is running in {folder.display()}")
   }
 
-  daemons_lock = io.lock("{state}/daemons.lock", 0s) catch io.Error { reason: :busy, .. } {
+  daemons_lock = io.lock("{path}/daemons.lock", 0s) catch io.Error { reason: :busy, .. } {
     Log.line("waiting for an earlier supervisor's daemons to end")
-    io.lock("{state}/daemons.lock")
+    io.lock("{path}/daemons.lock")
   }
 
   Home { folder, state, brewery: declared, supervisor_lock, daemons_lock }

@@ -6,6 +6,7 @@ import ./ballot { Objection }
 import ./damage { Checksums, Damage }
 import ./protocol { Attempt, Step }
 import ./sets { Name }
+import ./state_folder { MovedOrEmptied, StateFolder }
 
 pub data Entry {
   attempt: Attempt,
@@ -74,10 +75,12 @@ pub fn Entry.checksums_in_force(self) -> Checksums? {
   if @outcome is :committed { @checksums } else { @previous_checksums }
 }
 
-pub fn save(state: Path, entry: Entry) {
+// Only `install` does this, so a supervisor never begins a second journal while the first is away.
+pub fn create(state: StateFolder) { state.folder.make_folders("journal") }
+
+pub fn save(state: StateFolder, entry: Entry) {
   members = json.encode(entry).trim_prefix("\{")
-  io.make_folders(folder_in(state))
-  io.save("{state}/journal/{name_of(entry.attempt)}", sealed("{members}\n"))
+  state.folder.save("journal/{name_of(entry.attempt)}", sealed("{members}\n"))
 }
 
 // An entry's first member is the checksum of every byte that follows it.
@@ -85,12 +88,11 @@ fn sealed(rest: [u8]) -> List<u8> {
   concat(["\{\"checksum\":\"{damage.checksum(rest)}\",", rest])
 }
 
-pub fn load(state: Path, attempt: Attempt) -> Entry {
+pub fn load(state: StateFolder, attempt: Attempt) -> Entry {
   claim if succeeds { result.attempt == attempt }
 
-  name = name_of(attempt)
-  file = "journal/{name}"
-  saved = io.read("{state}/journal/{name}") catch e { fail damage.unreadable(file, e) }
+  file = "journal/{name_of(attempt)}"
+  saved = state.folder.read(file) catch e { fail damage.unreadable(file, e) }
   entry = parse(saved) else fail Damage { file, problem: "it has changed since it was saved" }
 
   // Recovery numbers the next attempt from this one, so a wrong number could be used twice.
@@ -112,17 +114,17 @@ fn parse(saved: [u8]) -> Entry? {
 }
 
 // Returns up to `count` entries, of which the newest is last.
-pub fn latest(state: Path, count: Size) -> List<Record> {
+pub fn latest(state: StateFolder, count: Size) -> List<Record> {
   // An entry can be read before it's durable, if its writer is waiting for the disk or was killed.
   // So the journal is synced after it's read, and a power cut can't undo what's returned.
   claim if succeeds {
-    (after load(_, _) returned _ { io.sync(folder_in(state)) returned _ })
-      and after load(_, _) failed _ { io.sync(folder_in(state)) returned _ }
+    (after load(_, _) returned _ { io.Folder.sync(_, "journal") returned _ })
+      and after load(_, _) failed _ { io.Folder.sync(_, "journal") returned _ }
   }
 
   // No file in the journal has a higher number than the last entry that's returned.
   claim if succeeds and count > 0 {
-    every io.list_names(_) returned names {
+    every io.Folder.list_names(_, _) returned names {
       every name in names {
         if attempt_of(name) is some(attempt) {
           result.last() is some(newest) and attempt <= newest.attempt()
@@ -133,12 +135,11 @@ pub fn latest(state: Path, count: Size) -> List<Record> {
 
   // And the journal only counts as empty without being listed if it isn't there.
   claim if succeeds {
-    io.list_names(folder_in(state)) returned _
-      or io.list_names(folder_in(state)) failed io.Error { reason: :missing, .. }
+    io.Folder.list_names(_, "journal") returned _
+      or io.Folder.list_names(_, "journal") failed io.Error { reason: :missing, .. }
   }
 
-  folder = folder_in(state)
-  names = io.list_names(folder) catch io.Error { reason: :missing, .. } { return [] }
+  names = state.folder.list_names("journal") catch io.Error { reason: :missing, .. } { return [] }
   attempts = highest_attempts(names, count)
   var records = List<Record>()
   for at, attempt in attempts {
@@ -149,8 +150,14 @@ pub fn latest(state: Path, count: Size) -> List<Record> {
     })
   }
 
-  io.sync(folder)
+  state.folder.sync("journal")
   records
+}
+
+// Fails if the journal is gone or has no entry.
+pub fn check_not_emptied(state: StateFolder) {
+  names = state.folder.list_names("journal") catch io.Error { reason: :missing, .. } { [] }
+  if names.all(name => attempt_of(name) is none) { fail MovedOrEmptied {} }
 }
 
 fn highest_attempts(names: [Text], count: Size) -> List<Attempt> {
@@ -164,8 +171,6 @@ fn highest_attempts(names: [Text], count: Size) -> List<Attempt> {
   in_order = names.filter_map(name => attempt_of(name)).sorted()
   copy in_order.last_items(count)
 }
-
-fn folder_in(state: Path) -> Path { "{state}/journal" }
 
 fn name_of(attempt: Attempt) -> Text { "{attempt}.json" }
 

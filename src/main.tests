@@ -580,3 +580,16 @@ test "whenever state/ is moved or emptied, nothing is made in its place and the 
       == "in force: attempt {if result.exit_code == 0 { 2 } else { 1 }}\n"
   })
 }
+
+test "a trial whose journal has been emptied is rolled back, even if it's kept" with scenarios {
+  with_supervisor(() => {
+    caller = start_trial(60)
+    meanwhile(
+      () => for name in io.list_names("state/journal") { io.remove("state/journal/{name}") }
+    )
+    outcome = "rolled back: the disk failed: state/ has been moved or emptied"
+    expect run_command("keep 2")
+      == CommandResult { exit_code: 1, stdout: report_of("attempt 2: {outcome}") }
+    expect caller.wait_for_exit(1s) == 1 and linked_settings() == "4"
+  })
+}

@@ -13,6 +13,7 @@ import ./daemons { Daemons, Event }
 import ./home { Home }
 import ./protocol { Listener, Request }
 import ./sets { Name }
+import ./state_folder { StateFolder }
 
 // The capacity of a pipe on Linux.
 const max_read_bytes = 65_536
@@ -22,8 +23,7 @@ const death_check_interval = 100ms
 
 pub type Processes {
   folder: Path,
-  state: Path,
-  absolute_state: Text,
+  state: StateFolder,
   grace: Duration,
   lock: net.Conn,
   children: children.Children<Name>,
@@ -39,8 +39,7 @@ pub fn Processes.new(home: Home) -> Processes {
     else fail error.other("the daemons' lock can't be shared")
   Processes {
     folder: home.folder,
-    state: home.state,
-    absolute_state: io.real_path(home.state),
+    state: home.state.open_again(),
     grace: home.brewery.deadlines.stop,
     lock,
     children: children.Children<Name>.new(0),
@@ -51,6 +50,12 @@ pub fn Processes.stop_all(edit self) { @children.stop_all() }
 
 pub Processes is Daemons {
   fn start(edit self, daemon: Daemon) -> Daemons.start {
+    // It would find no settings, or another folder's.
+    @state.check_place() catch e {
+      @failed_starts.push(:ended(daemon.name, "{e}"))
+      return :done
+    }
+
     @pipes[daemon.name] = @new_pipe(daemon.name) catch e {
       @failed_starts.push(:ended(daemon.name, "its pipe couldn't be made: {e}"))
       return :done
@@ -69,7 +74,7 @@ pub Processes is Daemons {
 
   fn send(self, name: Name, request: Request) -> Daemons.send {
     child = @children.child(name) else return :failed
-    io.save("{@state}/daemons/{name}/request", "{request.line()}\n", durable: false) catch e {
+    @state.folder.save("daemons/{name}/request", "{request.line()}\n", durable: false) catch e {
       Log.line("{name}'s request couldn't be written: {e}")
       return :failed
     }
@@ -115,9 +120,9 @@ pub Processes is Daemons {
 
 // Each process gets a new pipe, so nothing that an earlier one wrote can pass for its reply.
 fn Processes.new_pipe(self, name: Name) -> Pipe {
-  io.make_folders("{@state}/daemons/{name}", durable: false)
-  path: Path = "{@state}/daemons/{name}/replies"
-  io.remove(path, durable: false)
+  @state.folder.make_folders("daemons/{name}", durable: false)
+  @state.folder.remove("daemons/{name}/replies", durable: false)
+  path: Path = "{@folder}/state/daemons/{name}/replies"
   file_details.make_pipe(path, 0o600)
 
   // It's open for writing too, so that it doesn't end when a daemon closes it between replies.
@@ -128,7 +133,7 @@ fn Processes.new_pipe(self, name: Name) -> Pipe {
 }
 
 fn Processes.start_options(self, name: Name) -> exec.Start {
-  state = @absolute_state
+  state = @state.full_path
   exec.Start {
     output: :inherit,
     error: :inherit,

@@ -38,10 +38,12 @@ pub fn restart(name: Str, ending: restarts.Outcome) -> Text {
   match ending {
     :restarted => "restarted {name}"
     :failed => "couldn't restart {name}"
-    :no_such_daemon => "not restarted: there's no daemon called {name}"
-    :too_many => "not restarted: too many restarts are waiting"
+    :no_such_daemon => not_restarted("there's no daemon called {name}")
+    :too_many => not_restarted("too many restarts are waiting")
   }
 }
+
+pub fn not_restarted(reason: Str) -> Text { "not restarted: {reason}" }
 
 pub fn history(records: [Record], on_trial: Countdown? = none) -> Text {
   var rows: List<List<Text>> = [["ATTEMPT", "BEGAN", "USER", "CHANGED", "AFFECTED", "OUTCOME"]]

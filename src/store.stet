@@ -7,6 +7,7 @@ import ./journal { Entry, Record }
 import ./lineage { follows, is_abandoned, is_sound, is_up_to_date }
 import ./protocol { Attempt }
 import ./sets { Files, Name }
+import ./state_folder { StateFolder }
 
 // Where the journal has got to.
 pub data Position {
@@ -16,21 +17,22 @@ pub data Position {
   files: Files = Files(),
 }
 
-pub fn stage(state: Path, attempt: Attempt, files: Files) {
+pub fn stage(state: StateFolder, attempt: Attempt, files: Files) {
   write_draft(state, files) catch e {
-    io.remove_tree("{state}/draft")  // It may be what has filled the disk.
+    state.folder.remove_tree("draft")  // It may be what has filled the disk.
     fail e
   }
 
-  io.make_folders("{state}/settings")
-  io.rename("{state}/draft", folder_of(state, attempt))
+  state.folder.make_folders("settings")
+  state.folder.rename("draft", folder_of(attempt))
 }
 
-fn folder_of(state: Path, attempt: Attempt) -> Path { "{state}/settings/{attempt}" }
+fn folder_of(attempt: Attempt) -> Text { "settings/{attempt}" }
 
-fn write_draft(state: Path, files: Files) {
-  io.remove_tree("{state}/draft")
-  draft = io.Folder.open_or_create("{state}/draft")
+fn write_draft(state: StateFolder, files: Files) {
+  state.folder.remove_tree("draft")
+  state.folder.make_folders("draft", durable: false)
+  draft = state.folder.subfolder("draft")
   for name, contents in files {
     draft.create_new(name, replacing: none, mode: 0o400).add(contents)
   }
@@ -39,15 +41,13 @@ fn write_draft(state: Path, files: Files) {
 }
 
 // Reads just the files that were staged, since daemons may have left their own beside them.
-pub fn read_staged(state: Path, attempt: Attempt, checksums: Checksums?) -> Files {
+pub fn read_staged(state: StateFolder, attempt: Attempt, checksums: Checksums?) -> Files {
   claim if succeeds and checksums is some(expected) { matches(result, expected) }
 
   var files = Files()
   for name in checksums?.keys() else plain_files_in(state, attempt) {
-    file = "settings/{attempt}/{name}"
-    contents = io.read("{folder_of(state, attempt)}/{name}") catch e {
-      fail damage.unreadable(file, e)
-    }
+    file = "{folder_of(attempt)}/{name}"
+    contents = state.folder.read(file) catch e { fail damage.unreadable(file, e) }
 
     if checksums is some(expected) and expected[name] != damage.checksum(contents) {
       fail Damage { file, problem: "it has changed since it was saved" }
@@ -57,8 +57,8 @@ pub fn read_staged(state: Path, attempt: Attempt, checksums: Checksums?) -> File
   }
 
   // Even a set with no files needs its folder, for `current` to lead to.
-  if not io.exists(folder_of(state, attempt)) {
-    fail Damage { file: "settings/{attempt}", problem: "it's gone" }
+  if not state.folder.exists(folder_of(attempt)) {
+    fail Damage { file: folder_of(attempt), problem: "it's gone" }
   }
 
   files
@@ -70,33 +70,33 @@ pub spec fn matches(files: Files, checksums: Checksums) -> Bool {
 }
 
 // This is the best guess at which files belong to a set that has no checksums.
-fn plain_files_in(state: Path, attempt: Attempt) -> List<Name> {
-  entries = io.list(folder_of(state, attempt)) catch e {
-    fail damage.unreadable("settings/{attempt}", e)
+fn plain_files_in(state: StateFolder, attempt: Attempt) -> List<Name> {
+  entries = state.folder.list(folder_of(attempt)) catch e {
+    fail damage.unreadable(folder_of(attempt), e)
   }
 
   entries.filter(entry => entry.stat.kind is :file).filter_map(entry => Name.of(entry.name))
 }
 
 // Points `current` at an attempt's settings. After a failure it may point at either set.
-pub fn activate(state: Path, attempt: Attempt) {
+pub fn activate(state: StateFolder, attempt: Attempt) {
   // Going back to a set that was never left mustn't need a disk that can be written.
-  target = "settings/{attempt}"
-  linked = file_details.link_target("{state}/current") catch io.Error { reason: :missing, .. } {
+  folder = state.folder
+  target = folder_of(attempt)
+  linked = file_details.link_target_in(folder, "current") catch io.Error { reason: :missing, .. } {
     []
   }
 
   if linked == target.bytes { return }
 
   // The link needn't be durable, since `recover` always sets it from the journal.
-  folder = io.Folder.open_to_edit(state)
   folder.remove("next", durable: false)
   file_details.make_symlink_below(folder, "next", target)
   folder.rename("next", "current", durable: false)
 }
 
 // Undoes an attempt that was cut off, and fails if there's damage. No daemon may be running.
-pub fn recover(state: Path) -> Position {
+pub fn recover(state: StateFolder) -> Position {
   // It only goes on from a latest entry that's intact, and with the files that it has checksums
   // for.
   claim if succeeds {
@@ -113,7 +113,7 @@ pub fn recover(state: Path) -> Position {
 
   claim never uses journal.save except [salvage]
   claim salvage.calls.size == 1
-  claim before salvage(from) { from == state }
+  claim before salvage(from) { identical(from, state) }
 
   // The link is turned to that set and to no other, and its files are the ones that are returned.
   claim if succeeds {
@@ -122,7 +122,7 @@ pub fn recover(state: Path) -> Position {
 
   claim if succeeds and result.in_force is some(attempt) {
     activate(state, attempt) returned _ and any read_staged(from, staged, _) returned files {
-      from == state and staged == attempt and identical(files, result.files)
+      identical(from, state) and staged == attempt and identical(files, result.files)
     }
   }
 
@@ -137,7 +137,7 @@ spec fn has_files_of(position: Position, entry: Entry) -> Bool {
 }
 
 // Recovers as much as can be known. After damage, the position has no files.
-fn salvage(state: Path) -> (Position, Damage?) {
+fn salvage(state: StateFolder) -> (Position, Damage?) {
   // It settles on the last set that was ever committed, and on a number that no entry has.
   claim every records: List<Record> {
     if succeeds and is_sound(records) and journal.latest(_, 1) returned records.last_items(1) {
@@ -146,7 +146,7 @@ fn salvage(state: Path) -> (Position, Damage?) {
   }
 
   claim journal.latest.calls.size == 1
-  claim before journal.latest(from, count) { from == state and count == 1 }
+  claim before journal.latest(from, count) { identical(from, state) and count == 1 }
   claim before journal.save(_, saved) {
     last journal.latest(_, _) returned found
       and found is [:intact(was)]
@@ -185,7 +185,7 @@ fn salvage(state: Path) -> (Position, Damage?) {
 }
 
 // An entry that's left unfinished counts as rolled back too, so a full disk needn't stop anything.
-pub fn record_rollback(state: Path, entry: Entry) {
+pub fn record_rollback(state: StateFolder, entry: Entry) {
   journal.save(state, entry) catch e {
     Log.line("the journal couldn't record that attempt {entry.attempt} was rolled back: {e}")
   }
@@ -193,7 +193,7 @@ pub fn record_rollback(state: Path, entry: Entry) {
 
 // Puts a set in force without asking anyone, which also repairs any damage. No daemon may be
 // running.
-pub fn install(state: Path, files: Files, user: Int) -> Entry {
+pub fn install(state: StateFolder, files: Files, user: Int) -> Entry {
   // Once it has recovered, it saves only the next attempt, and commits it only after staging it.
   claim before journal.save(_, saved) {
     not salvage returned _ or (last salvage(_) returned (position, _) and follows(saved, position))
@@ -219,6 +219,7 @@ pub fn install(state: Path, files: Files, user: Int) -> Entry {
     previous_checksums: position.checksums,
   }
 
+  journal.create(state)
   journal.save(state, entry)
   stage(state, entry.attempt, files)
   entry.outcome = :committed

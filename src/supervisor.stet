@@ -11,6 +11,7 @@ import ./processes { Processes }
 import ./report
 import ./restarts { Restarts, Slips }
 import ./roster { Roster }
+import ./state_folder { StateFolder }
 import ./store { Position }
 import ./switch { Verdict }
 
@@ -70,7 +71,7 @@ fn keep_running(home: Home, take position: Position, edit processes: Processes) 
   }
 }
 
-fn work(state: Path, take position: Position, take roster: Roster) {
+fn work(state: StateFolder, take position: Position, take roster: Roster) {
   // Each switch starts from where recovery or the switch before it left off.
   claim before switch.apply(_, given, _, _, _, _) {
     (switch.apply never called and identical(given, position))
@@ -103,7 +104,12 @@ fn work(state: Path, take position: Position, take roster: Roster) {
   }
 }
 
-fn carry_out(state: Path, edit position: Position, edit roster: Roster, job: Job) -> Verdict {
+fn carry_out(
+  state: StateFolder,
+  edit position: Position,
+  edit roster: Roster,
+  job: Job,
+) -> Verdict {
   claim if succeeds {
     if job.order is :revert(number) {
       last switch.revert(_, _, _, to, _) returned result and to == number

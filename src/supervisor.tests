@@ -8,7 +8,7 @@ import ./calls { Answer, Call }
 import ./client
 import ./home
 import ./journal
-import ./helpers { settings_with }
+import ./helpers { settings_with, state_here }
 
 with fake_net
 
@@ -44,12 +44,12 @@ fn apply_as(user: u32) -> Text {
 test "each of the staff in brewery.json can switch, and the journal says who did" {
   user: u32 = each(1000, 1002)
   expect apply_as(user).starts_with("attempt 2: committed")
-  expect journal.load("state", 2).user == user
+  expect journal.load(state_here(), 2).user == user
 }
 
 test "a user who isn't in brewery.json changes nothing" {
   expect apply_as(1001) == "user 1001 isn't on the staff list"
-  expect journal.latest("state", 9).size == 1
+  expect journal.latest(state_here(), 9).size == 1
 }
 
 test "a stranger can't revert, restart or end a trial, and the report says who undid it" {
@@ -90,7 +90,7 @@ test "staff who keep and undo a trial at once, or just as its time is up, get on
     )
   )
 
-  is_committed = journal.load("state", 2).outcome is :committed
+  is_committed = journal.load(state_here(), 2).outcome is :committed
   expect applied.is_success == is_committed
   for at, answer in answers {
     if answer == Answer { text: "attempt 2 isn't on trial\n", is_success: false } { continue }

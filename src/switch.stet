@@ -15,6 +15,7 @@ import ./protocol { Attempt, Request }
 import ./restarts
 import ./roster { Roster, is_accounted_for, was_started }
 import ./sets { Files, Name }
+import ./state_folder { StateFolder }
 import ./store { Position }
 import ./trial { Ruling, Seconds, Trial }
 
@@ -25,7 +26,7 @@ pub type Verdict = attempted(Entry) | unchanged | refused(reason: Text)
 data Setback { cause: Cause, owed: Deadlines = Map() }
 
 pub fn apply(
-  state: Path,
+  state: StateFolder,
   edit position: Position,
   edit roster: Roster,
   take files: Files,
@@ -146,6 +147,7 @@ pub fn apply(
 
   affected = roster.brewery.affected(changed)
   roster.settle(affected)
+  state.check_place() catch e { return :refused("{e}") }  // It may have moved during that wait.
   down = affected.filter(name => not roster.is_running(name))
   if kind is not :revert(_) and down.first() is some(name) {
     return :refused("{name} isn't running")
@@ -183,7 +185,7 @@ pub fn apply(
 }
 
 // The commit has been saved already, so it stands whether or not this is.
-fn record_restarts(state: Path, entry: Entry) {
+fn record_restarts(state: StateFolder, entry: Entry) {
   journal.save(state, entry) catch e {
     Log.line("the journal couldn't record which daemons attempt {entry.attempt} restarted: {e}")
   }
@@ -191,7 +193,7 @@ fn record_restarts(state: Path, entry: Entry) {
 
 // Switches to the set that an earlier attempt committed.
 pub fn revert(
-  state: Path,
+  state: StateFolder,
   edit position: Position,
   edit roster: Roster,
   to: Int,
@@ -200,7 +202,7 @@ pub fn revert(
   // It only switches to the files that the journal lists for that attempt, if that was committed.
   claim before apply(_, _, _, files, _, kind) {
     kind is :revert(attempt) and attempt == to and any journal.load(from, _) returned entry {
-      from == state
+      identical(from, state)
         and entry.attempt == to
         and entry.outcome is :committed
         and entry.checksums is some(expected)
@@ -255,7 +257,7 @@ spec fn is_uncommitted() -> Bool {
 
 // Returns the entry as it should now be.
 fn carry_out(
-  state: Path,
+  state: StateFolder,
   edit roster: Roster,
   entry: Entry,
   previous: Attempt,
@@ -340,7 +342,7 @@ fn running_and_down(roster: Roster, names: [Name]) -> (List<Name>, List<Name>) {
 }
 
 // Fails with a Setback if the attempt has to be rolled back.
-fn go_forward(state: Path, edit roster: Roster, entry: Entry, kind: Kind) {
+fn go_forward(state: StateFolder, edit roster: Roster, entry: Entry, kind: Kind) {
   claim before store.activate(_, attempt) {
     attempt == entry.attempt and any get_agreement(_, request, voters, _) returned _ {
       request == Request { step: :prepare, attempt } and voters == entry.voters()
@@ -379,6 +381,9 @@ fn go_forward(state: Path, edit roster: Roster, entry: Entry, kind: Kind) {
   store.activate(state, attempt) catch e { fail Setback { cause: :disk("{e}") } }
   get_agreement(edit roster, Request { step: :commit, attempt }, voters, entry.affected)
   if kind is :trial(seconds) { hold_trial(edit roster, entry, seconds) }
+
+  // Whatever emptied the journal may have taken the set too, or may put the old entries back.
+  journal.check_not_emptied(state) catch e { fail Setback { cause: :disk("{e}") } }
   journal.save(state, Entry { ..entry, outcome: :committed }) catch e {
     // A save that fails may still have replaced the entry. Then neither set is safe to promise.
     if journal.load(state, attempt).outcome is :committed {

@@ -1,10 +1,11 @@
+import io
 import sim
 import system { FakeDisk, FakeLog }
 import tasks
 import ./ballot { Objection, Trouble }
 import ./desk { Tray }
 import ./fake_daemons { Conduct, FakeDaemons }
-import ./helpers { brewery_json, max_changes, settings_with }
+import ./helpers { brewery_json, max_changes, settings_with, state_here }
 import ./journal { Outcome }
 import ./protocol { Step }
 import ./brewery
@@ -26,7 +27,7 @@ type Rig { position: Position, roster: Roster }
 fn Rig.recover() -> Rig {
   Daemons.lose_supervisor()
   var rig = Rig {
-    position: store.recover("state"),
+    position: store.recover(state_here()),
     roster: Roster.new(brewery.parse(brewery_json)),
   }
 
@@ -36,12 +37,12 @@ fn Rig.recover() -> Rig {
 }
 
 fn Rig.new() -> Rig {
-  _ = store.install("state", settings_with("old"), 0)
+  _ = store.install(state_here(), settings_with("old"), 0)
   Rig.recover()
 }
 
 fn Rig.apply(edit self, files: Files, kind: Kind = :plain) -> Verdict {
-  apply("state", edit @position, edit @roster, files, 1000, kind)
+  apply(state_here(), edit @position, edit @roster, files, 1000, kind)
 }
 
 // A change to the chiller's file affects everyone but the taproom.
@@ -52,7 +53,8 @@ fn Rig.switch_to(edit self, chiller: Str, kind: Kind = :plain) -> Outcome? {
 // Checks the link, the journal and every daemon that depends on the chiller's file.
 fn expect_all_on(chiller: Str) {
   expect sets.read_folder("state/current") == settings_with(chiller)
-  in_force = journal.latest("state", 1)[0].entry().in_force() else panic("settings were installed")
+  in_force =
+    journal.latest(state_here(), 1)[0].entry().in_force() else panic("settings were installed")
   expect sets.read_folder("state/settings/{in_force}") == settings_with(chiller)
   for name in ["chiller", "fermenter", "logger"] {
     expect Daemons.alive[name].settings == "settings/{in_force}"
@@ -124,7 +126,7 @@ test "the report says of each daemon that had to be restarted whether it came ba
   if not came_back.is_empty() { expected.add("; restarted {came_back.join(", ")}") }
   if not left_down.is_empty() { expected.add("; couldn't restart {left_down.join(", ")}") }
   expect report.headline(rig.apply(settings_with("new"))) == expected
-  expect report.history(journal.latest("state", 1))
+  expect report.history(journal.latest(state_here(), 1))
     .contains("{expected.trim_prefix("attempt 2: ")}\n")
 }
 
@@ -228,7 +230,7 @@ test "nobody is disturbed by a set that's the same, is incomplete or needs a dae
   Daemons.kill("logger")
   rig.roster.wait([])
   expect rig.apply(settings_with("new")) == :refused("logger isn't running")
-  expect Daemons.calls_seen.is_empty() and journal.latest("state", 9).size == 1
+  expect Daemons.calls_seen.is_empty() and journal.latest(state_here(), 9).size == 1
 }
 
 test "a file that no daemon reads is switched without asking anyone" {
@@ -463,7 +465,7 @@ test "any harm to the latest entry or the set in force stops recovery, which nam
   choice: u8,
 ) {
   path = live_through(refusals).harm_vital_file(harm, choice) else return
-  message = "recovered {store.recover("state").in_force else 0}" catch e { "{e}" }
+  message = "recovered {store.recover(state_here()).in_force else 0}" catch e { "{e}" }
   expect message.contains(path.trim_prefix("state/"))
 }
 
@@ -474,7 +476,7 @@ test "harm to any other file makes no difference to recovery" (
 ) {
   past = live_through(refusals)
   if not past.spare.is_empty() { _ = inflict(harm, past.spare[choice % past.spare.size]) }
-  expect store.recover("state").files == past.in_force
+  expect store.recover(state_here()).files == past.in_force
 }
 
 type Cut = kill(Change) | power_cut(Change, seed: u8) | disk_error(Change)
@@ -488,7 +490,7 @@ fn install_until(cut: Cut, files: Files) -> FakeDisk {
     :disk_error(change) => Fs.failing_changes = [change]
   }
 
-  _ = store.install("state", files, 0) catch _ {}
+  _ = store.install(state_here(), files, 0) catch _ {}
   Fs.failing_changes = []
   if cut is :power_cut(_, seed) { Disk.restart(seed) }
   Disk.at_snapshot()
@@ -496,7 +498,7 @@ fn install_until(cut: Cut, files: Files) -> FakeDisk {
 
 // Returns the settings that a supervisor would start on.
 fn startable_files() -> Files? {
-  position = store.recover("state") catch _ { return none }
+  position = store.recover(state_here()) catch _ { return none }
   if position.in_force is none { none } else { position.files }
 }
 
@@ -505,7 +507,7 @@ fn expect_repair(cuts: [Cut], files: Files, startable: Files? = none) {
   cut = cuts.first() else {
     numbers =
       Fs.files.keys().filter_map(path => path.strip_prefix("state/journal/")?.cut('.').0.to_int())
-    entry = store.install("state", files, 0)
+    entry = store.install(state_here(), files, 0)
     expect numbers.all(number => number < entry.attempt)
     if startable is none { expect entry.changed == files.keys() }
     expect startable_files() == files and sets.read_folder("state/current") == files
@@ -550,7 +552,7 @@ test "a set on trial is in use but not in force, and is committed when its time 
     () => {
       _ = tasks.sleep(1s * seconds)
       expect Daemons.alive["chiller"].settings == "settings/2"
-      expect journal.load("state", 2).in_force() == 1
+      expect journal.load(state_here(), 2).in_force() == 1
     },
   )
 
@@ -599,7 +601,7 @@ test "a trial that's cut off is abandoned, however much later the next superviso
   Disk.restart(each(0..4))
   _ = tasks.sleep(5s)
   expect_recovery(:rolled_back(:interrupted, []), sent_before: true)
-  expect journal.load("state", 2).outcome == :rolled_back(:interrupted, [])
+  expect journal.load(state_here(), 2).outcome == :rolled_back(:interrupted, [])
 }
 
 type Happening = keep | undo | death(Who) | objection(Who) | bystander_dies
@@ -671,7 +673,7 @@ test "a supervisor that's busy past a trial's end still goes by what happened fi
 }
 
 fn Rig.revert(edit self, to: Int) -> Text {
-  report.headline(revert("state", edit @position, edit @roster, to, 1000))
+  report.headline(revert(state_here(), edit @position, edit @roster, to, 1000))
 }
 
 // Attempt 2 is in force.
@@ -748,7 +750,7 @@ test "after any history, a revert brings back just the sets that were committed"
     }
 
     expect_all_on(in_force)
-    expect journal.latest("state", 99).size == attempts.size
+    expect journal.latest(state_here(), 99).size == attempts.size
   }
 }
 
@@ -785,7 +787,7 @@ test "a daemon that's down blocks apply but not revert, which starts it after th
   expect_all_on("old")
 
   expect Rig.recover().position.in_force == 3
-  expect report.history(journal.latest("state", 1))
+  expect report.history(journal.latest(state_here(), 1))
     .ends_with("  revert to 1 committed; restarted chiller\n")
 }
 
@@ -826,7 +828,7 @@ test "a revert lists each daemon that was down by whether it came back, whatever
   headline = rig.revert(1)
   parts = headline.split_text("; ").map(part => Text(part))
   expect (parts[0] == "attempt 3: revert to 1 committed") != is_refused and parts[1..] == expected
-  expect report.history(journal.latest("state", 1))
+  expect report.history(journal.latest(state_here(), 1))
     .ends_with("{headline.trim_prefix("attempt 3: ")}\n")
 }
 
@@ -836,7 +838,7 @@ test "through any mishap, a daemon that was down is only started on a revert tha
   mishap = each(Mishap.disk_error(at), Mishap.power_cut(at, 1), Mishap.stop(at))
   var rig = Rig.with_chiller_down()
   if is_refused { Daemons.conduct[("logger", :commit)] = :refuse }
-  verdict = despite(mishap, () => revert("state", edit rig.position, edit rig.roster, 1, 1000))
+  verdict = despite(mishap, () => revert(state_here(), edit rig.position, edit rig.roster, 1, 1000))
   has_started = Daemons.started_on.has(("chiller", "settings/3"))
   Daemons.dies_on.clear()
   Disk.restart(0)
@@ -991,4 +993,22 @@ test "whenever staff restart daemons, each call is soon answered and the setting
   }
 
   if plan.is_empty() and calls.all(((_, who)) => who is none) { expect outcome == :committed }
+}
+
+test "a switch is declined if state/ is moved while it waits for a daemon to start" {
+  var rig = Rig.new()
+  Daemons.never_ready.add("chiller")
+  Daemons.kill("chiller")
+  rig.run_for(2s)
+  (verdict, _) = tasks.all(
+    () => rig.apply(settings_with("new")),
+    () => {
+      _ = tasks.sleep(1s)
+      io.rename("state", "away")
+      Daemons.report(1s, :replied("chiller", :ready))
+    },
+  )
+
+  expect verdict == :refused("state/ has been moved or emptied")
+  expect Daemons.requests_seen.is_empty() and not io.exists("state")
 }
