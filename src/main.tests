@@ -593,3 +593,25 @@ test "a trial whose journal has been emptied is rolled back, even if it's kept" 
     expect caller.wait_for_exit(1s) == 1 and linked_settings() == "4"
   })
 }
+
+test "an install that can't make its link is reported as installed, since serve will use it"
+    with scenarios {
+  with_ale_installed(() => {
+    main_host().edit_disk(disk => { disk.supports_links = false })
+    result = run_command("install lager")
+    main_host().edit_disk(disk => { disk.supports_links = true })
+    _supervisor = start_supervisor()
+    expect linked_beer() == "lager"
+    expect result.exit_code == 0 and result.stdout == "attempt 2: installed\n"
+    expect result.stderr.contains("state/next")
+  })
+}
+
+test "an install exits with 0 even if its report is lost" with scenarios {
+  with_ale_installed(() => {
+    caller = start_command("install lager")
+    caller.close_output()
+    expect caller.wait_for_exit(1m) == 0 and caller.stderr().contains("the report was lost")
+    expect linked_beer() == "lager"
+  })
+}
