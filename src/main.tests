@@ -615,3 +615,35 @@ test "an install exits with 0 even if its report is lost" with scenarios {
     expect linked_beer() == "lager"
   })
 }
+
+test "whichever call to the disk fails, once or from then on, install says what serve will use"
+    with scenarios {
+  with_ale_installed(() => {
+    (call, keeps_failing, is_power_cut) = (each(0..=200), each(false, true), each(false, true))
+    later = List.filled(if keeps_failing { 1000 } else { 0 }, 0)
+    main_host().edit_disk(disk => { disk.failing_calls = [call] + later })
+    result = run_command("install lager")
+    main_host().edit_disk(disk => { disk.failing_calls = [] })
+    could_be_committed = read_file("state/journal/2.json") is not none
+    if is_power_cut { scenarios.power_loss() }
+
+    _supervisor = start_supervisor()
+    beer = linked_beer()
+    expect run_command("history").stdout.count("committed") == if beer == "lager" { 2 } else { 1 }
+    if result.exit_code == 0 {
+      expect result.stdout == "attempt 2: installed\n" and beer == "lager"
+    } else {
+      expect result.exit_code == 2 and result.stdout == ""
+      expect if result.stderr.contains("may be in force") {
+        could_be_committed and result.stderr.contains("state/journal")
+      } else {
+        beer == "ale"
+      }
+    }
+
+    // So no call was left out.
+    if call == 200 {
+      expect result == CommandResult { stdout: "attempt 2: installed\n" }
+    }
+  })
+}

@@ -207,6 +207,9 @@ pub fn install(state: StateFolder, files: Files, user: Int) -> Entry {
     }
   }
 
+  // It succeeds just when its commit has been saved.
+  claim succeeds == any journal.save(_, saved) returned _ { saved.outcome is :committed }
+
   (position, _) = salvage(state)
   var entry = Entry {
     attempt: position.next_attempt,
