@@ -19,8 +19,8 @@
 4. A switch reaches every daemon whose files changed and every daemon that depends on one of those,
    however indirectly, and it disturbs no other.
 5. Only staff can change the settings, restart a daemon or look at the supervisor through its socket.
-6. Staff are told the truth: a switch that's reported as committed survives a kill or a power cut,
-   and one that's reported as rolled back never comes into force.
+6. Staff are told the truth: what's reported as committed or installed survives a kill or a power cut,
+   and what's reported as rolled back or failed never comes into force.
 7. The supervisor never starts on settings other than those last committed or installed, even after
    damage to state/, or a repair that's killed halfway.
 8. An attempt's number is never used twice, even after a repair.
@@ -98,6 +98,7 @@
 - `status` and `history` sync the journal before they answer, and exit with 1 if they can't.
 - A damaged entry that isn't the latest keeps nothing from starting. Its row in `history` has `-` for
   what's unknown. `status` exits with 1 if the latest is damaged while the supervisor runs.
+- An `install` that fails may use up a number, and leave a row that's shown as rolled back.
 - A repair leaves the damaged files where they are. If it's cut off after a damaged entry, no set is
   in force, and `serve` says that there are no settings yet.
 - Damage that's found as the supervisor stops is logged, and doesn't change its exit code.

@@ -22,10 +22,14 @@ one refuses, dies or goes quiet, they all go back to the old ones.
 Commands work in the folder that has brewery.json, or in the one that `-b FOLDER` names. `apply`
 takes a whole set of files, and exits with 0 if that set is now in force, 1 if it was rolled back
 or declined, 2 if it couldn't be handed in, and 3 if no answer came, in which case see `history`.
-`install` puts a set in force while the supervisor is stopped, without asking any daemon.
+`install` puts a set in force while the supervisor is stopped, without asking any daemon. It prints
+`attempt 7: installed` and exits with 0 if the next `serve` will use that set, with any trouble on standard
+error. Otherwise it exits with 2. If it can't tell whether the disk saved its commit, it also exits with 2,
+and says that the set `may be in force`.
 
-Both take every file from one folder, even if it's renamed or a link to it is turned meanwhile, or else
-exit with 2. Edits inside that folder while it's read aren't noticed, so finish a set before handing it in.
+`apply` and `install` take every file from one folder, even if it's renamed or a link to it is turned
+meanwhile, or else exit with 2. Edits inside that folder while it's read aren't noticed, so finish a set
+before handing it in.
 
 Keep state/ private, as the program makes it (mode 700). `serve` doesn't check the modes of what's
 inside it, so if others can get in, a loose umask lets them write the journal.
@@ -226,6 +230,11 @@ and what falls in them is only tested:
 - An attempt isn't committed if `restart` stopped a daemon that had to agree to it, whether while the
   answers were collected or during the trial.
 - At most 100 wait. One is only declined as too many when 100 do, and then it isn't passed on.
+
+**An install**
+- Once it has begun on state/, it exits with 0 if the journal saved its commit, and otherwise with 2.
+- It only says that the set may be in force if saving the commit failed. After any other failure no
+  commit was saved, and if one was tried, the journal was then seen not to have it.
 
 **Recovery** (src/lineage.stet has the argument)
 - Every entry that's saved names the last set that was committed before it. From such a journal,

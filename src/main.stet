@@ -67,7 +67,7 @@ claim never uses store.activate except [store.recover, store.install, switch.app
 
 // Nothing else asks the daemons, or reads an entry that may not be durable yet.
 claim never uses daemons.Daemons.send except [switch.apply]
-claim never uses journal.load except [journal.latest, switch.apply, switch.revert]
+claim never uses journal.load except [journal.latest, store.install, switch.apply, switch.revert]
 
 // Nothing starts a daemon, or takes or answers a call for a restart, but by the roster's rules.
 claim never uses daemons.Daemons.start except [roster.Roster.update, roster.Roster.restart]
@@ -103,8 +103,16 @@ fn install(brewery_folder: Path, folder: Path) -> u8 {
   opened = home.open(brewery_folder)
   opened.check_complete(files)
   entry = store.install(opened.state, files, Process.user())
-  Console.print("attempt {entry.attempt}: installed")
-  0
+  print_report("attempt {entry.attempt}: installed\n", 0)
+}
+
+// The code tells what happened to the settings, even if the report can't be printed.
+fn print_report(text: Str, exit_code: u8) -> u8 {
+  io.write_stdout(text) catch e {
+    return io.report(exit_code, "switchover: the report was lost: {e}")
+  }
+
+  exit_code
 }
 
 fn ask(brewery_folder: Path, call: Call) -> u8 {
@@ -116,13 +124,7 @@ fn ask(brewery_folder: Path, call: Call) -> u8 {
     )
   }
 
-  // The code tells what happened to the settings, even if the report can't be printed.
-  exit_code: u8 = if answer.is_success { 0 } else { declined }
-  io.write_stdout(answer.text) catch e {
-    return io.report(exit_code, "switchover: the report was lost: {e}")
-  }
-
-  exit_code
+  print_report(answer.text, if answer.is_success { 0 } else { declined })
 }
 
 fn run(options: Options) -> u8 {
@@ -181,6 +183,10 @@ fn main() -> u8 {
 
   claim if client.call failed client.Unanswered {} { result == 3 }
   claim if client.call failed error.Error { .. } { result == 2 }
+
+  // Nothing that goes wrong after an install's commit is reported as its failure.
+  claim if store.install returned _ { result == 0 }
+  claim if store.install failed _ { result == 2 }
 
   options = cli.read<Options>("switchover") catch e { return cli.report(e) }
   run(options) catch e { io.report(failed, "switchover: {e}") }

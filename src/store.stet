@@ -191,6 +191,14 @@ pub fn record_rollback(state: StateFolder, entry: Entry) {
   }
 }
 
+pub data InDoubt { attempt: Attempt, cause: io.Error }
+
+pub InDoubt is Shown {
+  fn text(self) -> LogLine {
+    "attempt {@attempt} may be in force, since the journal failed: {@cause}"
+  }
+}
+
 // Puts a set in force without asking anyone, which also repairs any damage. No daemon may be
 // running.
 pub fn install(state: StateFolder, files: Files, user: Int) -> Entry {
@@ -210,6 +218,12 @@ pub fn install(state: StateFolder, files: Files, user: Int) -> Entry {
   // It succeeds just when its commit has been saved.
   claim succeeds == any journal.save(_, saved) returned _ { saved.outcome is :committed }
 
+  // If that save fails, it's in doubt unless the journal was then seen not to have the commit.
+  claim if fails and not fails InDoubt(_) { is_uncommitted() }
+  claim if fails InDoubt(_) {
+    any journal.save(_, saved) failed _ { saved.outcome is :committed }
+  }
+
   (position, _) = salvage(state)
   var entry = Entry {
     attempt: position.next_attempt,
@@ -226,7 +240,26 @@ pub fn install(state: StateFolder, files: Files, user: Int) -> Entry {
   journal.save(state, entry)
   stage(state, entry.attempt, files)
   entry.outcome = :committed
-  journal.save(state, entry)
-  activate(state, entry.attempt)
+  journal.save(state, entry) catch e {
+    // A save that fails may still have replaced the entry.
+    found: Entry? = journal.load(state, entry.attempt) catch _ { none }
+    if found?.outcome is some(:unfinished) { fail e }
+    fail InDoubt { attempt: entry.attempt, cause: e }
+  }
+
+  activate(state, entry.attempt) catch e {
+    Log.line("state/current is left for serve to turn, since the disk failed: {e}")
+  }
+
   entry
+}
+
+// No commit was saved. If one was tried, the journal was then seen not to have it.
+pub spec fn is_uncommitted() -> Bool {
+  (every journal.save(_, saved) returned _ { saved.outcome is not :committed })
+    and after journal.save(_, saved) failed _ {
+      saved.outcome is not :committed or any journal.load(_, attempt) returned found {
+        attempt == saved.attempt and found.outcome is not :committed
+      }
+    }
 }

@@ -16,7 +16,7 @@ import ./restarts
 import ./roster { Roster, is_accounted_for, was_started }
 import ./sets { Files, Name }
 import ./state_folder { StateFolder }
-import ./store { Position }
+import ./store { Position, is_uncommitted }
 import ./trial { Ruling, Seconds, Trial }
 
 pub type Kind = plain | trial(Seconds) | revert(to: Attempt)
@@ -243,16 +243,6 @@ spec fn all_said_yes(names: [Name], request: Request) -> Bool {
   every name in names {
     any Daemons.take_events() returned events { events.has(:replied(name, :yes(request))) }
   }
-}
-
-// No commit was saved. If one was tried, the journal was then seen not to have it.
-spec fn is_uncommitted() -> Bool {
-  (every journal.save(_, saved) returned _ { saved.outcome is not :committed })
-    and after journal.save(_, saved) failed _ {
-      saved.outcome is not :committed or any journal.load(_, attempt) returned found {
-        attempt == saved.attempt and found.outcome is not :committed
-      }
-    }
 }
 
 // Returns the entry as it should now be.
