@@ -1,16 +1,14 @@
 # Notes
 
 ## Open questions
-- **Should `restart` of a daemon that a switch or a trial affects roll that attempt back?** It does
-  today. The ticket says that a restart is never declined or kept waiting for something else, and that
-  dependents aren't signalled. But stopping the daemon is a death, and by rules 2 and 13 a death sends
-  everyone back. So the restart goes ahead, and the rollback signals the attempt's other daemons,
-  dependents included, and restarts any that won't go back. The other choices are to decline such a
-  restart, or to relax rule 13 so that the trial goes on.
+- **Should a switch wait for an affected daemon that staff are restarting?** It does today, as it does for
+  any that's starting, though the ticket says that waiting restarts never hold up another command. It's
+  the daemon that's waited for, since by rule 2 it has to agree. The other choice is to decline the switch.
 
 ## Rules that must always hold
 1. The brewery is never left on mixed settings. When a switch is over, every running daemon has the
-   set that the journal names, even if the supervisor was killed on the way.
+   set that the journal names, even if the supervisor was killed on the way. The exception is damage
+   that's done to state/ while the supervisor runs, which a daemon may load.
 2. New settings stay only if every affected daemon said yes to both prepare and commit. A refusal,
    a death or silence sends everyone back, and a daemon that won't go back is restarted. The only
    exception is a daemon that's down when a revert begins. It isn't asked, and stays down until the
@@ -20,10 +18,11 @@
    however indirectly, and it disturbs no other.
 5. Only staff can change the settings, restart a daemon or look at the supervisor through its socket.
 6. Staff are told the truth: what's reported as committed or installed survives a kill or a power cut,
-   and what's reported as rolled back or failed never comes into force.
+   and what's reported as rolled back or failed never comes into force. Rule 7's exceptions apply.
 7. The supervisor never starts on settings other than those last committed or installed, even after
-   damage to state/, or a repair that's killed halfway.
-8. An attempt's number is never used twice, even after a repair.
+   damage to state/, or a repair that's killed halfway. Two things aren't noticed, and are exceptions:
+   a journal entry that has been deleted, and damage while the supervisor runs.
+8. An attempt's number is never used twice, even after a repair, unless its entry has been deleted.
 9. Nothing that happens to the log holds up a switch, a deadline or a call.
 10. The daemons end with their supervisor, even one that's killed, so run it under something that
     restarts it. Killing their `stet-exec` watchers too is outside this promise, and that of rule 1.
@@ -76,8 +75,9 @@
 - A daemon that dies, or isn't ready in time, is started again a second after that, with no limit.
 - `restart` skips that pause of a second, and disturbs no switch or trial that doesn't affect the daemon.
   An unknown name is declined as such, even when 100 restarts are waiting.
-- To a switch or a trial that affects it, a daemon has died as soon as `restart` begins to stop it, and
-  the report says `died`. Its new process starts on the old set, without waiting for the others to go back.
+- To a switch or a trial that affects it, a daemon has died as soon as `restart` begins to stop it, so
+  the attempt is rolled back and the report says `died`. Its new process starts on the old set, without
+  waiting for the others to go back.
 - `restart` of a daemon that a revert has left out waits for the revert's outcome, by rule 2.
   Any `restart` waits while the supervisor is writing a set or a journal entry to the disk.
 - A `restart` that finds another's new process still starting stops it, and both get the answer of the

@@ -174,6 +174,19 @@ has a line such as `rehearse refuse commit`. The last word is a request, and the
 `refuse`, `die`, `crash` (says yes, and exits a second later), `hang` (for good), `ignore` (just this
 request), `slow` (by a second) or `late` (says yes during the next attempt).
 
+## Limits
+
+- The supervisor needs four file descriptors for each daemon, and one for each caller, of whom there may
+  be 132. With many daemons, raise `ulimit -n`.
+- The daemons inherit how `serve` was started: its environment, its output and any ignored signals. If
+  SIGUSR1 is ignored, a shell daemon never hears a request. With the standard streams closed, or on a
+  terminal with `stty tostop`, a daemon that prints may be unable to start.
+- Keep the links when you copy state/, as `cp -a` does. If state/current has become a folder, `serve` and
+  `install` exit with 2 until it's deleted.
+- brewery.json may be a link, but `serve` and `install` exit with 2 if it leads out of the brewery's folder.
+- A socket's path can't be long, so `serve` may exit with 2 if the path after `-b` is over about 90 bytes.
+  Run it in the brewery's folder instead.
+
 ## What's proved, and what's tested
 
 The proofs say what the program never does, and what its answers mean. Three gaps apply throughout,
@@ -256,8 +269,9 @@ tested. It also needs any damage to be of a kind that's noticed.
 **Callers**
 - A call on the socket is carried out only if the system identifies its caller as one of the staff in
   brewery.json, or as the supervisor's own user.
-- The supervisor switches to the set in the call, and answers with that switch's outcome. `apply` and
-  `revert` exit with 0 if the answer says that the set is in force, and otherwise with 1.
+- The supervisor switches to the set in the call, and answers with that switch's outcome, unless a check
+  of state/ has failed first. `apply` and `revert` exit with 0 if the answer says that the set is in force,
+  and otherwise with 1.
 - `keep` and `undo` exit with 0 if the answer says that they were accepted and had the outcome that they
   asked for. `restart` exits with 0 if the answer is `restarted`. Any other answer gives 1.
 - No set, revert or restart is passed on unless the check that state/ is in its place has passed, nor a
@@ -285,6 +299,7 @@ tested. It also needs any damage to be of a kind that's noticed.
 - That recovery finds just the set in force, whatever the daemons have left beside it, that the
   checksums catch damage, and that a state folder from before them opens.
 - That a commit goes into state/ wherever that has been moved, and that nothing is made in its place.
+- That what `install` reports is what the next `serve` uses, whichever of its calls to the disk fails.
 - That `install` succeeds after damage, also when earlier repairs were cut off.
 - That a refusal is heard however it's spaced and however long it is, and that an inexact yes isn't.
 - That an earlier process's pipe can't answer for a daemon.
