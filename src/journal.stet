@@ -118,8 +118,8 @@ pub fn latest(state: StateFolder, count: Size) -> List<Record> {
   // An entry can be read before it's durable, if its writer is waiting for the disk or was killed.
   // So the journal is synced after it's read, and a power cut can't undo what's returned.
   claim if succeeds {
-    (after load(_, _) returned _ { io.Folder.sync(_, "journal") returned _ })
-      and after load(_, _) failed _ { io.Folder.sync(_, "journal") returned _ }
+    (after load(_, _) returned _ { io.Folder.sync(state.folder, "journal") returned _ })
+      and after load(_, _) failed _ { io.Folder.sync(state.folder, "journal") returned _ }
   }
 
   // No file in the journal has a higher number than the last entry that's returned.
@@ -135,8 +135,8 @@ pub fn latest(state: StateFolder, count: Size) -> List<Record> {
 
   // And the journal only counts as empty without being listed if it isn't there.
   claim if succeeds {
-    io.Folder.list_names(_, "journal") returned _
-      or io.Folder.list_names(_, "journal") failed io.Error { reason: :missing, .. }
+    io.Folder.list_names(state.folder, "journal") returned _
+      or io.Folder.list_names(state.folder, "journal") failed io.Error { reason: :missing, .. }
   }
 
   names = state.folder.list_names("journal") catch io.Error { reason: :missing, .. } { return [] }
