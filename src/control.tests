@@ -222,6 +222,7 @@ test "however many restarts are called for, 100 wait and every other call is ans
       for at in 0..crowd {
         var line = connect_as_brewer()
         line.send(Call.restart(if at % 2 == 0 { "logger" } else { "chiller" }))
+        _ = tasks.sleep(50ms)  // Calls that overlap may be taken in either order.
         if at >= 100 {
           text = "not restarted: too many restarts are waiting\n"
           expect prompt_answer(edit line) == Answer { text, is_success: false }

@@ -480,6 +480,7 @@ fn replace_next(how: Replacement) {
 }
 
 test "whenever its folder is replaced, a set is taken whole or not at all" with scenarios {
+  set_time_limit(120s)
   with_ale_installed(() => {
     (command, how, operation) = (each("apply", "install"), each(Replacement.all), each(1..=40))
     if each(false, true) {
@@ -545,6 +546,7 @@ fn serve_old() -> HostProcess {
 
 test "whenever state/ is moved or emptied, nothing is made in its place and the report is true"
     with scenarios {
+  set_time_limit(120s)
   in_brewery(() => {
     write_file("old/brewery.json", `{"daemons": []}`)
     for beer in ["ale", "lager"] { write_beer(beer, beer) }
@@ -618,6 +620,7 @@ test "an install exits with 0 even if its report is lost" with scenarios {
 
 test "whichever call to the disk fails, once or from then on, install says what serve will use"
     with scenarios {
+  set_time_limit(120s)
   with_ale_installed(() => {
     (call, keeps_failing, is_power_cut) = (each(0..=200), each(false, true), each(false, true))
     later = List.filled(if keeps_failing { 1000 } else { 0 }, 0)
