@@ -245,7 +245,8 @@ and what falls in them is only tested:
 - At most 100 wait. One is only declined as too many when 100 do, and then it isn't passed on.
 
 **An install**
-- Once it has begun on state/, it exits with 0 if the journal saved its commit, and otherwise with 2.
+- Once it has read a whole set and locked state/, it exits with 0 if the journal saved its commit, and
+  otherwise with 2.
 - It only says that the set may be in force if saving the commit failed. After any other failure no
   commit was saved, and if one was tried, the journal was then seen not to have it.
 
