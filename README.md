@@ -31,6 +31,13 @@ and says that the set `may be in force`.
 meanwhile, or else exit with 2. Edits inside that folder while it's read aren't noticed, so finish a set
 before handing it in.
 
+A set is a flat folder, and is refused if it lacks a file that some daemon reads. It may hold about
+48 MiB, since one call on the socket may be 64 MiB. Only one switch runs at a time, and a second is
+declined, not queued. A switch goes on if its caller leaves.
+
+SIGTERM, SIGINT or SIGHUP stops the supervisor and its daemons, and abandons a switch that's under way.
+Since the daemons end with their supervisor, run it under something that restarts it.
+
 Keep state/ private, as the program makes it (mode 700). `serve` doesn't check the modes of what's
 inside it, so if others can get in, a loose umask lets them write the journal.
 
