@@ -5,7 +5,7 @@ import pathlib
 import re
 import shutil
 
-from rig import Brewery, apply, expect_serve_to_refuse, move_to_new_folder, run, write_set
+from rig import Brewery, apply, expect, expect_serve_to_refuse, move_to_new_folder, run, write_set
 
 
 def rewrite(path, old, new):
@@ -82,3 +82,25 @@ with Brewery() as brewery:
     brewery.start()
     brewery.expect_all_on("v1")
     apply("first", 0, "nothing to do: these settings are already in force")
+
+move_to_new_folder("while running")
+with Brewery() as brewery:
+    pathlib.Path("state/journal/1.json").write_text("{")
+    complaint = "journal/1.json is damaged: it has changed since it was saved"
+    expect("status", 1, f"the journal can't be read: {complaint}")
+    history = run("history")
+    rows = [line.split() for line in history.stdout.splitlines()[1:]]
+    assert (history.returncode, rows) == (0, [["1", "-", "-", "-", "-", "damaged"]]), history
+    expect("restart logger", 0, "restarted logger")
+    assert brewery.stop() == 0 and brewery.log().endswith(f"{complaint}\n")
+
+move_to_new_folder("link became a folder")
+brewery = Brewery()
+replace_with(pathlib.Path("state/current"), lambda path: shutil.copytree("state/settings/1", path))
+expect_serve_to_refuse("state/current")
+result = run("install", write_set("new", chiller="v2"))
+assert result.returncode == 2 and "state/current" in result.stderr, result
+shutil.rmtree("state/current")
+with brewery:
+    brewery.expect_all_on("v1")
+    apply("new", 0, "attempt 2: committed")

@@ -70,6 +70,16 @@ for is_named in [True, False]:
         expect("restart logger", 0, "restarted logger")
         assert not os.path.exists("state/journal")
 
+    with serving("linked", is_named) as (brewery, old, new):
+        os.rename("state", "away")
+        os.symlink("away", "state")
+        expect_declined(brewery)
+        expect("restart boiler", 1, f"not restarted: {REASON}")
+        expect("keep 2", 1, "attempt 2 isn't on trial")
+        os.remove("state")
+        os.rename("away", "state")
+        apply("lager", 0, "attempt 2: committed")
+
     with serving("death", is_named) as (brewery, old, new):
         os.rename(old, new)
         os.kill(brewery.pids("logger")[0], signal.SIGKILL)

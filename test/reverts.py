@@ -1,5 +1,6 @@
 #!/usr/bin/env python3
 """Reverts with real processes and files. The logger depends on nothing here."""
+import json
 import os
 import pathlib
 import shutil
@@ -93,3 +94,16 @@ with new_brewery("declined") as brewery:
     pathlib.Path("state/settings/1/chiller.pid").write_text("77\n")
     expect("revert 1", 0, "attempt 4: revert to 1 committed")
     assert sorted(os.listdir("state/current")) == sorted(os.listdir("first"))
+
+# A daemon that was declared since attempt 1 reads a file that its set doesn't have.
+brewery = new_brewery("grown")
+declared = json.loads(pathlib.Path("brewery.json").read_text())
+command = [PROGRAM, "pretend", "cellar.conf"]
+declared["daemons"].append({"name": "cellar", "command": command, "files": ["cellar.conf"]})
+pathlib.Path("brewery.json").write_text(json.dumps(declared))
+pathlib.Path(write_set("grown"), "cellar.conf").write_text("v1\n")
+expect("install grown", 0, "attempt 2: installed")
+with brewery:
+    expect("revert 1", 1, "not attempted: the settings have no cellar.conf, which a daemon reads")
+    assert len(run("history").stdout.splitlines()[1:]) == 2
+    apply(write_set("grown", chiller="v2"), 0, "attempt 3: committed")

@@ -52,3 +52,12 @@ with Brewery(answer_ms=2000, stop_ms=500) as brewery:
     )
     history = run("history").stdout.splitlines()
     assert len(history) == 13 and sum("rolled back" in row for row in history) == 9, history
+
+    # A pretend daemon refuses a cue that it doesn't know.
+    complaint = "chiller refused to prepare (no such cue: rehearse sulk commit)"
+    sulky = write_set("sulky", chiller="rehearse sulk commit")
+    apply(sulky, 1, f"attempt 13: rolled back: {complaint}")
+
+    # A file's mode isn't part of a set.
+    os.chmod("new/chiller.conf", 0o755)
+    apply("new", 0, "nothing to do: these settings are already in force")

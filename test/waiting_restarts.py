@@ -66,7 +66,9 @@ with new_brewery("full") as brewery:
 
     wait_until(lambda: "logger: starting" in run("status").stdout, "the logger is starting")
     logger = brewery.pids("logger")[0]
-    expect("restart logger", 1, TOO_MANY)
+    expect("restart boiler", 1, "not restarted: there's no daemon called boiler")
+    for name in ["logger", "chiller"]:
+        expect(f"restart {name}", 1, TOO_MANY)
     apply(write_set("new", chiller="v2"), 0, "attempt 2: committed")
     assert brewery.pids("logger")[0] == logger
     expect_all_restarted(callers)
