@@ -14,6 +14,7 @@ import ./journal
 import ./logbook { Backlog, Logbook }
 import ./pretend
 import ./restarts
+import ./revert
 import ./roster
 import ./sets { Name }
 import ./store
@@ -67,7 +68,7 @@ claim never uses store.activate except [store.recover, store.install, switch.app
 
 // Nothing else asks the daemons, or reads an entry that may not be durable yet.
 claim never uses daemons.Daemons.send except [switch.apply]
-claim never uses journal.load except [journal.latest, store.install, switch.apply, switch.revert]
+claim never uses journal.load except [journal.latest, store.install, switch.apply, revert.run]
 
 // Nothing starts a daemon, or takes or answers a call for a restart, but by the roster's rules.
 claim never uses daemons.Daemons.start except [roster.Roster.update, roster.Roster.restart]

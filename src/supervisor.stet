@@ -10,6 +10,7 @@ import ./home { Home }
 import ./processes { Processes }
 import ./report
 import ./restarts { Restarts, Slips }
+import ./revert
 import ./roster { Roster }
 import ./state_folder { StateFolder }
 import ./store { Position }
@@ -112,7 +113,7 @@ fn carry_out(
 ) -> Verdict {
   claim if succeeds {
     if job.order is :revert(number) {
-      last switch.revert(_, _, _, to, _) returned result and to == number
+      last revert.run(_, _, _, to, _) returned result and to == number
     } else {
       last switch.apply(_, _, _, _, _, _) returned result
     }
@@ -123,6 +124,6 @@ fn carry_out(
     :try_out(files, seconds) => {
       switch.apply(state, edit position, edit roster, files, job.user, :trial(seconds))
     }
-    :revert(to) => switch.revert(state, edit position, edit roster, to, job.user)
+    :revert(to) => revert.run(state, edit position, edit roster, to, job.user)
   }
 }

@@ -4,26 +4,21 @@
 // last step. Until then, whatever goes wrong leads back to the old ones: here if possible, and
 // otherwise by a failure, after which the caller has to stop every daemon and recover.
 import error
-import tasks
-import ./ballot { Ballot, Deadlines }
-import ./daemons { Daemons, Event }
+import ./daemons { Daemons }
 import ./damage
-import ./desk { Desk }
-import ./journal { Cause, Entry, Record }
+import ./journal { Entry, Record }
 import ./lineage { follows, is_up_to_date }
+import ./poll
 import ./protocol { Attempt, Request }
-import ./restarts
-import ./roster { Roster, is_accounted_for, was_started }
+import ./rollback { Setback }
+import ./roster { Roster, was_started }
 import ./sets { Files, Name }
 import ./state_folder { StateFolder }
 import ./store { Position, is_uncommitted }
-import ./trial { Ruling, Seconds, Trial }
+import ./trial { Seconds }
 
 pub type Kind = plain | trial(Seconds) | revert(to: Attempt)
 pub type Verdict = attempted(Entry) | unchanged | refused(reason: Text)
-
-// Why an attempt has to be rolled back, and which daemons are still busy with its last request.
-data Setback { cause: Cause, owed: Deadlines = Map() }
 
 pub fn apply(
   state: StateFolder,
@@ -191,42 +186,6 @@ fn record_restarts(state: StateFolder, entry: Entry) {
   }
 }
 
-// Switches to the set that an earlier attempt committed.
-pub fn revert(
-  state: StateFolder,
-  edit position: Position,
-  edit roster: Roster,
-  to: Int,
-  user: Int,
-) -> Verdict {
-  // It only switches to the files that the journal lists for that attempt, if that was committed.
-  claim before apply(_, _, _, files, _, kind) {
-    kind is :revert(attempt) and attempt == to and any journal.load(from, _) returned entry {
-      identical(from, state)
-        and entry.attempt == to
-        and entry.outcome is :committed
-        and entry.checksums is some(expected)
-        and store.matches(files, expected)
-    }
-  }
-
-  claim if succeeds {
-    (last apply(_, _, _, _, _, _) returned result) or (apply never called and result is :refused(_))
-  }
-
-  uncommitted = Verdict.refused("attempt {to} wasn't committed")
-  if to < 1 or to >= position.next_attempt { return uncommitted }
-
-  // A commit that's found here is durable, since recovery synced the journal, and one that has been
-  // in doubt since would have ended the supervisor.
-  entry = journal.load(state, to) catch e { return :refused("{e}") }
-  if entry.outcome is not :committed { return uncommitted }
-  checksums =
-    entry.checksums else return :refused("attempt {to} is from before there were checksums")
-  files = store.read_staged(state, to, checksums) catch e { return :refused("{e}") }
-  apply(state, edit position, edit roster, files, user, :revert(to))
-}
-
 spec fn has_gone_through(entry: Entry) -> Bool {
   store.stage(_, entry.attempt, _) returned _
     and all_said_yes(entry.voters(), Request { step: :prepare, attempt: entry.attempt })
@@ -259,13 +218,13 @@ fn carry_out(
 
   // Otherwise, if anyone was asked, the old files are put back and then the daemons are sent back.
   claim if succeeds {
-    result.outcome is :committed or go_forward never called or roll_back returned _
+    result.outcome is :committed or go_forward never called or rollback.run returned _
   }
 
   // Each daemon that didn't go back is listed as restarted if it's running, and otherwise as left
   // down.
   claim if succeeds {
-    every roll_back(_, _, _) returned holdouts {
+    every rollback.run(_, _, _) returned holdouts {
       result.outcome is :rolled_back(_, restarted) and every name in holdouts {
         restarted.has(name) == roster.is_running(name)
           and result.left_down.has(name) != roster.is_running(name)
@@ -286,7 +245,7 @@ fn carry_out(
 
   claim before Daemons.send(name, _) { not entry.unasked.has(name) }
 
-  claim before roll_back(_, given, _) {
+  claim before rollback.run(_, given, _) {
     given == entry and last store.activate(_, attempt) returned _ and attempt == previous
   }
 
@@ -312,7 +271,7 @@ fn carry_out(
 
   go_forward(state, edit roster, entry, kind) catch Setback { cause, owed } {
     store.activate(state, previous)
-    holdouts = roll_back(edit roster, entry, owed)
+    holdouts = rollback.run(edit roster, entry, owed)
     (restarted, left_down) = running_and_down(roster, holdouts)
     return Entry { ..entry, outcome: :rolled_back(cause, restarted), left_down }
   }
@@ -334,29 +293,29 @@ fn running_and_down(roster: Roster, names: [Name]) -> (List<Name>, List<Name>) {
 // Fails with a Setback if the attempt has to be rolled back.
 fn go_forward(state: StateFolder, edit roster: Roster, entry: Entry, kind: Kind) {
   claim before store.activate(_, attempt) {
-    attempt == entry.attempt and any get_agreement(_, request, voters, _) returned _ {
+    attempt == entry.attempt and any poll.get_agreement(_, request, voters, _) returned _ {
       request == Request { step: :prepare, attempt } and voters == entry.voters()
     }
   }
 
-  claim before get_agreement(_, request, _, _) {
+  claim before poll.get_agreement(_, request, _, _) {
     if request.step is :commit { store.activate returned _ }
   }
 
   claim before journal.save(_, _) {
-    any get_agreement(_, request, voters, _) returned _ {
+    any poll.get_agreement(_, request, voters, _) returned _ {
       request == Request { step: :commit, attempt: entry.attempt } and voters == entry.voters()
     }
   }
 
   // A trial comes after every yes, and the commit only after a trial that the set has passed.
-  claim before hold_trial(_, _, _) {
-    any get_agreement(_, request, _, _) returned _ { request.step is :commit }
+  claim before trial.hold(_, _, _) {
+    any poll.get_agreement(_, request, _, _) returned _ { request.step is :commit }
   }
 
   claim before journal.save(_, _) {
     if kind is :trial(seconds) {
-      any hold_trial(_, tried, length) returned _ { tried == entry and length == seconds }
+      any trial.hold(_, tried, length) returned _ { tried == entry and length == seconds }
     }
   }
 
@@ -367,10 +326,10 @@ fn go_forward(state: StateFolder, edit roster: Roster, entry: Entry, kind: Kind)
   }
 
   (attempt, voters) = (entry.attempt, entry.voters())
-  get_agreement(edit roster, Request { step: :prepare, attempt }, voters, entry.affected)
+  poll.get_agreement(edit roster, Request { step: :prepare, attempt }, voters, entry.affected)
   store.activate(state, attempt) catch e { fail Setback { cause: :disk("{e}") } }
-  get_agreement(edit roster, Request { step: :commit, attempt }, voters, entry.affected)
-  if kind is :trial(seconds) { hold_trial(edit roster, entry, seconds) }
+  poll.get_agreement(edit roster, Request { step: :commit, attempt }, voters, entry.affected)
+  if kind is :trial(seconds) { trial.hold(edit roster, entry, seconds) }
 
   // Whatever emptied the journal may have taken the set too, or may put the old entries back.
   journal.check_not_emptied(state) catch e { fail Setback { cause: :disk("{e}") } }
@@ -381,266 +340,5 @@ fn go_forward(state: StateFolder, edit roster: Roster, entry: Entry, kind: Kind)
     }
 
     fail Setback { cause: :disk("{e}") }
-  }
-}
-
-fn get_agreement(edit roster: Roster, request: Request, voters: [Name], held: [Name]) {
-  // Every voter really did say yes to this very request.
-  claim if succeeds {
-    every name in voters {
-      any Daemons.take_events() returned events { events.has(:replied(name, :yes(request))) }
-    }
-  }
-
-  // And no voter was heard to refuse it or to die, even after saying yes.
-  claim if succeeds {
-    every Daemons.take_events() returned events {
-      every event in events { not is_against(event, request, voters) }
-    }
-  }
-
-  // Nor has staff's restart stopped one.
-  claim if succeeds {
-    every name in voters { not restarts.was_called_for(name) }
-  }
-
-  answers = ask(edit roster, request, voters, held, owed: Map())
-  if answers.objections.first() is some(objection) {
-    fail Setback { cause: :objection(request.step, objection), owed: answers.owed() }
-  }
-}
-
-// Returns if the set is to stay, and otherwise fails with a Setback.
-fn hold_trial(edit roster: Roster, entry: Entry, seconds: Seconds) {
-  // It stays only if it was kept, or its time ran out with no ruling.
-  claim if succeeds { last look_for_ruling(_) returned some(:keep) }
-  claim before look_for_ruling(watched) {
-    last open_trial(attempt, length) returned watched
-      and attempt == entry.attempt
-      and length == seconds
-  }
-
-  // And no affected daemon was heard to die or object, though they were listened to after that.
-  claim if succeeds {
-    after look_for_ruling(_) returned _ { Daemons.take_events returned _ }
-  }
-
-  claim if succeeds {
-    every Daemons.take_events() returned events {
-      every event in events {
-        not is_against(event, Request { step: :commit, attempt: entry.attempt }, entry.affected)
-      }
-    }
-  }
-
-  // Nor has staff's restart stopped one.
-  claim if succeeds {
-    every name in entry.affected { not restarts.was_called_for(name) }
-  }
-
-  begun = open_trial(entry.attempt, seconds)
-  var answers = Ballot.new(Request { step: :commit, attempt: entry.attempt }, entry.affected)
-  loop {
-    // The events are taken last, so the set can't stay over a death that hadn't been noticed yet.
-    ruling = look_for_ruling(begun)
-    tally(edit answers, roster.update(entry.affected))
-    count_stopped_as_dead(edit answers, roster)
-    if answers.objections.first() is some(objection) {
-      Desk.close_trial()
-      if objection.trouble is :died { fail Setback { cause: :died_on_trial(objection.daemon) } }
-      fail Setback { cause: :objection(:commit, objection) }
-    }
-
-    match ruling {
-      some(:keep) => return
-      some(:undo(user)) => fail Setback { cause: :undone(user) }
-      none => {}
-    }
-
-    tasks.cancel_when(() => roster.wait(entry.affected, begun.ends_at), desk.wait_for_ruling)
-  }
-}
-
-fn open_trial(attempt: Attempt, seconds: Seconds) -> Trial {
-  claim Desk.open_trial(result) called and result.attempt == attempt and result.ruling is none
-  claim last Clock.monotonic() returned now and result.ends_at == now + 1s * seconds
-
-  begun = Trial.new(attempt, seconds, Clock.monotonic())
-  Desk.open_trial(begun)
-  begun
-}
-
-// Running out of time counts as being kept.
-fn look_for_ruling(begun: Trial) -> Ruling? {
-  claim last Desk.trial() returned current and match current?.ruling {
-    some(ruling) => result == ruling
-    none => last Clock.monotonic() returned now
-      and result == if now >= begun.ends_at { some(Ruling.keep) } else { none }
-  }
-
-  if Desk.trial()?.ruling is some(ruling) { return ruling }
-  if Clock.monotonic() >= begun.ends_at { :keep } else { none }
-}
-
-spec fn is_against(event: Event, request: Request, voters: [Name]) -> Bool {
-  match event {
-    :died(name) | :ended(name, _) => voters.has(name)
-    :replied(name, :no(refused, _)) => voters.has(name) and refused == request
-    :replied(_, _) => false
-  }
-}
-
-// Returns the daemons that it had to try to restart, which include any that weren't asked.
-fn roll_back(edit roster: Roster, entry: Entry, owed: Deadlines) -> List<Name> {
-  claim before Roster.restart(_, names) {
-    every name in names { entry.affected.has(name) }
-  }
-
-  // Each daemon either confirms that it has gone back, or is restarted.
-  claim if succeeds {
-    every name in result { was_started(name) }
-  }
-
-  claim if succeeds {
-    every name in entry.affected {
-      result.has(name)
-        or (not entry.unasked.has(name)
-          and any Daemons.take_events() returned events {
-            events.has(:replied(name, :yes(Request { step: :rollback, attempt: entry.attempt })))
-          })
-    }
-  }
-
-  request = Request { step: :rollback, attempt: entry.attempt }
-  starts = roster.starts
-  answers = ask(edit roster, request, entry.voters(), entry.affected, owed)
-  holdouts = entry.affected.filter(name => not answers.has_agreed(name))
-
-  // One that staff have had started meanwhile has the old settings already.
-  roster.restart(holdouts.filter(name => not roster.has_started_since(name, starts)))
-  roster.settle(holdouts)
-  holdouts
-}
-
-// Sends the request to every voter, and collects answers until they decide it or time is up.
-fn ask(
-  edit roster: Roster,
-  request: Request,
-  voters: [Name],
-  held: [Name],
-  owed: Deadlines,
-) -> Ballot {
-  claim before Daemons.send(name, sent) { voters.has(name) and sent == request }
-
-  // Apart from a daemon that never became ready or that staff called for, only a voter is stopped,
-  // and only in a rollback.
-  claim before Roster.stop(current, name) {
-    (request.step is :rollback and voters.has(name))
-      or current.states.get(name) is some(:starting(_))
-      or restarts.was_called_for(name)
-  }
-
-  // Those that are held stay down, since the link may point at files that won't stay. By the
-  // rollback it has been turned back, so staff needn't wait.
-  claim before Daemons.start(daemon) {
-    not held.has(daemon.name)
-      or (request.step is :rollback
-        and ((old roster).is_due(daemon.name) or restarts.was_called_for(daemon.name)))
-  }
-
-  claim if succeeds { is_accounted_for(old roster, roster) }
-  claim if succeeds { result.voters == voters }
-  claim if succeeds and result.objections.is_empty() {
-    every name in voters {
-      result.said_yes.has(name) and not restarts.was_called_for(name)
-    }
-  }
-
-  claim if succeeds {
-    every name in result.said_yes {
-      any Daemons.take_events() returned events { events.has(:replied(name, :yes(request))) }
-    }
-  }
-
-  claim if succeeds and result.objections.is_empty() {
-    every Daemons.take_events() returned events {
-      every event in events { not is_against(event, request, voters) }
-    }
-  }
-
-  starts = roster.starts
-  var answers = Ballot.new(request, voters)
-  for name in voters {
-    if not roster.is_running(name) {
-      answers.object(name, :died)
-    } else if Daemons.send(name, request) is not :sent {
-      answers.object(name, :unreachable)
-    }
-  }
-
-  answers.set_deadlines(Clock.monotonic(), roster.brewery.deadlines.answer, owed)
-  while not answers.is_decided() {
-    // Without these, the last two claims take a long search that any edit here can spoil.
-    invariant if answers.objections.is_empty() {
-      every Daemons.take_events() returned events {
-        every event in events { not is_against(event, request, voters) }
-      }
-    }
-
-    invariant answers.request == request and every name in answers.said_yes {
-      any Daemons.take_events() returned events { events.has(:replied(name, :yes(request))) }
-    }
-
-    invariant is_accounted_for(old roster, roster)
-
-    still_held = if request.step is :rollback { roster.not_due(held) } else { copy held }
-    roster.wait(still_held, answers.next_deadline())
-
-    // The time is read first, so an answer that met the deadline counts even if this task is slow.
-    now = Clock.monotonic()
-    tally(edit answers, roster.update(still_held))
-    count_stopped_as_dead(edit answers, roster)
-    overdue = answers.expire(now)
-
-    // One that hasn't gone back in time mustn't run on the new settings while another has longer.
-    if request.step is :rollback {
-      spec heard = roster
-      for name in overdue {
-        // Without this, the last invariant above takes a long search that doesn't always succeed.
-        invariant every each: Name {
-          if roster.is_up(each) { heard.is_up(each) }
-        }
-
-        if not roster.has_started_since(name, starts) { roster.stop(name) }
-      }
-    }
-  }
-
-  answers
-}
-
-fn tally(edit answers: Ballot, events: [Event]) {
-  claim if answers.objections.is_empty() {
-    (old answers).objections.is_empty()
-      and every event in events { not is_against(event, answers.request, answers.voters) }
-  }
-
-  for event in events {
-    match event {
-      :replied(name, reply) => answers.hear(name, reply)
-      :died(name) | :ended(name, _) => answers.object(name, :died)
-    }
-  }
-}
-
-// A voter that staff have called for may take a while to end, and no set may be committed
-// meanwhile.
-fn count_stopped_as_dead(edit answers: Ballot, roster: Roster) {
-  claim if answers.objections.is_empty() {
-    (old answers).objections.is_empty() and every name in answers.voters { roster.is_running(name) }
-  }
-
-  for name in copy answers.voters {
-    if not roster.is_running(name) { answers.object(name, :died) }
   }
 }

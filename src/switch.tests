@@ -3,7 +3,8 @@ import sim
 import system { FakeDisk, FakeLog }
 import tasks
 import ./ballot { Objection, Trouble }
-import ./desk { Tray }
+import ./desk { Desk, Tray }
+import ./daemons { Event }
 import ./fake_daemons { Conduct, FakeDaemons }
 import ./helpers { brewery_json, max_changes, settings_with, state_here }
 import ./journal { Outcome }
@@ -11,6 +12,7 @@ import ./protocol { Step }
 import ./brewery
 import ./report
 import ./restarts { Restarts, Slips }
+import ./revert
 import ./trial { Ruling }
 
 with Fs, Disk, FileInfo, FileControl = FakeDisk.new(),
@@ -673,7 +675,7 @@ test "a supervisor that's busy past a trial's end still goes by what happened fi
 }
 
 fn Rig.revert(edit self, to: Int) -> Text {
-  report.headline(revert(state_here(), edit @position, edit @roster, to, 1000))
+  report.headline(revert.run(state_here(), edit @position, edit @roster, to, 1000))
 }
 
 // Attempt 2 is in force.
@@ -838,7 +840,8 @@ test "through any mishap, a daemon that was down is only started on a revert tha
   mishap = each(Mishap.disk_error(at), Mishap.power_cut(at, 1), Mishap.stop(at))
   var rig = Rig.with_chiller_down()
   if is_refused { Daemons.conduct[("logger", :commit)] = :refuse }
-  verdict = despite(mishap, () => revert(state_here(), edit rig.position, edit rig.roster, 1, 1000))
+  verdict =
+    despite(mishap, () => revert.run(state_here(), edit rig.position, edit rig.roster, 1, 1000))
   has_started = Daemons.started_on.has(("chiller", "settings/3"))
   Daemons.dies_on.clear()
   Disk.restart(0)

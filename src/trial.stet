@@ -1,6 +1,15 @@
 // The time for which the daemons run on a new set before it's committed. It's only kept in
 // memory. The journal has the attempt as unfinished meanwhile, so recovery rolls it back.
-import ./protocol { Attempt }
+import tasks
+import ./ballot { Ballot }
+import ./daemons { Daemons }
+import ./desk { Desk }
+import ./journal { Entry }
+import ./poll { is_against }
+import ./protocol { Attempt, Request }
+import ./restarts
+import ./rollback { Setback }
+import ./roster { Roster }
 
 pub type Seconds = Int where 1 <= it <= 86_400, "must be from 1 to 86400"
 pub type Ruling = keep | undo(user: Int)
@@ -41,4 +50,74 @@ pub data Countdown { attempt: Attempt, seconds_left: Int }
 pub fn Trial.countdown(self, now: MonotonicTime) -> Countdown? {
   if not @is_on(now) { return none }
   Countdown { attempt: @attempt, seconds_left: (@ends_at - now).round_up(1s).seconds() }
+}
+
+// Returns if the set is to stay, and otherwise fails with a Setback.
+pub fn hold(edit roster: Roster, entry: Entry, seconds: Seconds) {
+  // It stays only if it was kept, or its time ran out with no ruling.
+  claim if succeeds { last look_for_ruling(_) returned some(:keep) }
+  claim before look_for_ruling(watched) {
+    last begin(attempt, length) returned watched and attempt == entry.attempt and length == seconds
+  }
+
+  // And no affected daemon was heard to die or object, though they were listened to after that.
+  claim if succeeds {
+    after look_for_ruling(_) returned _ { Daemons.take_events returned _ }
+  }
+
+  claim if succeeds {
+    every Daemons.take_events() returned events {
+      every event in events {
+        not is_against(event, Request { step: :commit, attempt: entry.attempt }, entry.affected)
+      }
+    }
+  }
+
+  // Nor has staff's restart stopped one.
+  claim if succeeds {
+    every name in entry.affected { not restarts.was_called_for(name) }
+  }
+
+  begun = begin(entry.attempt, seconds)
+  var answers = Ballot.new(Request { step: :commit, attempt: entry.attempt }, entry.affected)
+  loop {
+    // The events are taken last, so the set can't stay over a death that hadn't been noticed yet.
+    ruling = look_for_ruling(begun)
+    poll.tally(edit answers, roster.update(entry.affected))
+    poll.count_stopped_as_dead(edit answers, roster)
+    if answers.objections.first() is some(objection) {
+      Desk.close_trial()
+      if objection.trouble is :died { fail Setback { cause: :died_on_trial(objection.daemon) } }
+      fail Setback { cause: :objection(:commit, objection) }
+    }
+
+    match ruling {
+      some(:keep) => return
+      some(:undo(user)) => fail Setback { cause: :undone(user) }
+      none => {}
+    }
+
+    tasks.cancel_when(() => roster.wait(entry.affected, begun.ends_at), desk.wait_for_ruling)
+  }
+}
+
+fn begin(attempt: Attempt, seconds: Seconds) -> Trial {
+  claim Desk.open_trial(result) called and result.attempt == attempt and result.ruling is none
+  claim last Clock.monotonic() returned now and result.ends_at == now + 1s * seconds
+
+  begun = Trial.new(attempt, seconds, Clock.monotonic())
+  Desk.open_trial(begun)
+  begun
+}
+
+// Running out of time counts as being kept.
+fn look_for_ruling(begun: Trial) -> Ruling? {
+  claim last Desk.trial() returned current and match current?.ruling {
+    some(ruling) => result == ruling
+    none => last Clock.monotonic() returned now
+      and result == if now >= begun.ends_at { some(Ruling.keep) } else { none }
+  }
+
+  if Desk.trial()?.ruling is some(ruling) { return ruling }
+  if Clock.monotonic() >= begun.ends_at { :keep } else { none }
 }
