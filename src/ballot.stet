@@ -5,7 +5,8 @@ import ./sets { Name }
 pub type Trouble = refused(reason: Text) | died | silent | unreachable
 pub data Objection { daemon: Name, trouble: Trouble }
 
-pub type Deadlines = Map<Name, MonotonicTime>
+// When each daemon's answer is due.
+pub type DueTimes = Map<Name, MonotonicTime>
 
 pub type Ballot {
   pub readonly request: Request,
@@ -13,7 +14,7 @@ pub type Ballot {
   pub readonly said_yes: Set<Name> = Set(),
   // In order of arrival, with at most one for each daemon. An objection outweighs a yes.
   pub readonly objections: List<Objection> = [],
-  deadlines: Deadlines = Map(),  // those that haven't passed yet
+  deadlines: DueTimes = Map(),  // those that haven't passed yet
 }
   claim every name in @said_yes { @voters.has(name) }
 
@@ -49,7 +50,7 @@ pub fn Ballot.set_deadlines(
   edit self,
   now: MonotonicTime,
   time_to_answer: Duration,
-  owed: Deadlines,
+  owed: DueTimes,
 ) {
   @deadlines =
     Map.of(@voters, daemon => (daemon, max(owed.get(daemon) else now, now) + time_to_answer))
@@ -75,7 +76,7 @@ pub fn Ballot.expire(edit self, now: MonotonicTime) -> List<Name> {
 }
 
 // Returns the deadlines of the answers that haven't come yet.
-pub fn Ballot.owed(self) -> Deadlines { Map.of(@awaited(), daemon => (daemon, @deadlines[daemon])) }
+pub fn Ballot.owed(self) -> DueTimes { Map.of(@awaited(), daemon => (daemon, @deadlines[daemon])) }
 
 fn Ballot.has_objected(self, daemon: Name) -> Bool {
   @objections.any(objection => objection.daemon == daemon)

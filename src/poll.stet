@@ -1,7 +1,7 @@
 // Sends a request to the daemons, and collects their answers in a Ballot.
 //
 // Meanwhile the roster goes on looking after the daemons, apart from those that are `held`.
-import ./ballot { Ballot, Deadlines }
+import ./ballot { Ballot, DueTimes }
 import ./daemons { Daemons, Event }
 import ./protocol { Request }
 import ./restarts
@@ -9,33 +9,63 @@ import ./rollback { Setback }
 import ./roster { Roster, is_accounted_for }
 import ./sets { Name }
 
+// Asks the voters to prepare or to commit, and fails with a Setback unless they all say yes.
 pub fn get_agreement(edit roster: Roster, request: Request, voters: [Name], held: [Name]) {
-  // Every voter really did say yes to this very request.
+  // It only succeeds if every voter really did say yes to this very request.
   claim if succeeds {
-    every name in voters {
-      any Daemons.take_events() returned events { events.has(:replied(name, :yes(request))) }
-    }
+    every name in voters { was_heard_to_agree(name, request) }
   }
 
-  // And no voter was heard to refuse it or to die, even after saying yes.
-  claim if succeeds {
-    every Daemons.take_events() returned events {
-      every event in events { not is_against(event, request, voters) }
-    }
-  }
-
-  // Nor has staff's restart stopped one.
+  // It fails if a voter is heard to refuse or to die, even after saying yes, or if staff's restart
+  // stops one.
+  claim if succeeds { heard_nothing_against(request, voters) }
   claim if succeeds {
     every name in voters { not restarts.was_called_for(name) }
   }
 
-  answers = ask(edit roster, request, voters, held, owed: Map())
+  claim before Daemons.send(name, sent) { voters.has(name) and sent == request }
+
+  // It only stops a daemon that never became ready, or that staff called for.
+  claim before Roster.stop(current, name) {
+    current.states.get(name) is some(:starting(_)) or restarts.was_called_for(name)
+  }
+
+  // Those that are held stay down, since the link may point at files that won't stay.
+  claim before Daemons.start(daemon) { not held.has(daemon.name) }
+  claim if succeeds { is_accounted_for(old roster, roster) }
+
+  var answers = open(roster, request, voters, owed: Map())
+  while not answers.is_decided() {
+    // What the claims say of the whole poll holds after each wait.
+    invariant if answers.objections.is_empty() { heard_nothing_against(request, voters) }
+    invariant if answers.objections.is_empty() {
+      every name in voters { not restarts.was_called_for(name) }
+    }
+
+    invariant answers.request == request
+      and every name in answers.said_yes { was_heard_to_agree(name, request) }
+
+    invariant is_accounted_for(old roster, roster)
+
+    _ = wait_for_answers(edit answers, edit roster, held)
+  }
+
   if answers.objections.first() is some(objection) {
     fail Setback { cause: :objection(request.step, objection), owed: answers.owed() }
   }
 }
 
-pub spec fn is_against(event: Event, request: Request, voters: [Name]) -> Bool {
+pub spec fn was_heard_to_agree(name: Name, request: Request) -> Bool {
+  any Daemons.take_events() returned events { events.has(:replied(name, :yes(request))) }
+}
+
+pub spec fn heard_nothing_against(request: Request, voters: [Name]) -> Bool {
+  every Daemons.take_events() returned events {
+    every event in events { not is_against(event, request, voters) }
+  }
+}
+
+spec fn is_against(event: Event, request: Request, voters: [Name]) -> Bool {
   match event {
     :died(name) | :ended(name, _) => voters.has(name)
     :replied(name, :no(refused, _)) => voters.has(name) and refused == request
@@ -43,53 +73,11 @@ pub spec fn is_against(event: Event, request: Request, voters: [Name]) -> Bool {
   }
 }
 
-// Sends the request to every voter, and collects answers until they decide it or time is up.
-pub fn ask(
-  edit roster: Roster,
-  request: Request,
-  voters: [Name],
-  held: [Name],
-  owed: Deadlines,
-) -> Ballot {
+// Sends the request to every voter, and returns the ballot for their answers.
+pub fn open(roster: Roster, request: Request, voters: [Name], owed: DueTimes) -> Ballot {
   claim before Daemons.send(name, sent) { voters.has(name) and sent == request }
+  claim result.request == request and result.voters == voters and result.said_yes.is_empty()
 
-  // Apart from a daemon that never became ready or that staff called for, only a voter is stopped,
-  // and only in a rollback.
-  claim before Roster.stop(current, name) {
-    (request.step is :rollback and voters.has(name))
-      or current.states.get(name) is some(:starting(_))
-      or restarts.was_called_for(name)
-  }
-
-  // Those that are held stay down, since the link may point at files that won't stay. By the
-  // rollback it has been turned back, so staff needn't wait.
-  claim before Daemons.start(daemon) {
-    not held.has(daemon.name)
-      or (request.step is :rollback
-        and ((old roster).is_due(daemon.name) or restarts.was_called_for(daemon.name)))
-  }
-
-  claim if succeeds { is_accounted_for(old roster, roster) }
-  claim if succeeds { result.voters == voters }
-  claim if succeeds and result.objections.is_empty() {
-    every name in voters {
-      result.said_yes.has(name) and not restarts.was_called_for(name)
-    }
-  }
-
-  claim if succeeds {
-    every name in result.said_yes {
-      any Daemons.take_events() returned events { events.has(:replied(name, :yes(request))) }
-    }
-  }
-
-  claim if succeeds and result.objections.is_empty() {
-    every Daemons.take_events() returned events {
-      every event in events { not is_against(event, request, voters) }
-    }
-  }
-
-  starts = roster.starts
   var answers = Ballot.new(request, voters)
   for name in voters {
     if not roster.is_running(name) {
@@ -100,47 +88,26 @@ pub fn ask(
   }
 
   answers.set_deadlines(Clock.monotonic(), roster.brewery.deadlines.answer, owed)
-  while not answers.is_decided() {
-    // Without these, the last two claims take a long search that any edit here can spoil.
-    invariant if answers.objections.is_empty() {
-      every Daemons.take_events() returned events {
-        every event in events { not is_against(event, request, voters) }
-      }
-    }
-
-    invariant answers.request == request and every name in answers.said_yes {
-      any Daemons.take_events() returned events { events.has(:replied(name, :yes(request))) }
-    }
-
-    invariant is_accounted_for(old roster, roster)
-
-    still_held = if request.step is :rollback { roster.not_due(held) } else { copy held }
-    roster.wait(still_held, answers.next_deadline())
-
-    // The time is read first, so an answer that met the deadline counts even if this task is slow.
-    now = Clock.monotonic()
-    tally(edit answers, roster.update(still_held))
-    count_stopped_as_dead(edit answers, roster)
-    overdue = answers.expire(now)
-
-    // One that hasn't gone back in time mustn't run on the new settings while another has longer.
-    if request.step is :rollback {
-      spec heard = roster
-      for name in overdue {
-        // Without this, the last invariant above takes a long search that doesn't always succeed.
-        invariant every each: Name {
-          if roster.is_up(each) { heard.is_up(each) }
-        }
-
-        if not roster.has_started_since(name, starts) { roster.stop(name) }
-      }
-    }
-  }
-
   answers
 }
 
-pub fn tally(edit answers: Ballot, events: [Event]) {
+// Waits for news or for the next deadline. Returns the voters whose time has just run out.
+pub fn wait_for_answers(edit answers: Ballot, edit roster: Roster, held: [Name]) -> List<Name> {
+  roster.wait(held, answers.next_deadline())
+
+  // The time is read first, so an answer that met the deadline counts even if this task is slow.
+  now = Clock.monotonic()
+  listen(edit answers, edit roster, held)
+  answers.expire(now)
+}
+
+// Counts whatever the voters have said, and any of them that have died, without waiting.
+pub fn listen(edit answers: Ballot, edit roster: Roster, held: [Name]) {
+  tally(edit answers, roster.update(held))
+  count_stopped_as_dead(edit answers, roster)
+}
+
+fn tally(edit answers: Ballot, events: [Event]) {
   claim if answers.objections.is_empty() {
     (old answers).objections.is_empty()
       and every event in events { not is_against(event, answers.request, answers.voters) }
@@ -156,7 +123,7 @@ pub fn tally(edit answers: Ballot, events: [Event]) {
 
 // A voter that staff have called for may take a while to end, and no set may be committed
 // meanwhile.
-pub fn count_stopped_as_dead(edit answers: Ballot, roster: Roster) {
+fn count_stopped_as_dead(edit answers: Ballot, roster: Roster) {
   claim if answers.objections.is_empty() {
     (old answers).objections.is_empty() and every name in answers.voters { roster.is_running(name) }
   }

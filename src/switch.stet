@@ -199,9 +199,7 @@ spec fn has_gone_through(entry: Entry) -> Bool {
 }
 
 spec fn all_said_yes(names: [Name], request: Request) -> Bool {
-  every name in names {
-    any Daemons.take_events() returned events { events.has(:replied(name, :yes(request))) }
-  }
+  every name in names { poll.was_heard_to_agree(name, request) }
 }
 
 // Returns the entry as it should now be.

@@ -5,7 +5,7 @@ import ./ballot { Ballot }
 import ./daemons { Daemons }
 import ./desk { Desk }
 import ./journal { Entry }
-import ./poll { is_against }
+import ./poll { heard_nothing_against }
 import ./protocol { Attempt, Request }
 import ./restarts
 import ./rollback { Setback }
@@ -60,20 +60,16 @@ pub fn hold(edit roster: Roster, entry: Entry, seconds: Seconds) {
     last begin(attempt, length) returned watched and attempt == entry.attempt and length == seconds
   }
 
-  // And no affected daemon was heard to die or object, though they were listened to after that.
+  // It doesn't stay if an affected daemon was heard to die or object, and they were listened to
+  // after the ruling. Nor does it if staff's restart has stopped one.
   claim if succeeds {
     after look_for_ruling(_) returned _ { Daemons.take_events returned _ }
   }
 
   claim if succeeds {
-    every Daemons.take_events() returned events {
-      every event in events {
-        not is_against(event, Request { step: :commit, attempt: entry.attempt }, entry.affected)
-      }
-    }
+    heard_nothing_against(Request { step: :commit, attempt: entry.attempt }, entry.affected)
   }
 
-  // Nor has staff's restart stopped one.
   claim if succeeds {
     every name in entry.affected { not restarts.was_called_for(name) }
   }
@@ -83,8 +79,7 @@ pub fn hold(edit roster: Roster, entry: Entry, seconds: Seconds) {
   loop {
     // The events are taken last, so the set can't stay over a death that hadn't been noticed yet.
     ruling = look_for_ruling(begun)
-    poll.tally(edit answers, roster.update(entry.affected))
-    poll.count_stopped_as_dead(edit answers, roster)
+    poll.listen(edit answers, edit roster, entry.affected)
     if answers.objections.first() is some(objection) {
       Desk.close_trial()
       if objection.trouble is :died { fail Setback { cause: :died_on_trial(objection.daemon) } }
