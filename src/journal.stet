@@ -18,6 +18,8 @@ pub data Entry {
   revert_to: Attempt? = none,  // whose set it brings back, if it's a revert
   unasked: List<Name> = [],    // the affected daemons that were down when a revert began
   outcome: Outcome = :unfinished,
+  // A rollback lists the daemons that it restarted in its outcome. A commit's can't go there, since
+  // journals already have `committed` as a bare word. `restarted` returns whichever list applies.
   restarted_after_commit: List<Name> = [],
   left_down: List<Name> = [],  // the daemons that couldn't be restarted
   // These are of its own set and of the previous one. Sets from before there were checksums have

@@ -170,7 +170,7 @@ fn salvage(state: StateFolder) -> (Position, Damage?) {
   var position = Position { next_attempt: record.attempt() + 1 }
   last = record.entry() catch found { return (position, found) }
   if last.outcome is :unfinished {
-    record_rollback(state, Entry { ..last, outcome: :rolled_back(:interrupted, []) })
+    record_ending(state, Entry { ..last, outcome: :rolled_back(:interrupted, []) })
   }
 
   in_force = last.in_force() else return (position, none)
@@ -184,10 +184,16 @@ fn salvage(state: StateFolder) -> (Position, Damage?) {
   (position, none)
 }
 
-// An entry that's left unfinished counts as rolled back too, so a full disk needn't stop anything.
-pub fn record_rollback(state: StateFolder, entry: Entry) {
+// Saves how an attempt ended, once that can no longer change which set is in force. A commit has
+// been saved before this, and an entry that's left unfinished counts as rolled back. So a full disk
+// needn't stop anything.
+pub fn record_ending(state: StateFolder, entry: Entry) {
   journal.save(state, entry) catch e {
-    Log.line("the journal couldn't record that attempt {entry.attempt} was rolled back: {e}")
+    if entry.outcome is :committed {
+      Log.line("the journal couldn't record which daemons attempt {entry.attempt} restarted: {e}")
+    } else {
+      Log.line("the journal couldn't record that attempt {entry.attempt} was rolled back: {e}")
+    }
   }
 }
 

@@ -89,14 +89,14 @@ fn work(state: StateFolder, take position: Position, take roster: Roster) {
   }
 
   claim before Desk.answer(verdict) {
-    last carry_out(_, _, _, _) returned verdict
-      and after Desk.take_job() returned some(_) { carry_out called }
+    last run_job(_, _, _, _) returned verdict
+      and after Desk.take_job() returned some(_) { run_job called }
   }
 
   loop {
     _ = roster.update([])
     if Desk.take_job() is some(job) {
-      verdict = carry_out(state, edit position, edit roster, job)
+      verdict = run_job(state, edit position, edit roster, job)
       Log.line(system.unquoted_line("user {job.user}: {report.headline(verdict)}"))
       Desk.answer(verdict)
     }
@@ -105,12 +105,7 @@ fn work(state: StateFolder, take position: Position, take roster: Roster) {
   }
 }
 
-fn carry_out(
-  state: StateFolder,
-  edit position: Position,
-  edit roster: Roster,
-  job: Job,
-) -> Verdict {
+fn run_job(state: StateFolder, edit position: Position, edit roster: Roster, job: Job) -> Verdict {
   claim if succeeds {
     if job.order is :revert(number) {
       last revert.run(_, _, _, to, _) returned result and to == number

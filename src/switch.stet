@@ -3,6 +3,10 @@
 // The new settings are in force from the moment that the journal says `committed`, which is the
 // last step. Until then, whatever goes wrong leads back to the old ones: here if possible, and
 // otherwise by a failure, after which the caller has to stop every daemon and recover.
+//
+// `apply` decides whether there's anything to attempt, `carry_out` stages the set and settles the
+// outcome, and `go_forward` takes the steps that lead to a commit. The daemons are asked by `poll`,
+// watched by `trial` and sent back by `rollback`.
 import error
 import ./daemons { Daemons }
 import ./damage
@@ -17,6 +21,7 @@ import ./state_folder { StateFolder }
 import ./store { Position, is_uncommitted }
 import ./trial { Seconds }
 
+// How an attempt differs from the plain one.
 pub type Kind = plain | trial(Seconds) | revert(to: Attempt)
 pub type Verdict = attempted(Entry) | unchanged | refused(reason: Text)
 
@@ -171,19 +176,14 @@ pub fn apply(
     position.in_force = attempt
     position.checksums = entry.checksums
     position.files = files
-    if not entry.unasked.is_empty() { record_restarts(state, entry) }
-  } else {
-    store.record_rollback(state, entry)
+  }
+
+  // A commit has been saved already, but without the daemons that a revert started after it.
+  if entry.outcome is not :committed or not entry.unasked.is_empty() {
+    store.record_ending(state, entry)
   }
 
   :attempted(entry)
-}
-
-// The commit has been saved already, so it stands whether or not this is.
-fn record_restarts(state: StateFolder, entry: Entry) {
-  journal.save(state, entry) catch e {
-    Log.line("the journal couldn't record which daemons attempt {entry.attempt} restarted: {e}")
-  }
 }
 
 spec fn has_gone_through(entry: Entry) -> Bool {
