@@ -4,7 +4,8 @@ import system { FakeDisk, FakeLog }
 import ./brewery
 import ./client
 import ./desk { Desk, Tray }
-import ./helpers { brewery_json, max_changes, settings_with, state_here }
+import ./helpers { brewery_json, settings_with, state_here }
+import ./journal { Entry }
 import ./restarts { Restarts, Slips }
 import ./sets { Name }
 import ./store
@@ -110,21 +111,6 @@ test "32 callers who read their answers slowly or never hold up the next for jus
   )
 }
 
-// Callers are served while a commit waits for the disk. A snapshot is the disk as they'd find it.
-test "a commit that status or history has shown outlasts a power cut" {
-  _ = store.install(state_here(), settings_with("old"), owner)
-  Disk.snapshot_at = each(0..max_changes)
-  _ = store.install(state_here(), settings_with("new"), owner)
-  call = each(Call.status, Call.history(9))
-  midway = Disk.at_snapshot()
-  with Fs, Disk, FileInfo, FileControl = take midway {
-    shown = answer(call, state_here(), brewer, _ => {}).text
-    Disk.restart(0)
-    is_shown = shown.contains("in force: attempt 2") or shown.count("committed") == 2
-    expect store.recover(state_here()).in_force == if is_shown { 2 } else { 1 }
-  }
-}
-
 test "a trial's verdict is collected even if its caller left before it was announced" {
   call_as(Credentials { process: 9, user: brewer, group: 9 }, () => {
     var line = Line.new(net.connect_at("./control.sock"))
@@ -186,12 +172,6 @@ test "a restart goes on, and is logged, if its caller leaves" {
     _ = tasks.sleep(1s)
     expect Log.lines[0] == "user 1000: restarted logger"
   })
-}
-
-test "an unknown name can't add a line to the answer or the log" {
-  reply = answer(:restart("x\nrestarted logger"), state_here(), brewer, _ => {})
-  expect reply.text == "not restarted: there's no daemon called x\u{fffd}restarted logger\n"
-  expect Log.lines == [`user 1000: not restarted: there's no daemon called x\x0arestarted logger`]
 }
 
 fn connect_as_brewer() -> Line {

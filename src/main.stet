@@ -4,6 +4,7 @@ import io
 import sockets
 import tasks
 import unix
+import ./answers
 import ./calls { Call }
 import ./client
 import ./control
@@ -56,11 +57,11 @@ History is cli.Cli { last as "-n --last" }
 
 // There's no way to hand in settings, end a trial, restart a daemon or see the daemons' states that
 // doesn't check the caller.
-claim never uses desk.submit except [control.answer]
-claim never uses desk.Desk.rule except [control.answer]
-claim never uses restarts.Restarts.hand_in except [control.answer]
-claim never uses roster.Board.read except [control.answer]
-claim never uses control.answer except [control.serve_caller]
+claim never uses desk.submit except [answers.decide]
+claim never uses desk.Desk.rule except [answers.decide]
+claim never uses restarts.Restarts.hand_in except [answers.decide]
+claim never uses roster.Board.read except [answers.decide]
+claim never uses answers.decide except [control.serve_caller]
 
 // Nothing writes the journal or turns the link but the functions whose claims say how.
 claim never uses journal.save except [store.recover, store.install, switch.apply]
