@@ -15,14 +15,7 @@ import ./trial { Countdown, Ruling, Trial }
 
 // `on_trial` is called if the call hands in a set whose trial then begins.
 pub fn decide(call: Call, state: StateFolder, user: Int, on_trial: fn(Trial)) -> Answer {
-  claim before desk.submit(job, _) {
-    match call {
-      :apply(files) => identical(job, Job { order: :apply(files), user })
-      :try_out(files, seconds) => identical(job, Job { order: :try_out(files, seconds), user })
-      :revert(to) => job == Job { order: :revert(to), user }
-      else => false
-    }
-  }
+  claim before desk.submit(job, _) { identical(job.order, call) and job.user == user }
 
   claim before desk.end_trial(attempt, ruling) {
     (call == :keep(attempt) and ruling == :keep)
@@ -66,10 +59,7 @@ pub fn decide(call: Call, state: StateFolder, user: Int, on_trial: fn(Trial)) ->
   claim before restarts.submit(_) { StateFolder.check_place returned _ }
 
   match call {
-    :apply(files) => submit(state, Job { order: :apply(files), user }, on_trial)
-    :try_out(files, seconds) =>
-      submit(state, Job { order: :try_out(files, seconds), user }, on_trial)
-    :revert(to) => submit(state, Job { order: :revert(to), user }, on_trial)
+    :apply(_) | :try_out(_, _) | :revert(_) => submit(state, Job { order: call, user }, on_trial)
     :keep(attempt) => end_trial(attempt, :keep)
     :undo(attempt) => end_trial(attempt, :undo(user))
     :restart(name) => restart(state, name, user)

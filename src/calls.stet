@@ -19,6 +19,9 @@ pub type Call =
   | status
   | history(count: Size)
 
+// A call that asks for a switch. It's passed on as it came, as far as `supervisor.run_job`.
+pub type Order = Call where it is :apply(_) | :try_out(_, _) | :revert(_)
+
 pub data Answer { text: Text, is_success: Bool = true }
 
 // These come before the answer to `try_out`, and only that.

@@ -1,11 +1,10 @@
 // Passes one job at a time from a caller's task to the task that runs the daemons, and passes the
 // verdict back. During a trial, it does the same with a ruling.
 import tasks
-import ./sets { Files }
+import ./calls { Order }
 import ./switch { Verdict }
-import ./trial { Ruling, Seconds, Trial }
+import ./trial { Ruling, Trial }
 
-pub type Order = apply(Files) | try_out(Files, Seconds) | revert(to: Int)
 pub data Job { order: Order, user: Int }
 
 // A new job is only accepted once the last one's verdict has been collected by all who wait for it,

@@ -85,6 +85,7 @@ fn work(state: StateFolder, take position: Position, take roster: Roster) {
       :apply(given) => identical(given, files) and kind == :plain
       :try_out(given, seconds) => identical(given, files) and kind == :trial(seconds)
       :revert(number) => kind is :revert(to) and to == number
+      else => false
     }
   }
 
@@ -105,6 +106,7 @@ fn work(state: StateFolder, take position: Position, take roster: Roster) {
   }
 }
 
+// This is the one place where a call is taken apart, into a set and the kind of attempt to make.
 fn run_job(state: StateFolder, edit position: Position, edit roster: Roster, job: Job) -> Verdict {
   claim if succeeds {
     if job.order is :revert(number) {
@@ -120,5 +122,6 @@ fn run_job(state: StateFolder, edit position: Position, edit roster: Roster, job
       switch.apply(state, edit position, edit roster, files, job.user, :trial(seconds))
     }
     :revert(to) => revert.run(state, edit position, edit roster, to, job.user)
+    else => panic("no other call is an Order")
   }
 }
