@@ -1,21 +1,16 @@
 // Serves the control socket: it lets in the staff, receives each one's call and sends its answer.
 import error
 import net
-import semaphore
 import sockets
 import tasks
 import unix
 import ./answers
 import ./calls { Answer, Call, Greeting, Line, Notice }
+import ./places { Places, Queue }
 import ./report
 import ./restarts
 import ./state_folder { StateFolder }
 import ./trial { Trial }
-
-// A restart that's waiting isn't one of these.
-const max_callers = 32
-
-shared port Places = semaphore.Semaphore
 
 // How long a caller has to send its call, and to read its answer.
 const caller_time_limit = 30s
@@ -32,9 +27,9 @@ pub fn listen(brewery_folder: Path) -> net.Conn {
 }
 
 pub fn serve(listener: net.Conn, state: StateFolder, staff: [u32]) {
-  with Places = semaphore.Semaphore.new(max_callers) {
+  with Places = Queue.new() {
     tasks.workers(
-      max_tasks: max_callers + restarts.max_waiting,
+      max_tasks: places.max_served + restarts.max_waiting,
       () => listener.next_client(),
       connection => {
         serve_caller(Line.new(connection), state, staff) catch e { Log.line("a call failed: {e}") }
@@ -57,16 +52,18 @@ fn serve_caller(take line: Line, state: StateFolder, staff: [u32]) {
 
   claim before Line.send<Answer>(_, sent) { last answers.decide(_, _, _, _) returned sent }
 
-  waiter = semaphore.with_permit(Places, () => {
-    user = try greet(line, staff)
-    call = tasks.limit_waits(caller_time_limit, () => line.receive<Call>())
-    if call is :restart(_) { return some((call, user)) }
-    respond(line, call, state, user)
-    none
-  })
+  place = places.wait_for_one()
+  user = greet(line, staff) else return
+  call = tasks.limit_waits(caller_time_limit, () => line.receive<Call>())
 
   // A restart can take as long as its daemon does, so it gives up its place first.
-  if waiter is some((call, user)) { respond(line, call, state, user) }
+  if call is :restart(_) { _ = take place }
+
+  reply = answers.decide(call, state, user, begun => announce(line, begun))
+  tasks.limit_waits(caller_time_limit, () => {
+    if call is :try_out(_, _) { line.send(Notice.no_more) }
+    line.send(reply)
+  })
 }
 
 // Returns the caller's user ID, or none if they've been turned away.
@@ -81,14 +78,6 @@ fn greet(line: Line, staff: [u32]) -> Int? {
 
   line.send(Greeting.welcome)
   caller.user
-}
-
-fn respond(line: Line, call: Call, state: StateFolder, user: Int) {
-  reply = answers.decide(call, state, user, begun => announce(line, begun))
-  tasks.limit_waits(caller_time_limit, () => {
-    if call is :try_out(_, _) { line.send(Notice.no_more) }
-    line.send(reply)
-  })
 }
 
 // Even if the caller has left, its verdict has to be collected before the desk takes another job.
