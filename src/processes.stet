@@ -3,8 +3,6 @@
 import children
 import error
 import exec
-import file_details
-import io
 import net
 import tasks
 import unix { Machine }
@@ -56,11 +54,13 @@ pub Processes is Daemons {
       return :done
     }
 
-    @pipes[daemon.name] = @new_pipe(daemon.name) catch e {
+    // Each process gets a new pipe, so nothing that an earlier one wrote can pass for its reply.
+    connection = @state.new_reply_pipe(daemon.name) catch e {
       @failed_starts.push(:ended(daemon.name, "its pipe couldn't be made: {e}"))
       return :done
     }
 
+    @pipes[daemon.name] = Pipe { connection, listener: Listener.new() }
     command = exec.any_program(daemon.command[0], daemon.command[1..])
     started = exec.start(command, @start_options(daemon.name))
     if not @children.add(daemon.name, started, stop: exec.StopOptions { grace: @grace }) {
@@ -115,20 +115,6 @@ pub Processes is Daemons {
     }
 
     events
-  }
-}
-
-// Each process gets a new pipe, so nothing that an earlier one wrote can pass for its reply.
-fn Processes.new_pipe(self, name: Name) -> Pipe {
-  @state.folder.make_folders("daemons/{name}", durable: false)
-  @state.folder.remove("daemons/{name}/replies", durable: false)
-  path: Path = "{@folder}/state/daemons/{name}/replies"
-  file_details.make_pipe(path, 0o600)
-
-  // It's open for writing too, so that it doesn't end when a daemon closes it between replies.
-  match take Exec.open_stream(path, :both) {
-    :ok(connection) => Pipe { connection, listener: Listener.new() }
-    :failed(reason) => fail io.error(path, reason)
   }
 }
 
