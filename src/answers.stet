@@ -110,9 +110,7 @@ fn logged(user: Int, line: Text, is_success: Bool) -> Answer {
 
 fn latest(state: StateFolder, count: Size) -> List<Record> {
   state.check_place()
-  records = journal.latest(state, max(count, 1))
-  if records.is_empty() { fail MovedOrEmptied {} }
-  copy records.last_items(count)
+  journal.latest(state, count)
 }
 
 fn countdown() -> Countdown? { (try Desk.trial()).countdown(Clock.monotonic()) }

@@ -115,7 +115,7 @@ fn parse(saved: [u8]) -> Entry? {
   if entry.checksums is none { entry } else { none }
 }
 
-// Returns up to `count` entries, of which the newest is last.
+// Returns up to `count` entries, of which the newest is last. Fails if the journal has none.
 pub fn latest(state: StateFolder, count: Size) -> List<Record> {
   // An entry can be read before it's durable, if its writer is waiting for the disk or was killed.
   // So the journal is synced after it's read, and a power cut can't undo what's returned.
@@ -135,14 +135,19 @@ pub fn latest(state: StateFolder, count: Size) -> List<Record> {
     }
   }
 
-  // And the journal only counts as empty without being listed if it isn't there.
-  claim if succeeds {
-    io.Folder.list_names(state.folder, "journal") returned _
-      or io.Folder.list_names(state.folder, "journal") failed io.Error { reason: :missing, .. }
+  claim if succeeds { io.Folder.list_names(state.folder, "journal") returned _ }
+  claim if succeeds and count > 0 { not result.is_empty() }
+
+  // The journal only counts as empty if it isn't there, or if it was listed and has no entry.
+  claim if fails MovedOrEmptied {} {
+    (io.Folder.list_names(state.folder, "journal") returned _
+        or io.Folder.list_names(state.folder, "journal") failed io.Error { reason: :missing, .. })
+      and every io.Folder.list_names(_, _) returned names {
+        every name in names { attempt_of(name) is none }
+      }
   }
 
-  names = state.folder.list_names("journal") catch io.Error { reason: :missing, .. } { return [] }
-  attempts = highest_attempts(names, count)
+  attempts = highest_attempts(list(state), count)
   var records = List<Record>()
   for at, attempt in attempts {
     invariant records.size == at and (at == 0 or records[at - 1].attempt() == attempts[at - 1])
@@ -156,10 +161,13 @@ pub fn latest(state: StateFolder, count: Size) -> List<Record> {
   records
 }
 
-// Fails if the journal is gone or has no entry.
-pub fn check_not_emptied(state: StateFolder) {
+pub fn check_not_emptied(state: StateFolder) { _ = list(state) }
+
+// Returns the names of the journal's files, and fails if it's gone or has no entry.
+fn list(state: StateFolder) -> List<Text> {
   names = state.folder.list_names("journal") catch io.Error { reason: :missing, .. } { [] }
   if names.all(name => attempt_of(name) is none) { fail MovedOrEmptied {} }
+  names
 }
 
 fn highest_attempts(names: [Text], count: Size) -> List<Attempt> {

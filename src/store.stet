@@ -7,7 +7,7 @@ import ./journal { Entry, Record }
 import ./lineage { follows, is_abandoned, is_sound, is_up_to_date }
 import ./protocol { Attempt }
 import ./sets { Files, Name }
-import ./state_folder { StateFolder }
+import ./state_folder { MovedOrEmptied, StateFolder }
 
 // Where the journal has got to.
 pub data Position {
@@ -104,11 +104,10 @@ pub fn recover(state: StateFolder) -> Position {
   }
 
   claim if succeeds {
-    last journal.latest(_, _) returned found and match found.last() {
-      none => result.in_force is none
-      some(:damaged(_, _)) => false
-      some(:intact(entry)) => result.in_force is none or has_files_of(result, entry)
-    }
+    (journal.latest failed MovedOrEmptied {} and result.in_force is none)
+      or (last journal.latest(_, _) returned found
+        and found is [:intact(entry)]
+        and (result.in_force is none or has_files_of(result, entry)))
   }
 
   claim never uses journal.save except [salvage]
@@ -136,13 +135,17 @@ spec fn has_files_of(position: Position, entry: Entry) -> Bool {
     and if position.checksums is some(expected) { matches(position.files, expected) }
 }
 
+// What was read from the journal is the last of these records, or there are none and it was empty.
+spec fn found_end_of(records: [Record]) -> Bool {
+  journal.latest(_, 1) returned records.last_items(1)
+    or (records.is_empty() and journal.latest failed MovedOrEmptied {})
+}
+
 // Recovers as much as can be known. After damage, the position has no files.
 fn salvage(state: StateFolder) -> (Position, Damage?) {
   // It settles on the last set that was ever committed, and on a number that no entry has.
   claim every records: List<Record> {
-    if succeeds and is_sound(records) and journal.latest(_, 1) returned records.last_items(1) {
-      is_up_to_date(result.0, records)
-    }
+    if succeeds and is_sound(records) and found_end_of(records) { is_up_to_date(result.0, records) }
   }
 
   claim journal.latest.calls.size == 1
@@ -166,7 +169,8 @@ fn salvage(state: StateFolder) -> (Position, Damage?) {
 
   claim if succeeds and result.1 is not none { result.0.files.is_empty() }
 
-  [record] = journal.latest(state, 1) else return (Position {}, none)
+  // The journal is empty until the first install.
+  record = (journal.latest(state, 1)[0]) catch MovedOrEmptied {} { return (Position {}, none) }
   var position = Position { next_attempt: record.attempt() + 1 }
   last = record.entry() catch found { return (position, found) }
   if last.outcome is :unfinished {

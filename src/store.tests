@@ -129,6 +129,13 @@ test "a set with no files is damaged if its folder is gone" {
   expect recover(state_here()) fails Damage { file: "settings/1", .. }
 }
 
+test "a journal that's gone or has no entry counts as emptied, however much of it is asked for" {
+  if each(false, true) { Fs.write_file("state/journal/notes.txt", "") }
+  expect journal.check_not_emptied(state_here()) fails MovedOrEmptied {}
+  expect journal.latest(state_here(), each(0, 1, 9)) fails MovedOrEmptied {}
+  expect recover(state_here()) == Position {}
+}
+
 test "a journal that can't be listed isn't taken for an empty one" {
   _ = install(state_here(), settings_with("old"), 0)
   Fs.denied = ["state/journal"]
