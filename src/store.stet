@@ -201,11 +201,31 @@ pub fn record_ending(state: StateFolder, entry: Entry) {
   }
 }
 
-pub data InDoubt { attempt: Attempt, cause: io.Error }
+// A commit whose save failed, but which may be in the journal all the same.
+pub data InDoubt {
+  attempt: Attempt,
+  cause: io.Error,
+  unreadable: LogLine? = none,  // why its entry couldn't be read back, if it couldn't
+}
 
 pub InDoubt is Shown {
   fn text(self) -> LogLine {
     "attempt {@attempt} may be in force, since the journal failed: {@cause}"
+  }
+}
+
+// Puts an attempt's set in force, by saving its entry as committed. If this fails with an io.Error,
+// the old set is still in force. After InDoubt, neither is safe to promise.
+pub fn commit(state: StateFolder, entry: Entry) {
+  journal.save(state, Entry { ..entry, outcome: :committed }) catch cause {
+    // A save that fails may still have replaced the entry.
+    doubt = InDoubt { attempt: entry.attempt, cause }
+    found = journal.load(state, entry.attempt) catch e {
+      fail InDoubt { ..doubt, unreadable: "{e}" }
+    }
+
+    if found.outcome is :committed { fail doubt }
+    fail cause
   }
 }
 
@@ -235,7 +255,7 @@ pub fn install(state: StateFolder, files: Files, user: Int) -> Entry {
   }
 
   (position, _) = salvage(state)
-  var entry = Entry {
+  entry = Entry {
     attempt: position.next_attempt,
     previous: position.in_force,
     began: Clock.now(),
@@ -249,19 +269,12 @@ pub fn install(state: StateFolder, files: Files, user: Int) -> Entry {
   journal.create(state)
   journal.save(state, entry)
   stage(state, entry.attempt, files)
-  entry.outcome = :committed
-  journal.save(state, entry) catch e {
-    // A save that fails may still have replaced the entry.
-    found: Entry? = journal.load(state, entry.attempt) catch _ { none }
-    if found?.outcome is some(:unfinished) { fail e }
-    fail InDoubt { attempt: entry.attempt, cause: e }
-  }
-
+  commit(state, entry)
   activate(state, entry.attempt) catch e {
     Log.line("state/current is left for serve to turn, since the disk failed: {e}")
   }
 
-  entry
+  Entry { ..entry, outcome: :committed }
 }
 
 // No commit was saved. If one was tried, the journal was then seen not to have it.

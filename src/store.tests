@@ -63,6 +63,36 @@ test "what's recovered after the disk has failed outlasts a power cut" {
   expect recover(state_here()) == recovered
 }
 
+// The disk fails once, or from then on.
+test "a commit that fails is either not in the journal, or is said to be in doubt" {
+  first = install(state_here(), settings_with("old"), 0)
+  entry = Entry { ..first, attempt: 2, outcome: :unfinished }
+  state = state_here()
+  var endings = Set<Text>()
+  for call in 0..40 {
+    for later in [0, 100] {
+      journal.save(state, entry)
+      Fs.failing_calls = [call] + List.filled(later, 0)
+      ending: Text = {
+        commit(state, entry)
+        "saved"
+      } catch e {
+        match e {
+          io.Error(_) => "lost"
+          InDoubt(doubt) => if doubt.unreadable is none { "found" } else { "unreadable" }
+        }
+      }
+
+      Fs.failing_calls = []
+      endings.add(ending)
+      is_committed = journal.load(state, 2).outcome is :committed
+      if ending != "unreadable" { expect is_committed == (ending != "lost") }
+    }
+  }
+
+  expect endings == Set.of(["saved", "lost", "found", "unreadable"])
+}
+
 type Leftover = file | hidden_file | folder | pipe | broken_link | link_to_itself | link_to_outside
 type Leftovers = List<Leftover> where it.size <= 6
 

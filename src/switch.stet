@@ -8,6 +8,7 @@
 // outcome, and `go_forward` takes the steps that lead to a commit. The daemons are asked by `poll`,
 // watched by `trial` and sent back by `rollback`.
 import error
+import io
 import ./daemons { Daemons }
 import ./damage
 import ./journal { Entry, Record }
@@ -18,7 +19,7 @@ import ./rollback { Setback }
 import ./roster { Roster, was_started }
 import ./sets { Files, Name }
 import ./state_folder { StateFolder }
-import ./store { Position, is_uncommitted }
+import ./store { InDoubt, Position, is_uncommitted }
 import ./trial { Seconds }
 
 // How an attempt differs from the plain one.
@@ -331,12 +332,15 @@ fn go_forward(state: StateFolder, edit roster: Roster, entry: Entry, kind: Kind)
 
   // Whatever emptied the journal may have taken the set too, or may put the old entries back.
   journal.check_not_emptied(state) catch e { fail Setback { cause: :disk("{e}") } }
-  journal.save(state, Entry { ..entry, outcome: :committed }) catch e {
-    // A save that fails may still have replaced the entry. Then neither set is safe to promise.
-    if journal.load(state, attempt).outcome is :committed {
-      fail error.other("attempt {attempt} is in doubt, since the journal failed: {e}")
+  store.commit(state, entry) catch e {
+    match e {
+      io.Error(cause) => fail Setback { cause: :disk("{cause}") }
+      // An install just reports its doubt. But here there are daemons running, and no set that it's
+      // safe to leave them on, so the supervisor has to end.
+      InDoubt(doubt) => fail error.other(
+        doubt.unreadable
+          else "attempt {attempt} is in doubt, since the journal failed: {doubt.cause}"
+      )
     }
-
-    fail Setback { cause: :disk("{e}") }
   }
 }
