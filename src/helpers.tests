@@ -27,7 +27,7 @@ pub fn settings_with(chiller: Str) -> Files {
   files_of([("chiller.conf", chiller), ("logger.conf", ""), ("tanks.conf", ""), ("taps.conf", "")])
 }
 
-// A switch makes fewer changes to the disk than this, as a test in switch.tests checks.
+// A switch or a revert makes fewer changes to the disk than this, as their tests check.
 pub const max_changes = 50
 
 // This opens it anew each time, since a handle doesn't outlast a power cut.

@@ -9,17 +9,18 @@ with Fs, Disk, FileInfo, FileControl = FakeDisk.new(),
   Restarts = Slips.new(brewery.parse(brewery_json)),
   Log = FakeLog.new()
 
-fn Roster.run_for(edit self, time: Duration, held: [Name] = []) {
+// Looks after the daemons for this long, as an idle supervisor does.
+pub fn run_for(edit roster: Roster, time: Duration, held: [Name] = []) {
   end = Clock.monotonic() + time
   while Clock.monotonic() < end {
-    @wait(held, end)
-    _ = @update(held)
+    roster.wait(held, end)
+    _ = roster.update(held)
   }
 }
 
 fn started_roster() -> Roster {
   var roster = Roster.new(brewery.parse(brewery_json))
-  roster.run_for(1s)
+  run_for(edit roster, 1s)
   Daemons.calls_seen.clear()
   roster
 }
@@ -28,9 +29,9 @@ test "every daemon is started, and one that dies is restarted after a pause" {
   var roster = started_roster()
   expect roster.states.all((_, state) => state is :running)
   Daemons.kill("chiller")
-  roster.run_for(900ms)
+  run_for(edit roster, 900ms)
   expect not roster.is_running("chiller")
-  roster.run_for(1s)
+  run_for(edit roster, 1s)
   expect roster.is_running("chiller") and Daemons.calls_seen == ["start chiller"]
 }
 
@@ -38,23 +39,23 @@ test "a daemon that has died isn't running, and isn't restarted until its helper
   var roster = started_roster()
   Daemons.time_for_helpers = 20s
   Daemons.kill("chiller")
-  roster.run_for(20s)
+  run_for(edit roster, 20s)
   expect roster.states["chiller"] == :stopping and Daemons.calls_seen.is_empty()
-  roster.run_for(2s)
+  run_for(edit roster, 2s)
   expect roster.is_running("chiller") and Daemons.calls_seen == ["start chiller"]
 }
 
 test "a daemon that's held stays down, and others don't" {
   var roster = started_roster()
   for name in ["chiller", "taproom"] { Daemons.kill(name) }
-  roster.run_for(1m, held: ["chiller"])
+  run_for(edit roster, 1m, held: ["chiller"])
   expect Daemons.calls_seen == ["start taproom"]
 }
 
 test "a daemon that never becomes ready is stopped, and tried again" {
   Daemons.never_ready.add("logger")
   var roster = started_roster()
-  roster.run_for(15s)
+  run_for(edit roster, 15s)
   expect Daemons.calls_seen == ["stop logger", "start logger"]
 }
 
@@ -67,9 +68,9 @@ test "a restart waits for the old process to end, and for the new one to be read
 test "a process that says it's ready while it's being stopped isn't taken to be running" {
   Daemons.never_ready.add("logger")
   var roster = started_roster()
-  roster.run_for(9200ms)
+  run_for(edit roster, 9200ms)
   Daemons.report(10ms, :replied("logger", :ready))
-  roster.run_for(100ms)
+  run_for(edit roster, 100ms)
   expect roster.states["logger"] == :stopping
 }
 
@@ -84,7 +85,7 @@ fn call_after(delay: Duration, name: Str) -> (Outcome, Duration) {
 
 fn Roster.serve(edit self, name: Str, delay: Duration = 0s) -> (Outcome, Duration) {
   sim.set_max_delay(0ms)
-  tasks.all(() => @run_for(30s), () => call_after(delay, name)).1
+  tasks.all(() => run_for(edit self, 30s), () => call_after(delay, name)).1
 }
 
 // A fake daemon takes a second to stop, and a tenth to become ready.
@@ -116,14 +117,14 @@ test "a call fails as soon as the new process dies or is late, and the roster go
 
   Daemons.never_ready.clear()
   Daemons.dies_at_start.clear()
-  roster.run_for(30s)
+  run_for(edit roster, 30s)
   expect roster.is_running("logger")
 }
 
 test "a daemon that's held isn't started for a call, and the roster sleeps meanwhile" {
   var roster = started_roster()
   _ = Restarts.hand_in("logger")
-  roster.run_for(1m, held: ["logger"])
+  run_for(edit roster, 1m, held: ["logger"])
   expect Daemons.calls_seen == ["stop logger"] and Daemons.wait.calls.size < 20
 }
 
@@ -135,7 +136,7 @@ test "however calls overlap, each is answered for a process that began after it"
   var roster = started_roster()
   Daemons.time_to_launch = each(0s, 60ms)
   _ = tasks.all(
-    () => roster.run_for(1m),
+    () => run_for(edit roster, 1m),
     () => tasks.map(calls, ((fortieths, is_logger)) => {
       name = if is_logger { "logger" } else { "fermenter" }
       _ = tasks.sleep(25ms * fortieths)

@@ -24,7 +24,7 @@ with Brewery(commands={"chiller": ["sh", "-c", CHILLER]}, answer_ms=1500) as bre
     apply("new", 1, f"attempt 2: {REFUSED}")
     assert brewery.pids("fermenter") == fermenter
 
-    # The time of its SIGTERM is tested exactly in switch.tests.
+    # The time of its SIGTERM is tested exactly in rollback.tests.
     began = time.monotonic()
     write_set("new", chiller="v2", fermenter="v2\nrehearse hang prepare")
     apply("new", 1, f"attempt 3: {REFUSED}; restarted fermenter")
