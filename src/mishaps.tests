@@ -2,7 +2,6 @@
 import system { FakeDisk }
 import tasks
 import ./helpers { max_changes }
-import ./switch { Verdict }
 
 with Fs, Disk, FileInfo, FileControl = FakeDisk.new()
 
@@ -13,23 +12,27 @@ pub type Mishap =
   | disk_error(Change)
   | power_cut(Change, seed: u8)
   | stop(hundredths: Change)
+  // The work goes on, and `Disk.at_snapshot()` is then the disk as a kill would have left it.
+  | kill(Change)
 
-// Returns none if the switch failed, which ends a supervisor.
-pub fn despite<E>(mishap: Mishap, switch: fn() -> Verdict fails E) -> Verdict? {
+// Returns none if the work failed.
+pub fn despite<R: Owned, E>(mishap: Mishap, work: fn() -> R fails E) -> R? {
   var limit = forever
   match mishap {
     :nothing => {}
     :disk_error(change) => Fs.failing_changes = [change]
     :power_cut(change, _) => Disk.power_loss_after = change
     :stop(delay) => limit = 10ms * delay
+    :kill(change) => Disk.snapshot_at = change
   }
 
-  verdict: Verdict? = tasks.limit_waits(limit, switch) catch _ { none }
+  outcome: R? = tasks.limit_waits(limit, work) catch _ { none }
   Fs.failing_changes = []
   if mishap is :power_cut(_, seed) { Disk.restart(seed) }
-  verdict
+  outcome
 }
 
+// What can happen to one file.
 pub type Harm =
   | flip_bit(at: u16, bit: Bit)
   | drop_byte(at: u16)

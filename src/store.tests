@@ -1,7 +1,6 @@
-import system { FakeDisk }
 import ./daemons { Daemons }
 import ./helpers { max_changes, settings_with, state_here }
-import ./mishaps { Change, Harm, inflict }
+import ./mishaps { Harm, Mishap, despite, inflict }
 import ./switch_rig { Rig }
 
 with switch_rig
@@ -243,22 +242,9 @@ test "harm to any other file makes no difference to recovery" (
   expect recover(state_here()).files == past.in_force
 }
 
-type Cut = kill(Change) | power_cut(Change, seed: u8) | disk_error(Change)
+// These are the mishaps that can cut an install off.
+type Cut = Mishap where it is :kill(_) | :power_cut(_, _) | :disk_error(_)
 type Cuts = List<Cut> where it.size <= 3
-
-// Returns the disk as it's left by an install that's cut off.
-fn install_until(cut: Cut, files: Files) -> FakeDisk {
-  match cut {
-    :kill(change) => Disk.snapshot_at = change
-    :power_cut(change, _) => Disk.power_loss_after = change
-    :disk_error(change) => Fs.failing_changes = [change]
-  }
-
-  _ = install(state_here(), files, 0) catch _ {}
-  Fs.failing_changes = []
-  if cut is :power_cut(_, seed) { Disk.restart(seed) }
-  Disk.at_snapshot()
-}
 
 // Returns the settings that a supervisor would start on.
 fn startable_files() -> Files? {
@@ -279,7 +265,8 @@ fn expect_repair(cuts: [Cut], files: Files, startable: Files? = none) {
   }
 
   offered = settings_with("repair {cuts.size}")
-  left = install_until(cut, offered)
+  _ = despite(cut, () => install(state_here(), offered, 0))
+  left = Disk.at_snapshot()
   with Fs, Disk, FileInfo, FileControl = take left {
     found = startable_files()
     expect found == startable or found == offered

@@ -195,7 +195,9 @@ test "if the link can't be turned back, the switch fails and no daemon is told t
   expect_recovery(:rolled_back(:interrupted, []), sent_before: true)
 }
 
-data Round { is_refused: Bool, mishap: Mishap }
+// A kill only leaves a copy of the disk, which these daemons can't be moved to.
+data Round { is_refused: Bool, mishap: Mishap } where mishap is not :kill(_)
+
 type Rounds = List<Round> where it.size <= 6
 
 // The model is just the last set that was committed. When staff get no answer, either may win.
