@@ -2,15 +2,14 @@
 """Kills the supervisor in the middle of switches, and checks what the next one starts on."""
 import os
 import signal
-import subprocess
 import time
 
-from rig import PROGRAM, Brewery, apply, run, wait_until, write_set
+from rig import Brewery, apply, run, start, wait_until, write_set
 
 
 def start_applying(version, cue=""):
     write_set("new", chiller=version, fermenter=f"{version}\n{cue}", logger=version)
-    return subprocess.Popen([PROGRAM, "apply", "new"], stdout=subprocess.DEVNULL)
+    return start("apply", "new")
 
 
 with Brewery(answer_ms=30000) as brewery:

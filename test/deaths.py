@@ -4,9 +4,10 @@ import itertools
 import os
 import pathlib
 import signal
-import subprocess
 
-from rig import PROGRAM, Brewery, run, wait_until, write_set
+from rig import (
+    Brewery, ending, last_request, move_to_new_folder, run, say, start, wait_until, write_set,
+)
 
 # After SIGTERM, this helper goes on tidying up for as long as the file `untidy` is there.
 HELPER = r"""
@@ -47,21 +48,20 @@ def die_during(brewery, attempt, step, has_agreed, how):
     """The logger dies while the chiller's yes is awaited, and only then is that yes given."""
     pathlib.Path("ignored").write_text("" if has_agreed else step)
     write_set("new", chiller=f"v2\nrehearse ignore {step}")
-    caller = subprocess.Popen([PROGRAM, "apply", "new"], stdout=subprocess.PIPE, text=True)
+    caller = start("apply", "new")
     wait_until(lambda: holds("handled", f"{step} {attempt}"), "the logger has been asked")
     earlier = set(brewery.pids("logger"))
     kill_logger(brewery, how)
-    pathlib.Path("state/daemons/chiller/replies").write_text(f"yes {step} {attempt}\n")
+    say("chiller", f"yes {step} {attempt}")
     wait_until(
-        lambda: caller.poll() is not None
-        or holds("state/daemons/chiller/request", f"rollback {attempt}"),
+        lambda: caller.poll() is not None or last_request("chiller") == f"rollback {attempt}",
         "the attempt is decided",
     )
 
     # The others have been sent back, and the logger's restart waits for its helper.
     assert caller.poll() is None, caller.communicate()
     untidy.unlink()
-    headline = caller.communicate(timeout=60)[0].split("\n")[0]
+    _, headline = ending(caller)
     expected = f"attempt {attempt}: rolled back: logger died during {step}; restarted logger"
     assert headline == expected, headline
     assert not earlier & set(brewery.pids("logger"))
@@ -79,8 +79,7 @@ def die_between_switches(brewery):
 
 pathlib.Path("helper.sh").write_text(HELPER)
 for number, start_helper in enumerate(WAYS_TO_START_IT):
-    os.mkdir(f"brewery{number}", 0o755)
-    os.chdir(f"brewery{number}")
+    move_to_new_folder(f"brewery{number}")
     commands = {"logger": ["sh", "-c", LOGGER % start_helper]}
 
     # No deadline runs out in these tests, so the death itself has to be noticed.
@@ -98,4 +97,3 @@ for number, start_helper in enumerate(WAYS_TO_START_IT):
         # The log still says how each process really ended.
         assert brewery.log().count("logger is down: it exited with code 7") == 5
         assert brewery.log().count("logger is down: it was killed by signal 9") == 4
-    os.chdir("..")

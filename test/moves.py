@@ -5,10 +5,9 @@ import os
 import pathlib
 import shutil
 import signal
-import subprocess
 
 from rig import (
-    NAMES, PROGRAM, Brewery, apply, expect, move_to_new_folder, run, wait_until, write_set
+    NAMES, Brewery, apply, expect, move_to_new_folder, run, start_trial, wait_until, write_set,
 )
 
 REASON = "state/ has been moved or emptied"
@@ -39,13 +38,6 @@ def expect_declined(brewery, has_moved=True):
     if has_moved:
         expect("restart logger", 1, f"not restarted: {REASON}")
     assert all(before) and before == [brewery.pids(name) for name in NAMES]
-
-
-def start_trial():
-    command = [PROGRAM, "apply", "--trial", "300", "lager"]
-    caller = subprocess.Popen(command, stdout=subprocess.PIPE, text=True)
-    assert caller.stdout.readline() == "attempt 2: on trial for 300 s\n"
-    return caller
 
 
 for is_named in [True, False]:
@@ -90,7 +82,7 @@ for is_named in [True, False]:
 
     for ruling, outcome, chiller in [("keep", "committed", "v2"), ("undo", "rolled back", "v1")]:
         with serving(ruling, is_named) as (brewery, old, new):
-            trial = start_trial()
+            trial = start_trial(300)
             os.rename(old, new)
             expect("apply noted", 1, f"not attempted: {REASON}")
             result = run(ruling, "2")

@@ -1,11 +1,9 @@
 #!/usr/bin/env python3
 """Something that still holds an earlier process's pipe can't answer for the daemon."""
 import os
-import pathlib
 import signal
-import subprocess
 
-from rig import PROGRAM, Brewery, wait_until, write_set
+from rig import Brewery, ending, last_request, start, wait_until, write_set
 
 
 def open_pipe():
@@ -15,15 +13,11 @@ def open_pipe():
 def answer_through(pipe, attempt):
     """Says yes to a prepare that the logger ignores, and returns how the attempt ends."""
     write_set("new", logger="v2\nrehearse ignore prepare")
-    caller = subprocess.Popen([PROGRAM, "apply", "new"], stdout=subprocess.PIPE, text=True)
-    request = pathlib.Path("state/daemons/logger/request")
-    wait_until(
-        lambda: request.exists() and request.read_text().endswith(f" {attempt}\n"),
-        "the logger is asked",
-    )
+    caller = start("apply", "new")
+    wait_until(lambda: last_request("logger") == f"prepare {attempt}", "the logger is asked")
     os.write(pipe, f"yes prepare {attempt}\n".encode())
     os.close(pipe)
-    return caller.communicate(timeout=60)[0].split("\n")[0]
+    return ending(caller)[1]
 
 
 SILENT = "rolled back: logger didn't answer prepare in time"

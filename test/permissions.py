@@ -11,8 +11,7 @@ def mode(path):
 
 
 for umask in [0o000, 0o077]:
-    os.mkdir(f"umask-{umask:o}", 0o755)
-    os.chdir(f"umask-{umask:o}")
+    move_to_new_folder(f"umask-{umask:o}")
     os.umask(umask)
     with Brewery():
         # Connecting takes the right to write. It's the user ID that then tells staff from others.
@@ -26,7 +25,6 @@ for umask in [0o000, 0o077]:
         os.chmod(".", loose)
         refused = run("serve")
         assert refused.returncode == 2 and "writable only by its owner" in refused.stderr, refused
-    os.chdir("..")
 
 # Whoever may write either of these gets around the staff list. Reading them does no harm.
 move_to_new_folder("loose")

@@ -1,27 +1,14 @@
 #!/usr/bin/env python3
 """A refusal counts however it's spaced and however long it is, and a yes only if it's exact."""
-import pathlib
-import subprocess
-
-from rig import PROGRAM, Brewery, last_request, move_to_new_folder, wait_until, write_set
-
-
-def say(*lines):
-    pathlib.Path("state/daemons/chiller/replies").write_text("".join(f"{x}\n" for x in lines))
-
-
-def start(*arguments):
-    return subprocess.Popen([PROGRAM, *arguments], stdout=subprocess.PIPE, text=True)
-
-
-def ending(caller):
-    return caller.wait(30), caller.stdout.readline().rstrip("\n")
+from rig import (
+    Brewery, ending, last_request, move_to_new_folder, say, start, start_trial, wait_until,
+    write_set,
+)
 
 
 def trial_with(attempt, seconds, *lines):
-    caller = start("apply", "--trial", f"{seconds}", write_set("new", chiller="v2"))
-    assert caller.stdout.readline() == f"attempt {attempt}: on trial for {seconds} s\n"
-    say(*lines)
+    caller = start_trial(seconds, attempt)
+    say("chiller", *lines)
     return ending(caller)
 
 
@@ -29,7 +16,7 @@ def switch_with(attempt, line):
     """The line is the chiller's only answer to prepare."""
     caller = start("apply", write_set("new", chiller="v2\nrehearse ignore prepare"))
     wait_until(lambda: last_request("chiller") == f"prepare {attempt}", "the chiller is asked")
-    say(line)
+    say("chiller", line)
     return ending(caller)
 
 

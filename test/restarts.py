@@ -7,8 +7,8 @@ import subprocess
 import time
 
 from rig import (
-    NAMES, PROGRAM, Brewery, apply, expect, last_request, move_to_new_folder, run, wait_until,
-    write_set,
+    NAMES, PROGRAM, apply, ending, expect, last_request, new_brewery, run, start, start_trial,
+    wait_until, write_set,
 )
 
 # Files in the brewery's folder decide how it starts. It notes any earlier process that's left.
@@ -23,16 +23,7 @@ echo $$ $! > pids
 echo ready > "$SWITCHOVER_REPLIES"
 wait
 """
-
-
-def new_brewery(name, **deadlines):
-    move_to_new_folder(name)
-    commands = {"logger": ["sh", "-c", LOGGER, PROGRAM]}
-    return Brewery(commands, depends_on={"fermenter": ["chiller"]}, **deadlines)
-
-
-def start(*arguments, **options):
-    return subprocess.Popen([PROGRAM, *arguments], stdout=subprocess.PIPE, text=True, **options)
+COMMANDS = {"logger": ["sh", "-c", LOGGER, PROGRAM]}
 
 
 def expect_line(caller, exit_code, line):
@@ -60,13 +51,7 @@ def expect_replaced(brewery, before, *names):
             assert after[name] == before[name], (before, after)
 
 
-def start_trial():
-    caller = start("apply", "--trial", "60", write_set("new", chiller="v2"))
-    assert caller.stdout.readline() == "attempt 2: on trial for 60 s\n"
-    return caller
-
-
-with new_brewery("frozen", stop_ms=1000) as brewery:
+with new_brewery("frozen", COMMANDS, stop_ms=1000) as brewery:
     before = processes(brewery)
     os.kill(before["logger"][0], signal.SIGSTOP)
     restart("logger")
@@ -85,7 +70,7 @@ with new_brewery("frozen", stop_ms=1000) as brewery:
     loads = [line for line in brewery.log()[len(earlier):].splitlines() if "runs on" in line]
     assert loads == ["chiller runs on: v2"] and last_request("fermenter") == "rollback 3", loads
 
-with new_brewery("stubborn", stop_ms=1000) as brewery:
+with new_brewery("stubborn", COMMANDS, stop_ms=1000) as brewery:
     pathlib.Path("stubborn").touch()
     restart("logger")
     assert restart("logger") >= 1
@@ -97,7 +82,7 @@ with new_brewery("stubborn", stop_ms=1000) as brewery:
     wait_until(is_over, "it goes on")
     assert brewery.log().count("logger is ready") == 4 and not os.path.exists("overlaps")
 
-with new_brewery("failing", start_ms=1000) as brewery:
+with new_brewery("failing", COMMANDS, start_ms=1000) as brewery:
     pathlib.Path("broken").touch()
     for _ in range(2):
         restart("logger", 1, "couldn't restart logger")
@@ -107,7 +92,7 @@ with new_brewery("failing", start_ms=1000) as brewery:
     wait_until(lambda: "logger: running" in run("status").stdout, "it comes back by itself")
 
 for how in [signal.SIGKILL, signal.SIGTERM]:
-    with new_brewery(how.name, start_ms=120000) as brewery:
+    with new_brewery(how.name, COMMANDS, start_ms=120000) as brewery:
         before = processes(brewery)
         restart("boiler", 1, "not restarted: there's no daemon called boiler")
         expect_replaced(brewery, before)
@@ -119,24 +104,24 @@ for how in [signal.SIGKILL, signal.SIGTERM]:
         assert caller.wait(30) == 3 and "so see its log for what happened" in caller.stderr.read()
         assert run("restart", "logger").returncode == 2
 
-with new_brewery("beside-a-trial") as brewery:
-    trial = start_trial()
+with new_brewery("beside-a-trial", COMMANDS) as brewery:
+    trial = start_trial(60)
     restart("logger")
     assert "on trial: attempt 2" in run("status").stdout
     expect("keep 2", 0, "attempt 2: committed")
     assert trial.wait(30) == 0
 
-with new_brewery("inside-a-trial") as brewery:
-    trial, before = start_trial(), processes(brewery)
+with new_brewery("inside-a-trial", COMMANDS) as brewery:
+    trial, before = start_trial(60), processes(brewery)
     restart("chiller")
     outcome = "rolled back: chiller died during the trial; restarted chiller"
-    assert (trial.wait(30), trial.stdout.readline()) == (1, f"attempt 2: {outcome}\n")
+    assert ending(trial) == (1, f"attempt 2: {outcome}")
     expect_replaced(brewery, before, "chiller")
     assert "chiller runs on: v2" not in brewery.log().split("chiller is down")[1]
     brewery.expect_all_on("v1")
 
 # No deadline runs out here, so the switch and then its rollback wait for the fermenter.
-with new_brewery("inside-a-switch", answer_ms=120000) as brewery:
+with new_brewery("inside-a-switch", COMMANDS, answer_ms=120000) as brewery:
     switch = start("apply", write_set("new", chiller="v2", fermenter="v2\nrehearse hang prepare"))
     wait_until(lambda: last_request("fermenter") == "prepare 2", "the switch begins")
     before = processes(brewery)
@@ -144,12 +129,12 @@ with new_brewery("inside-a-switch", answer_ms=120000) as brewery:
         assert switch.poll() is None
         restart(name)
     outcome = "rolled back: chiller died during prepare; restarted chiller, fermenter"
-    assert (switch.wait(30), switch.stdout.readline()) == (1, f"attempt 2: {outcome}\n")
+    assert ending(switch) == (1, f"attempt 2: {outcome}")
     expect_replaced(brewery, before, "logger", "chiller", "fermenter")
     brewery.expect_all_on("v1")
 
-# The second round has more callers than are served at once.
-with new_brewery("together") as brewery:
+# Whether 3 calls overlap or 48, each is answered, and each daemon ends up with one new process.
+with new_brewery("together", COMMANDS) as brewery:
     for rounds in [1, 16]:
         before, names = processes(brewery), ["logger", "logger", "fermenter"] * rounds
         for name, caller in [(name, start("restart", name)) for name in names]:

@@ -6,9 +6,7 @@ import pathlib
 import shutil
 import signal
 
-from rig import (
-    PROGRAM, Brewery, apply, expect, last_request, move_to_new_folder, run, wait_until, write_set
-)
+from rig import PROGRAM, apply, expect, last_request, new_brewery, run, wait_until, write_set
 
 # It notes each set that it's started on, and exits at once on a bad one.
 CHILLER = r"""
@@ -29,12 +27,7 @@ echo ready > "$SWITCHOVER_REPLIES"
 sleep 300 &
 while :; do wait; done
 """
-
-
-def new_brewery(name):
-    move_to_new_folder(name)
-    commands = {"chiller": ["sh", "-c", CHILLER, PROGRAM], "fermenter": ["sh", "-c", FERMENTER]}
-    return Brewery(commands, depends_on={"fermenter": ["chiller"]})
+COMMANDS = {"chiller": ["sh", "-c", CHILLER, PROGRAM], "fermenter": ["sh", "-c", FERMENTER]}
 
 
 def commit_a_set_that_the_chiller_dies_on(brewery):
@@ -44,7 +37,7 @@ def commit_a_set_that_the_chiller_dies_on(brewery):
     apply("first", 1, "not attempted: chiller isn't running")
 
 
-with new_brewery("committed") as brewery:
+with new_brewery("committed", COMMANDS) as brewery:
     fermenter = brewery.pids("fermenter")
     commit_a_set_that_the_chiller_dies_on(brewery)
     outcome = "revert to 1 committed; restarted chiller"
@@ -57,7 +50,7 @@ with brewery:
     expect("status", 0, "in force: attempt 3")
     assert run("history").stdout.endswith(f"  {outcome}\n")
 
-with new_brewery("refused") as brewery:
+with new_brewery("refused", COMMANDS) as brewery:
     commit_a_set_that_the_chiller_dies_on(brewery)
     pathlib.Path("refused").write_text("commit 3\n")
     outcome = "revert to 1 rolled back: fermenter refused to commit; couldn't restart chiller"
@@ -65,7 +58,7 @@ with new_brewery("refused") as brewery:
     expect("status", 0, "in force: attempt 2")
     assert "settings/3" not in pathlib.Path("started_on").read_text()
 
-with new_brewery("declined") as brewery:
+with new_brewery("declined", COMMANDS) as brewery:
     pathlib.Path("refused").write_text("prepare 2\n")
     apply(write_set("new", chiller="v2"), 1, "attempt 2: rolled back: fermenter refused to prepare")
     apply("new", 0, "attempt 3: committed")
@@ -96,7 +89,7 @@ with new_brewery("declined") as brewery:
     assert sorted(os.listdir("state/current")) == sorted(os.listdir("first"))
 
 # A daemon that was declared since attempt 1 reads a file that its set doesn't have.
-brewery = new_brewery("grown")
+brewery = new_brewery("grown", COMMANDS)
 declared = json.loads(pathlib.Path("brewery.json").read_text())
 command = [PROGRAM, "pretend", "cellar.conf"]
 declared["daemons"].append({"name": "cellar", "command": command, "files": ["cellar.conf"]})

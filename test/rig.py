@@ -26,6 +26,16 @@ def run(*arguments, timeout=60, **options):
     )
 
 
+def start(*arguments, **options):
+    """Starts a command without waiting for it."""
+    return subprocess.Popen([PROGRAM, *arguments], stdout=subprocess.PIPE, text=True, **options)
+
+
+def ending(caller):
+    """Waits for a command that was started, and returns its exit code and its next line."""
+    return caller.wait(30), caller.stdout.readline().rstrip("\n")
+
+
 def write_set(folder, **texts):
     """Writes a whole set. A daemon that isn't named gets the text "v1"."""
     pathlib.Path(folder).mkdir(exist_ok=True)
@@ -130,6 +140,18 @@ def apply(folder, exit_code, headline):
     expect(f"apply {folder}", exit_code, headline)
 
 
+def start_trial(seconds, attempt=2, cue=""):
+    """Puts a set on trial whose chiller has "v2" for attempt 2, and returns the waiting `apply`."""
+    caller = start("apply", "--trial", f"{seconds}", write_set("new", chiller=f"v{attempt}\n{cue}"))
+    assert caller.stdout.readline() == f"attempt {attempt}: on trial for {seconds} s\n"
+    return caller
+
+
+def say(name, *lines):
+    """Writes to a daemon's pipe, as if that daemon had replied."""
+    pathlib.Path(f"state/daemons/{name}/replies").write_text("".join(f"{x}\n" for x in lines))
+
+
 def last_request(name):
     """Returns the last request that a daemon was sent, or None if it has had none."""
     path = pathlib.Path(f"state/daemons/{name}/request")
@@ -148,3 +170,9 @@ def move_to_new_folder(name):
     """Goes to an empty folder in the one that the script started in, for another brewery."""
     (TOP / name).mkdir(0o755)
     os.chdir(TOP / name)
+
+
+def new_brewery(name, commands=None, **deadlines):
+    """Sets one up in a new folder. Its logger depends on nothing, unlike a plain Brewery's."""
+    move_to_new_folder(name)
+    return Brewery(commands, depends_on={"fermenter": ["chiller"]}, **deadlines)

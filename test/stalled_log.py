@@ -7,7 +7,9 @@ import select
 import socket
 import subprocess
 
-from rig import PROGRAM, Brewery, apply, move_to_new_folder, run, wait_until, write_set
+from rig import (
+    PROGRAM, Brewery, apply, ending, move_to_new_folder, run, start, wait_until, write_set,
+)
 
 CALLERS = 5000
 
@@ -28,14 +30,14 @@ def connect_and_hang_up():
 
 def flood_during_a_commit(brewery):
     write_set("new", chiller="v2", fermenter="v2\nrehearse hang commit")
-    caller = subprocess.Popen([PROGRAM, "apply", "new"], stdout=subprocess.PIPE, text=True)
+    caller = start("apply", "new")
     wait_until(lambda: brewery.log().count("chiller runs on: v2") == 1, "the chiller commits")
     for _ in range(CALLERS):
         connect_and_hang_up()
 
-    headline = caller.communicate(timeout=30)[0].split("\n")[0]
+    found = ending(caller)
     expected = "attempt 2: rolled back: fermenter didn't answer commit in time; restarted fermenter"
-    assert (caller.returncode, headline) == (1, expected), headline
+    assert found == (1, expected), found
     brewery.expect_all_on("v1")
     assert run("status").stdout.startswith("in force: attempt 1\n")
 

@@ -5,9 +5,8 @@ import json
 import os
 import pathlib
 import socket
-import subprocess
 
-from rig import PROGRAM, Brewery, run, wait_until, write_set
+from rig import Brewery, ending, run, start, wait_until, write_set
 
 # A daemon in shell, which opens its pipe anew for each reply, and puts rubbish before each.
 NOISY = r"""
@@ -37,8 +36,8 @@ with Brewery(commands={"logger": ["sh", "-c", NOISY]}, answer_ms=30000) as brewe
 
     # Each of several callers is either committed or told that the supervisor is busy.
     folders = [write_set(f"new{n}", chiller=f"c{n}", fermenter=f"c{n}") for n in range(8)]
-    callers = [subprocess.Popen([PROGRAM, "apply", f], stdout=subprocess.PIPE) for f in folders]
-    answers = [caller.communicate(timeout=60)[0].decode().split("\n")[0] for caller in callers]
+    callers = [start("apply", folder) for folder in folders]
+    answers = [ending(caller)[1] for caller in callers]
     winners = [n for n in range(8) if answers[n] != "not attempted: another switch is under way"]
     winners.sort(key=lambda n: answers[n])
     assert [answers[n] for n in winners] == [

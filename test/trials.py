@@ -1,40 +1,19 @@
 #!/usr/bin/env python3
 """Each way that a trial can end, with real processes. The logger depends on nothing here."""
 import os
-import pathlib
 import signal
-import subprocess
 import time
 
 from rig import (
-    PROGRAM, Brewery, apply, expect, last_request, move_to_new_folder, run, wait_until, write_set
+    apply, expect, last_request, new_brewery, run, say, start, start_trial, wait_until, write_set,
 )
 
 DETAILS = "  changed: chiller.conf\n  affected: chiller, fermenter\n"
 
 
-def new_brewery(name):
-    move_to_new_folder(name)
-    return Brewery(depends_on={"fermenter": ["chiller"]})
-
-
-def start(*arguments):
-    return subprocess.Popen([PROGRAM, *arguments], stdout=subprocess.PIPE, text=True)
-
-
-def start_trial(seconds, attempt=2, cue=""):
-    caller = start("apply", "--trial", f"{seconds}", write_set("new", chiller=f"v{attempt}\n{cue}"))
-    assert caller.stdout.readline() == f"attempt {attempt}: on trial for {seconds} s\n"
-    return caller
-
-
 def expect_report(caller, exit_code, headline):
     found = caller.wait(30), caller.stdout.read()
     assert found == (exit_code, f"{headline}\n{DETAILS}"), found
-
-
-def say(name, line):
-    pathlib.Path(f"state/daemons/{name}/replies").write_text(line + "\n")
 
 
 with new_brewery("time-is-up") as brewery:

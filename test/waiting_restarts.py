@@ -2,24 +2,14 @@
 """Restarts that wait for a slow daemon hold up no other command, and only 100 may wait."""
 import os
 import pathlib
-import subprocess
 import time
 
-from rig import PROGRAM, Brewery, apply, expect, move_to_new_folder, run, wait_until, write_set
+from rig import PROGRAM, apply, expect, new_brewery, run, start, start_trial, wait_until, write_set
 
 # It isn't ready while there's a file called slow, so the test needn't race it.
 LOGGER = 'while [ -e slow ]; do sleep 0.1; done; exec "$0" pretend logger.conf'
+COMMANDS = {"logger": ["sh", "-c", LOGGER, PROGRAM]}
 TOO_MANY = "not restarted: too many restarts are waiting"
-
-
-def new_brewery(name):
-    move_to_new_folder(name)
-    commands = {"logger": ["sh", "-c", LOGGER, PROGRAM]}
-    return Brewery(commands, depends_on={"fermenter": ["chiller"]}, start_ms=300000)
-
-
-def start(*arguments):
-    return subprocess.Popen([PROGRAM, *arguments], stdout=subprocess.PIPE, text=True)
 
 
 def has_called(caller):
@@ -44,9 +34,8 @@ def expect_all_restarted(callers):
 
 
 for are_killed in [False, True]:
-    with new_brewery(f"killed-{are_killed}") as brewery:
-        trial = start("apply", "--trial", "300", write_set("new", chiller="v2"))
-        assert trial.stdout.readline() == "attempt 2: on trial for 300 s\n"
+    with new_brewery(f"killed-{are_killed}", COMMANDS, start_ms=300000) as brewery:
+        trial = start_trial(300)
         callers = start_restarts(40)
         while are_killed and callers:
             callers.pop().kill()
@@ -56,7 +45,7 @@ for are_killed in [False, True]:
         assert trial.wait(30) == 1
         expect_all_restarted(callers)
 
-with new_brewery("full") as brewery:
+with new_brewery("full", COMMANDS, start_ms=300000) as brewery:
     # Once one of these is declined, the other 100 are known to be waiting.
     callers = start_restarts(101)
     wait_until(lambda: any(caller.poll() is not None for caller in callers), "one is declined")
