@@ -1,39 +1,91 @@
 # Brewery settings switchover
 
-`switchover` supervises a brewery's daemons on Linux, and moves them to new settings together. If
-one refuses, dies or goes quiet, they all go back to the old ones.
+At a brewery, the chiller, the fermenter and the logger are each run by a daemon, and their settings
+have to change together. `switchover` is a Linux program that starts those daemons, keeps them running,
+and moves them all to new settings at once. If one of them refuses, dies or goes quiet on the way,
+they all go back to the old settings.
+
+These words are used throughout:
+- The **supervisor** is the running `switchover serve`. Most other commands call it on a Unix socket.
+- **Staff** are the users who may call it: those listed in brewery.json, and the one who runs it.
+- A **set** is a flat folder that has the configuration files of all the daemons. One set is **in force**
+  at a time, and it's the one that the supervisor starts the daemons on.
+- An **attempt** is one try at putting a set in force. It gets a number, and is either **committed** or
+  **rolled back**. The **journal**, in the folder state/, records every attempt.
+- An attempt **affects** the daemons that read a changed file, and all that depend on those.
 
 ## A rehearsal
 
-    stet build -o tmp/switchover
-    export PATH="$PWD/tmp:$PATH"
-    cd rehearsal
-    chmod go-w . brewery.json    # nobody else may write these, or state/
-    switchover install ale       # the first settings
-    switchover serve & sleep 1   # starts the daemons
-    switchover apply lager       # committed, and the logger is left alone
-    switchover apply refused     # the chiller says no
-    switchover apply hung        # the fermenter hangs, and is restarted
-    switchover restart logger    # it gets a new process
-    switchover status
-    switchover history -n 10
-    kill $!
+The folder rehearsal/ is a small brewery, with three stand-in daemons and four sets. From the top of
+this project, build the program and go there. The supervisor won't run if others can write its files.
 
-Commands work in the folder that has brewery.json, or in the one that `-b FOLDER` names. `apply`
-takes a whole set of files, and exits with 0 if that set is now in force, 1 if it was rolled back
-or declined, 2 if it couldn't be handed in, and 3 if no answer came, in which case see `history`.
-`install` puts a set in force while the supervisor is stopped, without asking any daemon. It prints
-`attempt 7: installed` and exits with 0 if the next `serve` will use that set, with any trouble on standard
-error. Otherwise it exits with 2. If it can't tell whether the disk saved its commit, it also exits with 2,
-and says that the set `may be in force`.
+    $ stet build -o tmp/switchover
+    $ export PATH="$PWD/tmp:$PATH"
+    $ cd rehearsal
+    $ chmod go-w . brewery.json
 
-`apply` and `install` take every file from one folder, even if it's renamed or a link to it is turned
-meanwhile, or else exit with 2. Edits inside that folder while it's read aren't noticed, so finish a set
-before handing it in.
+Put the first set in force, and start the supervisor, which starts the daemons.
 
-A set is a flat folder, and is refused if it lacks a file that some daemon reads. It may hold about
-48 MiB, since one call on the socket may be 64 MiB. Only one switch runs at a time, and a second is
-declined, not queued. A switch goes on if its caller leaves.
+    $ switchover install ale
+    attempt 1: installed
+    $ switchover serve > ../tmp/serve.log 2>&1 &
+    $ sleep 1
+
+Now switch to lager. The logger's file is the same in both sets, so the logger is left alone.
+
+    $ switchover apply lager
+    attempt 2: committed
+      changed: chiller.conf, fermenter.conf
+      affected: chiller, fermenter
+
+The other two sets are made to fail. The chiller refuses the first, and the fermenter hangs on the second.
+
+    $ switchover apply refused
+    attempt 3: rolled back: chiller refused to prepare (it's in the script)
+      changed: chiller.conf
+      affected: chiller, fermenter
+    $ switchover apply hung
+    attempt 4: rolled back: fermenter didn't answer commit in time; restarted fermenter
+      changed: chiller.conf, fermenter.conf
+      affected: chiller, fermenter
+
+Lager is still in force, and every daemon is running. The last command stops the supervisor.
+
+    $ switchover status
+    in force: attempt 2
+    chiller: running
+    fermenter: running
+    logger: running
+    $ kill $!
+
+tmp/serve.log shows what each daemon loaded. To rehearse again from attempt 1, delete rehearsal/state.
+
+## The commands
+
+Commands work in the folder that has brewery.json, or in the one that `-b FOLDER` names.
+
+| Command | What it does |
+|-|-|
+| `install FOLDER` | Puts a set in force while the supervisor is stopped, without asking any daemon |
+| `serve` | Runs the supervisor and its daemons |
+| `apply FOLDER` | Switches the running daemons to a set, which `--trial SECONDS` tries out first |
+| `keep N`, `undo N` | Commits or rolls back attempt N, which is on trial |
+| `revert N` | Switches back to the set that attempt N committed |
+| `restart NAME` | Gives one daemon a new process |
+| `status` | Shows the attempt whose set is in force, and each daemon's state |
+| `history` | Lists the latest 20 attempts, or as many as `-n COUNT` says |
+
+`apply` exits with 0 if its set is now in force, 1 if it was rolled back or declined, 2 if it couldn't be
+handed in, and 3 if no answer came, in which case see `history`. Only one switch runs at a time, and a
+second is declined, not queued. A switch goes on if its caller leaves.
+
+`install` exits with 0 if the next `serve` will use its set, with any trouble on standard error.
+Otherwise it exits with 2. If it can't tell whether the disk saved its commit, it also exits with 2, and
+says that the set `may be in force`.
+
+A set is refused if it lacks a file that some daemon reads. `apply` and `install` take every file from
+one folder, even if it's renamed or a link to it is turned meanwhile, or else exit with 2. Edits inside
+that folder while it's read aren't noticed, so finish a set before handing it in.
 
 SIGTERM, SIGINT or SIGHUP stops the supervisor and its daemons, and abandons a switch that's under way.
 Since the daemons end with their supervisor, run it under something that restarts it.
@@ -51,8 +103,6 @@ inside it, so if others can get in, a loose umask lets them write the journal.
 | `staff` | The user IDs that may use control.sock, besides the supervisor's own |
 | `deadlines` | `answer_ms` for each request (5000), `start_ms` to become ready (10000), and `stop_ms` from SIGTERM to SIGKILL (3000) |
 
-A switch affects the daemons that read a changed file, and all that depend on those.
-
 ## A switch
 
 1. The attempt gets a number, say 7, and an entry in state/journal. Its files go in state/settings/7.
@@ -67,7 +117,8 @@ that answer's deadline. The report names any that didn't come back, as in
 
 If the supervisor is killed, its daemons end too. The next one logs that it's waiting until they're
 gone, and starts them all on the last settings that the journal has as committed. Don't kill the
-`stet-exec` processes, which `pidof switchover` also lists, since it's they that end the daemons.
+`stet-exec` processes, which `pidof switchover` also lists, since it's they that end the daemons. If one
+is killed, the helper processes of its daemon can outlive even a `restart`.
 
 The supervisor logs to standard error, and never waits for that to be read. A line that doesn't fit is
 dropped, and once there's room `log lines dropped: N` says how many were. The daemons share its
@@ -128,8 +179,9 @@ hold up no other command, though a switch that affects the daemon does wait for 
 
 **Restarting a daemon that's affected by a switch or a trial under way rolls that attempt back,** as any
 death of that daemon would. So the attempt's other daemons are sent `rollback`, and the new process starts
-on the old set. To have the set on trial stay, `keep` it first. A daemon that a revert has left out for
-being down doesn't spoil it, but isn't started until the revert's outcome is settled.
+on the old set. The report and `history` say that the daemon `died`, and not who restarted it. To have
+the set on trial stay, `keep` it first. A daemon that a revert has left out for being down doesn't spoil
+it, but isn't started until the revert's outcome is settled.
 
 ## Damage to state/
 
@@ -138,9 +190,15 @@ the set in force has changed or can't be read, or such a file is gone, `serve` s
 names the file and exits with 2. `install` repairs that, under a new number and with all its files
 listed as changed. `history` shows a damaged entry with the outcome `damaged`.
 
-It doesn't notice deliberate forgery, an entry that has been deleted, or damage that's done while the
-supervisor runs. A state folder from before there were checksums still opens, and is unchecked until
-its next committed switch or install. The earlier program can't read the entries that this one saves.
+The checksums don't catch deliberate forgery, or these two accidents:
+- **A journal entry that has been deleted.** If it was the latest, `serve` silently starts on the set from
+  before it. Its number is then used again, and that attempt is rolled back if the number's old set is
+  still in state/settings.
+- **Damage to the set in force while the supervisor runs.** A daemon that's restarted loads the damaged
+  file, and `apply` of the good set finds nothing to do. Stop the supervisor, and `install` that set.
+
+A state folder from before there were checksums still opens, and is unchecked until its next committed
+switch or install. The earlier program can't read the entries that this one saves.
 
 ## Moving the brewery
 
@@ -183,8 +241,15 @@ request), `slow` (by a second) or `late` (says yes during the next attempt).
 
 ## Limits
 
+- A call or an answer on the socket may be 64 MiB, so `apply` can hand in about 48 MiB of files. Calls are
+  held in memory, and 16 of that size at once take the supervisor to about 900 MiB.
+- `history` pads every row to the widest, so one attempt that changed thousands of files swamps it. After
+  one that changed 20,000, 20 rows take about 10 MB. If the rows come to over 64 MiB, `history` gets no
+  answer and exits with 3, so ask for fewer.
+- Each `restart` stops a process that's still starting. So calls that come faster than a daemon can start
+  keep it down, and none is answered until they cease.
 - The supervisor needs four file descriptors for each daemon, and one for each caller, of whom there may
-  be 132. With many daemons, raise `ulimit -n`.
+  be 132. If it runs out, commands wait a minute and exit with 2. With many daemons, raise `ulimit -n`.
 - The daemons inherit how `serve` was started: its environment, its output and any ignored signals. If
   SIGUSR1 is ignored, a shell daemon never hears a request. With the standard streams closed, or on a
   terminal with `stty tostop`, a daemon that prints may be unable to start.
@@ -196,129 +261,67 @@ request), `slow` (by a second) or `late` (says yes during the next attempt).
 
 ## What's proved, and what's tested
 
-The proofs say what the program never does, and what its answers mean. Three gaps apply throughout,
-and what falls in them is only tested:
-- **That work gets done.** A supervisor that declined every set would satisfy the proofs.
-- **The disk and the daemons.** The proofs don't cover reading and writing files, turning the link
-  state/current, sending a signal, reading a reply or noticing a death. "Running" below means that the
-  supervisor counts a daemon as running. That it stops counting one that has died is only tested.
-- **Passing messages on.** The command, the socket's server and the switch are each proved separately.
-  It's only tested that a call and its answer pass between them unchanged, that callers who overlap each
-  get their own answer, and that a report has the right words.
+The code in src/ has claims, which `stet prove` proves for every input. They say what the program never
+does, and what its answers mean. They don't say that work gets done, so a supervisor that declined every
+set would satisfy them. Nor do they reach the disk or the daemons: "heard" and "running" below mean
+what the supervisor has been told, and "saved" means that the call to save succeeded.
 
 ### Proved
-
-**A switch**
-- The changed files are exactly those that were added, edited or removed between the set in force and
-  the set handed in. The affected daemons are exactly those that read one or depend, however
-  indirectly, on one that does. No other daemon is sent a request, or restarted for not rolling back.
-- The link is turned to the new files only after every affected daemon has said yes to prepare. The
-  switch is committed only after each has also said yes to commit, and only if none was heard to
-  refuse a request or to die while the answers to it were collected. Only a revert may leave a daemon
-  out, and only one that isn't running just before the set is staged.
-- A yes counts only if it names this attempt and this step.
-- Once the daemons are being asked, none of the affected ones is started until the switch has been
-  committed or the link has been turned back.
-- A report of committed means that the set handed in was staged, the link was turned to it and the
-  journal saved that. With any other report no commit was saved, and the link was left alone or
-  turned back.
-- When the daemons are sent back, the supervisor tries to restart each affected one that doesn't
-  confirm it. The report lists that one under `restarted` if it's running at the end, and otherwise
-  under `couldn't restart`.
-- Neither the supervisor nor a switch goes ahead with a set that lacks a file that a daemon reads.
-
-**A trial**
-- A set on trial is committed only after a `keep` has reached it, or its whole time has passed and no
-  `undo` has. That an accepted `keep` or `undo` does reach it is only tested.
-- It's committed only if no affected daemon was heard to die or to take back its yes during the trial.
-  The daemons are listened to once more after the `keep` or the end of the time.
-- A `keep` or an `undo` is accepted just when it's the first, names the attempt on trial, and comes
-  before the trial has ended. That it's too late after a death or an objection is only tested.
-
-**A revert**
-- It only goes back to an attempt that the journal has as committed, and only with exactly the file
-  names and checksums that the journal has for it.
-- A daemon that it leaves out is sent no request. The supervisor tries to start it before reporting,
-  and lists it under `restarted` if it's running, and otherwise under `couldn't restart`.
-- Once its commit is saved, nothing that happens to those daemons changes that outcome in the journal.
-
-**A restart**
-- The answer is only `restarted` if the daemon has been started since the supervisor took up the call,
-  and has said since then that it's ready. Each step of that is proved separately.
-- Outside a switch, a daemon is started again only once its old process and helpers are reported to be
-  gone. For those that a rollback or a revert restarts, that's only tested.
-- An attempt isn't committed if `restart` stopped a daemon that had to agree to it, whether while the
-  answers were collected or during the trial.
-- At most 100 wait. One is only declined as too many when 100 do, and then it isn't passed on.
-
-**An install**
-- Once it has read a whole set and locked state/, it exits with 0 if the journal saved its commit, and
-  otherwise with 2.
-- It only says that the set may be in force if saving the commit failed. After any other failure no
-  commit was saved, and if one was tried, the journal was then seen not to have it.
-
-**Recovery** (src/lineage.stet has the argument)
-- Every entry that's saved names the last set that was committed before it. From such a journal,
-  recovery settles on the last committed set, turns the link to it, and picks a number above that of
-  every entry. It never marks an attempt as committed.
-- A damaged entry may have been a commit. So once the latest is damaged, no set is in force until
-  another is installed. `install` picks a number above every entry's, damaged or not.
-- An attempt's entry has the checksums of the set that was handed in, and passes on those of the set
-  that was in force.
-- No daemon hears an attempt's number before the journal has saved it, so a kill can't free that
-  number to be used again.
-- The journal is synced between reading its latest entries and using them, whether for recovery,
-  `status` or `history`.
-
-This takes it as given that the journal holds what was saved: that a save is all or nothing and
-durable, that an entry reads back the same, and that one supervisor runs at a time. Those are only
-tested. It also needs any damage to be of a kind that's noticed.
-
-**Callers**
-- A call on the socket is carried out only if the system identifies its caller as one of the staff in
-  brewery.json, or as the supervisor's own user.
-- The supervisor switches to the set in the call, and answers with that switch's outcome, unless a check
-  of state/ has failed first. `apply` and `revert` exit with 0 if the answer says that the set is in force,
-  and otherwise with 1.
-- `keep` and `undo` exit with 0 if the answer says that they were accepted and had the outcome that they
-  asked for. `restart` exits with 0 if the answer is `restarted`. Any other answer gives 1.
-- No set, revert or restart is passed on unless the check that state/ is in its place has passed, nor a
-  set or a revert unless the check for an emptied journal has. What those checks notice is only tested.
-- A command exits with 3 if its call was sent and no answer came.
-- A call holds the set, number or name that staff gave.
-- `apply` never reports success without calling the supervisor. For the other commands that's only tested.
-
-### Only tested
-- That the daemons really end up on one set, and that what staff were told survives. The tests cut
-  the power and fail the disk at each write of a simulated switch, run such mishaps one after
-  another, and kill a real supervisor during real switches.
-- That a set which is handed in comes from one folder. The tests replace it before each file operation.
-- That a switch goes through when all agree, and that the daemons it doesn't affect keep their processes.
-- That a trial does end when it should, that all who wait for it get the same report, that one which is
-  cut off is abandoned, and how `status` and `history` show it.
-- That a revert does go through when its set is intact and all that are running agree, and that it
-  stops no healthy daemon before asking it.
-- That a restart does happen, without waiting for other work or disturbing other daemons, when it's
-  answered with `couldn't restart`, and what it logs.
-- That waiting restarts hold up no other command.
-- That the supervisor exits with 2, and says why, when a commit is in doubt.
-- That no daemon outlives its supervisor for long, and that a process and its helpers really are gone
-  when they're reported to be.
-- That recovery finds just the set in force, whatever the daemons have left beside it, that the
-  checksums catch damage, and that a state folder from before them opens.
-- That a commit goes into state/ wherever that has been moved, and that nothing is made in its place.
-- That what `install` reports is what the next `serve` uses, whichever of its calls to the disk fails.
-- That `install` succeeds after damage, also when earlier repairs were cut off.
-- That a refusal is heard however it's spaced and however long it is, and that an inexact yes isn't.
-- That an earlier process's pipe can't answer for a daemon.
-- That a log which stalls or fails holds nothing up, and that dropped lines are counted.
-- Deadlines, signals, and reading brewery.json.
-- The modes of control.sock and state/, and refusing a brewery that others can write. Letting staff in
-  and turning a stranger away are tested with simulated user IDs, and not with a second account.
+These are the main rules, and `stet prove --list-claims` prints every claim exactly.
+- **Who is asked.** The affected daemons are exactly those that read a changed file or depend, however
+  indirectly, on one that does. No other is sent a request, or restarted for not rolling back.
+- **Agreement.** The link is turned only after every affected daemon has said yes to prepare. The switch is
+  committed only after each has also said yes to commit, and none was heard to refuse or die while the
+  answers were collected. A yes counts only if it names this attempt and this step. Only a revert may leave
+  a daemon out, and only one that isn't running just before the set is staged.
+- **The report.** A report of committed means that the set handed in was staged, linked and saved as
+  committed. With any other report, no commit was saved, and the link was left alone or turned back.
+- **A rollback.** The supervisor tries to restart each affected daemon that doesn't confirm the rollback,
+  and lists it as restarted only if it's running. Once the daemons are being asked, no affected one is
+  started until the switch has been committed or the link has been turned back.
+- **A trial** is committed only after a `keep` has reached it, or its time has passed and no `undo` has, and
+  only if no affected daemon was heard to die or object.
+- **A revert** only goes back to a committed attempt, with just the file names and checksums that were saved.
+- **A restart** is only answered `restarted` if the daemon has been started since the call was taken up, and
+  has then said that it's ready. Each step of that is proved separately. At most 100 restarts wait.
+- **An install** that has read a whole set and locked state/ exits with 0 just when its commit was saved.
+- **Recovery** settles on the last committed set, picks a number above every entry's, and never marks an
+  attempt as committed. No daemon hears a number before it has been saved. src/lineage.stet has the
+  argument, which takes it as given that the journal holds what was saved, or that its damage is noticed.
+- **Callers.** A call is carried out only if the system identifies its caller as staff. A command exits with
+  0 if the supervisor's answer is a success, with 1 if it isn't, and with 3 if its call was sent and
+  got no answer.
 
 ### Checked at run time
-- A journal entry counts as damaged if it doesn't match its checksum, can't be parsed or holds another
-  attempt's number.
-- Each time that the supervisor starts, the files of the set in force are compared with the latest
-  entry's checksums. It's proved that recovery only succeeds if they're all there and match.
-- Each revert compares its set's files with that attempt's checksums in the same way.
+Wherever there are checksums, a journal entry is compared with its own whenever it's read. So are the
+files of the set in force when the supervisor starts, and those of a set that's reverted to.
+
+### Only tested
+Count on nothing else as proved. These are the main things that are tested instead:
+- **That work gets done.** A switch or a revert goes through when all agree, a trial ends when it should, a
+  restart happens, and neither waiting restarts nor a stalled log hold anything up.
+- **That the daemons really end up on one set, and what staff were told survives.** The tests cut the power
+  and fail the disk at each write of a simulated switch, and kill a real supervisor during real switches.
+- **The disk.** Saves are whole and durable, one supervisor runs at a time, a set comes from one folder,
+  damage and a moved state/ are noticed, `install` repairs damage, and older state folders open.
+- **The daemons.** Requests arrive, replies are read, deaths are noticed and deadlines are kept. Unaffected
+  daemons keep their processes, and no daemon has two at once or outlives its supervisor for long.
+- **Passing messages on.** The command, the socket's server and the switch are proved separately. It's only
+  tested that a call and its answer pass between them unchanged, that callers who overlap each get their
+  own answer, that an accepted `keep` or `undo` reaches its trial, and that a report has the right words.
+  That a command calls the supervisor at all is proved only for `apply`.
+- **Access.** The modes of control.sock and state/ are tested, and so is refusing a brewery that others can
+  write. Staff and strangers are tested with simulated user IDs.
+
+No test uses a second real account or a real power cut.
+
+## Finding your way in the code
+
+A call goes from `main` and `client`, over the socket, to `control`, and `answers` decides what to say.
+Work for the daemons passes through `desk` or `restarts` to the one task that runs them, in `supervisor`.
+There `switch` makes an attempt, with `poll`, `trial` and `rollback`, and `revert` finds an earlier set
+for it. `roster` knows which daemons are running, and `processes` runs them. `store` and `journal` keep
+state/, which they reach through `state_folder`.
+
+Each module's tests are beside it in src/, and the scripts in test/ try the built program with real
+processes. `stet test --scripts` runs them all. [NOTES.md](NOTES.md) has the rules that a change must keep.

@@ -20,6 +20,7 @@ apply() { switchover apply "$1" >> ../out || echo "exit $?" >> ../out; }
 apply lager
 apply refused
 apply hung
+switchover status >> ../out
 : > lager/logger.conf
 apply lager
 echo 'every 5s' > lager/logger.conf
@@ -38,6 +39,10 @@ attempt 4: rolled back: fermenter didn't answer commit in time; restarted fermen
   changed: chiller.conf, fermenter.conf
   affected: chiller, fermenter
 exit 1
+in force: attempt 2
+chiller: running
+fermenter: running
+logger: running
 attempt 5: rolled back: logger refused to prepare (logger.conf is empty)
   changed: logger.conf
   affected: logger
