@@ -3,7 +3,7 @@
 import ./ballot { Ballot, DueTimes }
 import ./daemons { Daemons }
 import ./journal { Cause, Entry }
-import ./poll { was_heard_to_agree }
+import ./poll { heard_nothing_against, was_heard_to_agree }
 import ./protocol { Request }
 import ./restarts
 import ./roster { Roster, is_accounted_for, was_started }
@@ -73,10 +73,23 @@ fn get_confirmations(
     every name in result.said_yes { was_heard_to_agree(name, request) }
   }
 
+  // If it has no objection, every voter said yes, and none was heard to refuse, die or be
+  // restarted.
+  claim if succeeds and result.objections.is_empty() {
+    heard_nothing_against(request, voters) and every name in voters {
+      result.said_yes.has(name) and not restarts.was_called_for(name)
+    }
+  }
+
   starts = roster.starts
   var answers = poll.open(roster, request, voters, owed)
   while not answers.is_decided() {
     // What the claims say of the whole poll holds after each wait.
+    invariant if answers.objections.is_empty() { heard_nothing_against(request, voters) }
+    invariant if answers.objections.is_empty() {
+      every name in voters { not restarts.was_called_for(name) }
+    }
+
     invariant answers.request == request
       and every name in answers.said_yes { was_heard_to_agree(name, request) }
 

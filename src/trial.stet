@@ -1,5 +1,7 @@
 // The time for which the daemons run on a new set before it's committed. It's only kept in
 // memory. The journal has the attempt as unfinished meanwhile, so recovery rolls it back.
+//
+// A `Trial` is the record of one, which the desk shows to callers, and `hold` runs one.
 import tasks
 import ./ballot { Ballot }
 import ./daemons { Daemons }
