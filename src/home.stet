@@ -23,13 +23,13 @@ pub fn open(folder: Path) -> Home {
   path: Path = "{folder}/state"
   io.make_private_folders(path)
   state = StateFolder.open(path)
-  supervisor_lock = state.lock("supervisor.lock", 0s) catch io.Error { reason: :busy, .. } {
+  supervisor_lock = state.supervisor_lock() catch io.Error { reason: :busy, .. } {
     fail error.other("another supervisor is running in {folder.display()}")
   }
 
-  daemons_lock = state.lock("daemons.lock", 0s) catch io.Error { reason: :busy, .. } {
+  daemons_lock = state.daemons_lock(wait: 0s) catch io.Error { reason: :busy, .. } {
     Log.line("waiting for an earlier supervisor's daemons to end")
-    state.lock("daemons.lock")
+    state.daemons_lock(wait: forever)
   }
 
   Home { folder, state, brewery: declared, supervisor_lock, daemons_lock }

@@ -38,10 +38,12 @@ pub fn StateFolder.check_place(self) {
   @check_is(found, io.real_path(@path))
 }
 
-// Locks a file in the folder. This goes by the path, since a handle's `lock` is for the whole
-// folder. It's only done just after the folder has been opened.
-pub fn StateFolder.lock(self, file: Literal, wait: Duration = forever) -> io.Lock {
-  io.lock("{@path}/{file}", wait)
+// The two locks are taken by their paths, since a handle's `lock` is for the whole folder. That's
+// only done just after the folder has been opened.
+pub fn StateFolder.supervisor_lock(self) -> io.Lock { io.lock("{@path}/supervisor.lock", 0s) }
+
+pub fn StateFolder.daemons_lock(self, wait: Duration) -> io.Lock {
+  io.lock("{@path}/daemons.lock", wait)
 }
 
 // Replaces the pipe that a daemon replies on. A pipe can only be made and opened by its path, so
